@@ -1,0 +1,119 @@
+// Spreads bars over a chain of spacing zones.
+import ./units { Length }
+
+// Where a bar crosses the line that its zones are measured on. Vertical bars fan out on a tapered
+// face, so each end has its own distance. For a horizontal bar, both are its level.
+pub data Position { bottom: Int, top: Int }
+
+// The zones leave too little room: bars would run into each other.
+pub data Crowded {}
+
+spec fn is_at_least(distance: Int, from: Position, to: Position) -> Bool {
+  to.bottom - from.bottom >= distance and to.top - from.top >= distance
+}
+
+spec fn is_at_most(distance: Int, from: Position, to: Position) -> Bool {
+  to.bottom - from.bottom <= distance and to.top - from.top <= distance
+}
+
+// Whether the gap between two bars reaches into a zone, at either end of the bars.
+spec fn reaches_into(from: Position, to: Position, start: Position, end: Position) -> Bool {
+  (from.bottom < end.bottom and start.bottom < to.bottom)
+    or (from.top < end.top and start.top < to.top)
+}
+
+spec fn keeps_to(bars: [Position], boundaries: [Position], spacings: [Length]) -> Bool {
+  boundaries.size > spacings.size and every i in 1..bars.size {
+    every zone in 0..spacings.size {
+      if reaches_into(bars[i - 1], bars[i], boundaries[zone], boundaries[zone + 1]) {
+        is_at_most(spacings[zone], bars[i - 1], bars[i])
+      }
+    }
+  }
+}
+
+// Returns how far along a length the end of its `index`th equal gap is.
+fn share(length: Int, index: Int, gaps: Int) -> Int {
+  require length >= 0, 0 <= index <= gaps, gaps >= 1
+
+  length * index / gaps
+}
+
+proof fn shares_are_even(length: Int, index: Int, gaps: Int, least: Int, most: Int) {
+  require 0 <= index < gaps, 0 <= least * gaps <= length <= most * gaps
+  claim least <= length * (index + 1) / gaps - length * index / gaps <= most
+}
+
+// Returns the fewest evenly spread bars that fill one zone, with a bar on each of its boundaries.
+fn fill(start: Position, end: Position, spacing: Length, thickness: Length) -> List<Position> {
+  claim if succeeds {
+    result.size >= 2 and result[0] == start and result[result.size - 1] == end
+  }
+
+  claim if succeeds {
+    every i in 1..result.size {
+      is_at_least(thickness, result[i - 1], result[i])
+        and is_at_most(spacing, result[i - 1], result[i])
+    }
+  }
+
+  claim if succeeds {
+    every bar in result { is_at_least(0, start, bar) and is_at_least(0, bar, end) }
+  }
+
+  bottom = end.bottom - start.bottom
+  top = end.top - start.top
+  if min(bottom, top) < thickness { fail Crowded {} }
+  gaps = max(bottom, top).ceil_div(spacing)
+  if min(bottom, top) < thickness * gaps { fail Crowded {} }
+
+  var bars: List<Position> = [start]
+  for index in 0..gaps {
+    invariant bars.size == index + 1
+    invariant bars[index].bottom == start.bottom + bottom * index / gaps
+    invariant bars[index].top == start.top + top * index / gaps
+
+    proof shares_are_even(bottom, index, gaps, thickness, spacing)
+    proof shares_are_even(top, index, gaps, thickness, spacing)
+    bars.push(Position {
+      bottom: start.bottom + share(bottom, index + 1, gaps),
+      top: start.top + share(top, index + 1, gaps),
+    })
+  }
+
+  bars
+}
+
+// Returns the bars of a chain of zones, in order. Zone i lies between boundaries i and i + 1.
+// `thickness` is the diameter of the thickest bar.
+pub fn place(boundaries: [Position], spacings: [Length], thickness: Length) -> List<Position> {
+  require boundaries.size == spacings.size + 1
+
+  // The bars run from the first boundary to the last.
+  claim if succeeds {
+    result.size >= 1
+      and result[0] == boundaries[0]
+      and result[result.size - 1] == boundaries[spacings.size]
+  }
+
+  // No gap exceeds the spacing of any zone that it reaches into.
+  claim if succeeds { keeps_to(result, boundaries, spacings) }
+
+  // No bar is doubled, or even runs into the one before it.
+  claim if succeeds {
+    every i in 1..result.size { is_at_least(thickness, result[i - 1], result[i]) }
+  }
+
+  var bars: List<Position> = [boundaries[0]]
+  for zone, spacing in spacings {
+    invariant bars.size >= 1 and bars[bars.size - 1] == boundaries[zone]
+    invariant every bar in bars { is_at_least(0, bar, boundaries[zone]) }
+    invariant every earlier in 0..zone { is_at_least(0, boundaries[earlier + 1], boundaries[zone]) }
+    invariant keeps_to(bars, boundaries, spacings[..zone])
+
+    // The bar on the zone's first boundary is already there.
+    bars.extend(fill(boundaries[zone], boundaries[zone + 1], spacing, thickness)[1..])
+  }
+
+  bars
+}

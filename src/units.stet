@@ -1,0 +1,6 @@
+// Every distance in the program is a whole number of millimetres.
+
+// A kilometre is far beyond any pier, and keeps the squares and products of distances in range.
+pub const max_length = 1_000_000
+
+pub type Length = Int where 1 <= it <= max_length
