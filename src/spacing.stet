@@ -84,8 +84,36 @@ fn fill(start: Position, end: Position, spacing: Length, thickness: Length) -> L
   bars
 }
 
+// Whether `to` is far enough past `from` for a bar on each, with a bar's thickness between them.
+fn leaves_room(from: Position, to: Position, thickness: Length) -> Bool {
+  min(to.bottom - from.bottom, to.top - from.top) >= 2 * thickness
+}
+
+// On a short pier or a narrow face, a boundary that's measured from one end can meet or pass one
+// that's measured from the other. Such a boundary is dropped, and the zones on its two sides are
+// filled as one. The ends of the chain always stay.
+pub fn is_squeezed_out(boundaries: [Position], index: Size, thickness: Length) -> Bool {
+  require index < boundaries.size
+  claim result
+    == (0 < index < boundaries.size - 1
+      and not ((every i in 0..index {
+        is_at_least(2 * thickness, boundaries[i], boundaries[index])
+      })
+        and (every i in index + 1..boundaries.size {
+          is_at_least(2 * thickness, boundaries[index], boundaries[i])
+        })))
+
+  if index == 0 or index == boundaries.size - 1 { return false }
+  for i, other in boundaries {
+    if i < index and not leaves_room(other, boundaries[index], thickness) { return true }
+    if i > index and not leaves_room(boundaries[index], other, thickness) { return true }
+  }
+
+  false
+}
+
 // Returns the bars of a chain of zones, in order. Zone i lies between boundaries i and i + 1.
-// `thickness` is the diameter of the thickest bar.
+// `thickness` is the diameter of the thickest bar. A chain that ends where it starts is one bar.
 pub fn place(boundaries: [Position], spacings: [Length], thickness: Length) -> List<Position> {
   require boundaries.size == spacings.size + 1
 
@@ -104,15 +132,26 @@ pub fn place(boundaries: [Position], spacings: [Length], thickness: Length) -> L
     every i in 1..result.size { is_at_least(thickness, result[i - 1], result[i]) }
   }
 
-  var bars: List<Position> = [boundaries[0]]
-  for zone, spacing in spacings {
-    invariant bars.size >= 1 and bars[bars.size - 1] == boundaries[zone]
-    invariant every bar in bars { is_at_least(0, bar, boundaries[zone]) }
-    invariant every earlier in 0..zone { is_at_least(0, boundaries[earlier + 1], boundaries[zone]) }
-    invariant keeps_to(bars, boundaries, spacings[..zone])
+  var bars: List<Position> = [boundaries[0]], from = 0
+  if boundaries[spacings.size] == boundaries[0] { return bars }
+
+  for to in 1..boundaries.size {
+    invariant 0 <= from < to and (to < boundaries.size or from == spacings.size)
+    invariant bars.size >= 1 and bars[bars.size - 1] == boundaries[from]
+    invariant every bar in bars { is_at_least(0, bar, boundaries[from]) }
+    invariant from == spacings.size
+      or every i in 0..=from { is_at_least(0, boundaries[i], boundaries[from]) }
+    invariant from == 0
+      or every i in from..boundaries.size { is_at_least(0, boundaries[from], boundaries[i]) }
+    invariant from > 0 or bars.size == 1
+    invariant keeps_to(bars, boundaries, spacings)
+
+    if is_squeezed_out(boundaries, to, thickness) { continue }
+    closest = spacings[from..to].min() else panic("a zone ends at this boundary")
 
     // The bar on the zone's first boundary is already there.
-    bars.extend(fill(boundaries[zone], boundaries[zone + 1], spacing, thickness)[1..])
+    bars.extend(fill(boundaries[from], boundaries[to], closest, thickness)[1..])
+    from = to
   }
 
   bars

@@ -25,3 +25,39 @@ test "bars that would run into each other are refused" {
   expect levels([100, 0], [100]) fails Crowded {}
   expect place([level(0), Position { bottom: 2000, top: 300 }], [100], 16) fails Crowded {}
 }
+
+test "a chain that ends where it starts is one bar" { expect levels([70, 70], [100]) == [70] }
+
+test "end zones that cross on a short pier are filled once, at the closest spacing" {
+  expect levels([0, 400, 200, 600], [150, 300, 100]) == [0, 100, 200, 300, 400, 500, 600]
+}
+
+test "end zones that meet, or nearly do, don't double a bar" {
+  expect levels([0, 200, 200, 400], [100, 300, 100]) == [0, 100, 200, 300, 400]
+  expect levels([0, 200, 231, 431], [100, 300, 100]) == [0, 86, 172, 258, 344, 431]
+  expect levels([0, 200, 232, 432], [100, 300, 100]) == [0, 100, 200, 232, 332, 432]
+}
+
+test "a boundary past the end is dropped, and the zones before it are kept" {
+  expect levels([0, 100, 900, 500], [50, 200, 300]) == [0, 50, 100, 300, 500]
+}
+
+type Spot = Int where -2000 <= it <= 2000
+type Roomy = Int where 32 <= it <= 400
+
+test "a pier of any height is filled, wherever its boundaries fall" (
+  zones: List<(Roomy, Spot)>,
+  last: Roomy,
+  extra: u16,
+) {
+  height = 16 + Int(extra)
+  var boundaries: List<Int> = [0], spacings = List<Length>()
+  for (spacing, end) in zones {
+    spacings.push(spacing)
+    boundaries.push(if end < 0 { height + end } else { end })
+  }
+
+  spacings.push(last)
+  boundaries.push(height)
+  expect levels(boundaries, spacings).last() == height
+}
