@@ -1,0 +1,46 @@
+// The shape of a bar: straight legs, with a bend between each leg and the next, all in one plane.
+import ./units { Length }
+
+// A bend's angle is positive to the left and negative to the right. Its allowance is what it adds
+// to the cut length. That's usually negative, since legs are measured to the outside of the bends.
+pub data Bend { angle: Angle, allowance: Int }
+pub type Angle = Int where -180 <= it <= 180
+
+pub data Shape { diameter: Length, legs: List<Int>, bends: List<Bend> }
+  where legs.size == bends.size + 1
+
+pub spec fn developed_length(shape: Shape) -> Int {
+  shape.legs.sum() + shape.bends.sum(bend => bend.allowance)
+}
+
+// The length of straight steel that bends into this shape.
+pub fn Shape.cut_length(self) -> Int {
+  claim result == developed_length(self)
+
+  @legs.sum() + @bends.sum(bend => bend.allowance)
+}
+
+// The same bar, described from its other end.
+pub fn Shape.backward(self) -> Shape {
+  Shape { diameter: @diameter, legs: @legs.reversed(), bends: mirrored(@bends.reversed()) }
+}
+
+// The same bar, turned over.
+pub fn Shape.flipped(self) -> Shape { Shape { ..self, bends: mirrored(@bends) } }
+
+fn mirrored(bends: [Bend]) -> List<Bend> { bends.map(bend => Bend { ..bend, angle: -bend.angle }) }
+
+// Whether one bar can be laid exactly on the other, either way round.
+pub spec fn is_same_bar(a: Shape, b: Shape) -> Bool {
+  a.diameter == b.diameter
+    and ((a.legs == b.legs and bends_match(a.bends, b.bends))
+      or (a.legs == b.legs.reversed() and bends_match(a.bends, b.bends.reversed())))
+}
+
+// Whether the bends are the same, with all of them to the same side or all to the opposite one.
+spec fn bends_match(a: [Bend], b: [Bend]) -> Bool {
+  a.size == b.size
+    and (every i in 0..a.size { a[i].allowance == b[i].allowance })
+    and ((every i in 0..a.size { a[i].angle == b[i].angle })
+      or (every i in 0..a.size { a[i].angle == -b[i].angle }))
+}
