@@ -1,0 +1,87 @@
+fn spans(pairs: [(Int, Int)]) -> List<Span> { pairs.map(((start, end)) => Span { start, end }) }
+
+fn usual_job(length: Int, blocked: [(Int, Int)] = []) -> Job {
+  Job { length, stock: 12_000, overlap: 1000, blocked: spans(blocked) }
+}
+
+test "a bar as long as the stock isn't divided" {
+  expect divide(usual_job(12_000, [(0, 12_000)])) == spans([(0, 12_000)])
+}
+
+test "a long bar uses whole lengths of stock first" {
+  expect divide(usual_job(23_000)) == spans([(0, 12_000), (11_000, 23_000)])
+  expect divide(usual_job(30_000)) == spans([(0, 12_000), (11_000, 23_000), (22_000, 30_000)])
+}
+
+test "the last piece is a stub only if it has to be" {
+  expect divide(usual_job(12_001)) == spans([(0, 11_001), (10_001, 12_001)])
+  expect divide(usual_job(12_001, [(0, 11_000)])) == spans([(0, 12_000), (11_000, 12_001)])
+}
+
+test "an overlap moves back to the edge of a blocked span" {
+  expect divide(usual_job(20_000, [(11_500, 15_000)])) == spans([(0, 11_500), (10_500, 20_000)])
+}
+
+test "an overlap doesn't cross a blocked line" {
+  expect divide(usual_job(20_000, [(11_500, 11_500)])) == spans([(0, 11_500), (10_500, 20_000)])
+}
+
+test "an early overlap gives way when the latest one would crowd the next" {
+  expect divide(usual_job(23_500, [(12_500, 23_500)]))
+    == spans([(0, 11_500), (10_500, 12_500), (11_500, 23_500)])
+}
+
+test "there's no division if an overlap would be a millimetre short" {
+  expect divide(usual_job(20_000, [(0, 10_000), (11_000, 20_000)])) is not none
+  expect divide(usual_job(20_000, [(0, 10_000), (10_999, 20_000)])) is none
+}
+
+// Tries every place for the next overlap, given the fewest pieces that finish the bar from each
+// later place.
+fn fewest_pieces(job: Job) -> Int? {
+  var from = List<Int?>.filled(job.length, none)
+  for start in reverse 0..job.length {
+    if job.length - start <= job.stock {
+      from[start] = 1
+      continue
+    }
+
+    for joint in start + 1..job.length {
+      end = joint + job.overlap
+      if end - start > job.stock or end >= job.length { continue }
+      if start > 0 and joint < start + job.overlap { continue }
+      if job.blocked.any(span => span.start < end and joint < span.end) { continue }
+      rest = from[joint] else continue
+      from[start] = min(rest + 1, from[start] else rest + 1)
+    }
+  }
+
+  from[0]
+}
+
+test "every small bar gets the fewest pieces, and is given up only if nothing works" {
+  for length in 1..=16 {
+    for (stock, overlap) in [(7, 1), (7, 2), (7, 3), (5, 3), (3, 3), (2, 3)] {
+      for start in -1..=length {
+        for end in start..=start + 6 {
+          job = Job { length, stock, overlap, blocked: spans([(start, end), (5, 5)]) }
+          expect divide(job).map(pieces => pieces.size) == fewest_pieces(job)
+        }
+      }
+    }
+  }
+}
+
+type Small = Int where 1 <= it <= 12
+type Spot = Int where -5 <= it <= 90
+
+test "so does a bar with many blocked spans" (
+  extra: Spot,
+  reach: Small,
+  overlap: Small,
+  gaps: List<(Spot, Small)>,
+) {
+  blocked = gaps.map(((start, size)) => Span { start, end: start + size - 1 })
+  job = Job { length: 6 + extra, stock: overlap + 2 * reach, overlap, blocked }
+  expect divide(job).map(pieces => pieces.size) == fewest_pieces(job)
+}
