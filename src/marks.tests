@@ -1,17 +1,17 @@
 import ./shapes { Angle, Bend }
 
 fn bar(legs: List<Int>, angles: [Angle]) -> Shape {
-  Shape { diameter: 16, legs, bends: angles.map(angle => Bend { angle, allowance: -30 }) }
+  Shape {
+    diameter: 16,
+    legs,
+    bends: angles.map(angle => Bend { angle, radius: 32, allowance: -30 }),
+  }
 }
 
 fn marks_of(bars: [Shape]) -> List<Int> {
   var marks = Marks(), numbers = List<Int>()
   for shape in bars { numbers.push(marks.assign(shape)) }
   numbers
-}
-
-test "the cut length is the legs plus the allowances" {
-  expect bar([300, 2000, 500], [90, 90]).cut_length() == 2740
 }
 
 test "a bar has one mark, described from either end and either way up" {

@@ -3,7 +3,7 @@ import ./units { Length }
 
 // A bend's angle is positive to the left and negative to the right. Its allowance is what it adds
 // to the cut length. That's usually negative, since legs are measured to the outside of the bends.
-pub data Bend { angle: Angle, allowance: Int }
+pub data Bend { angle: Angle, radius: Length, allowance: Int }
 pub type Angle = Int where -180 <= it <= 180
 
 pub data Shape { diameter: Length, legs: List<Int>, bends: List<Bend> }
@@ -18,6 +18,31 @@ pub fn Shape.cut_length(self) -> Int {
   claim result == developed_length(self)
 
   @legs.sum() + @bends.sum(bend => bend.allowance)
+}
+
+// Returns how far along the steel a leg starts.
+pub fn Shape.leg_start(self, leg: Size) -> Int {
+  require leg < @legs.size
+
+  @legs[..leg].sum() + @bends[..leg].sum(bend => bend.allowance)
+}
+
+// Returns the part of this bar between two distances along its steel, neither of them in a bend.
+pub fn Shape.part(self, start: Int, end: Int) -> Shape {
+  claim result.diameter == @diameter and developed_length(result) == end - start
+
+  var legs = List<Int>(), bends = List<Bend>(), leg_start = start
+  for i, bend in @bends {
+    corner = @leg_start(i) + @legs[i]
+    if start < corner < end {
+      legs.push(corner - leg_start)
+      bends.push(bend)
+      leg_start = corner + bend.allowance
+    }
+  }
+
+  legs.push(end - leg_start)
+  Shape { diameter: @diameter, legs, bends }
 }
 
 // The same bar, described from its other end.
@@ -40,7 +65,9 @@ pub spec fn is_same_bar(a: Shape, b: Shape) -> Bool {
 // Whether the bends are the same, with all of them to the same side or all to the opposite one.
 spec fn bends_match(a: [Bend], b: [Bend]) -> Bool {
   a.size == b.size
-    and (every i in 0..a.size { a[i].allowance == b[i].allowance })
+    and (every i in 0..a.size {
+      a[i].radius == b[i].radius and a[i].allowance == b[i].allowance
+    })
     and ((every i in 0..a.size { a[i].angle == b[i].angle })
       or (every i in 0..a.size { a[i].angle == -b[i].angle }))
 }
