@@ -82,8 +82,16 @@ pub fn Section.optional(self, keyword: Str) -> Block? {
   found.pop()
 }
 
-pub fn Section.one(self, keyword: Str) -> Block {
-  @optional(keyword) else fail Mistake { line: @line, message: "'{keyword}' is missing" }
+pub fn Section.one(self, keyword: Str) -> Block { @optional(keyword) else fail @missing(keyword) }
+
+pub fn Section.one_or_more(self, keyword: Str) -> List<Block> {
+  found = @all([keyword])
+  if found.is_empty() { fail @missing(keyword) }
+  found
+}
+
+fn Section.missing(self, keyword: Str) -> Mistake {
+  Mistake { line: @line, message: "'{keyword}' is missing" }
 }
 
 // Reads one of this line's words as a number in a range.

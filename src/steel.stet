@@ -12,8 +12,6 @@ pub data Steel {
 
 pub data BarSize { diameter: Length, overlap: Length, bends: List<Bend> }
 
-pub const keywords: List<Text> = ["stock", "stagger", "round", "diameter"]
-
 pub fn read(file: Section) -> Steel {
   var sizes = Map<Length, BarSize>()
   for block in file.all(["diameter"]) {

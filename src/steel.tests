@@ -1,7 +1,7 @@
 import ./outline
 
 fn steel_of(text: Str) -> Steel {
-  read(outline.read(text).section(keywords.map(word => word[..])))
+  read(outline.read(text).section(["stock", "stagger", "round", "diameter"]))
 }
 
 fn mistake_in(text: Str) -> Text {
