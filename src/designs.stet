@@ -1,8 +1,8 @@
 // A design: the rules for the bars of any pier, whatever its height and taper.
 import ./outline { Block, Section }
-import ./piers { Face }
+import ./piers { Face, Pier }
 import ./steel { Steel }
-import ./units { Length }
+import ./units { Length, Span }
 import ./zones { Chain, Offset, read_chain, read_offset }
 
 pub data Design { name: Text, rules: List<Rule> }
@@ -14,6 +14,14 @@ pub data Rule {
   hooks: Hooks,
   no_overlaps: List<Band>,  // the design's and the rule's own
   layout: Layout,
+}
+
+// If a short pier turns a forbidden zone upside down, it still covers what's between its two ends.
+pub fn Rule.forbidden_levels(self, pier: Pier) -> List<Span> {
+  @no_overlaps.map(band => {
+    (bottom, top) = (band.bottom.along(pier.height), band.top.along(pier.height))
+    Span { start: min(bottom, top), end: max(bottom, top) }
+  })
 }
 
 pub type Layout = horizontal(Horizontal) | vertical(Vertical)

@@ -1,8 +1,6 @@
 // Divides a long bar into overlapping pieces. Distances here run along the steel from the bar's
 // start, as if it were straightened out.
-import ./units { Length }
-
-pub data Span { start: Int, end: Int }
+import ./units { Length, Span }
 
 // An overlap may touch a blocked span, but may not reach into it or cross it.
 pub data Job { length: Int, stock: Length, overlap: Length, blocked: List<Span> }

@@ -1,5 +1,5 @@
 // The shape of a bar: straight legs, with a bend between each leg and the next, all in one plane.
-import ./units { Length }
+import ./units { Length, Span }
 
 // A bend's angle is positive to the left and negative to the right. Its allowance is what it adds
 // to the cut length. That's usually negative, since legs are measured to the outside of the bends.
@@ -25,6 +25,16 @@ pub fn Shape.leg_start(self, leg: Size) -> Int {
   require leg < @legs.size
 
   @legs[..leg].sum() + @bends[..leg].sum(bend => bend.allowance)
+}
+
+// Returns the stretch of steel that's in a leg and clear of the bends at its ends.
+pub fn Shape.straight_part(self, leg: Size) -> Span {
+  require leg < @legs.size
+
+  curve_before = if leg > 0 { @bends[leg - 1].radius + @diameter } else { 0 }
+  curve_after = if leg < @bends.size { @bends[leg].radius + @diameter } else { 0 }
+  start = @leg_start(leg)
+  Span { start: start + curve_before, end: start + @legs[leg] - curve_after }
 }
 
 // Returns the part of this bar between two distances along its steel, neither of them in a bend.

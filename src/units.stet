@@ -4,3 +4,6 @@
 pub const max_length = 1_000_000
 
 pub type Length = Int where 1 <= it <= max_length
+
+// A stretch of a bar, or of the height of a pier.
+pub data Span { start: Int, end: Int }

@@ -1,0 +1,128 @@
+// A bar in its place in a pier, before it's divided, and what both kinds of bar have in common.
+import ./designs { Hook, Hooks }
+import ./piers { Face, Pier }
+import ./shapes { Bend, Shape }
+import ./spacing { Position }
+import ./steel { BarSize }
+import ./units { Length, Span }
+import ./zones { Chain, Offset }
+
+// A rule can't be built in this pier.
+pub data Misfit { reason: Text }
+
+pub data Bar {
+  place: Place,
+  shape: Shape,
+  runs: List<Run>,
+  forbidden: List<Span>,  // along the steel, where the design allows no overlap
+  is_on_boundary: Bool,
+}
+
+pub type Place = horizontal(level: Int)
+
+// A leg that lies along a face. Only these can hold an overlap, and hooks can't. `datum` is the
+// distance along the steel of the point that the bars of a row have in line with each other.
+pub data Run { leg: Size, face: Face, datum: Int }
+
+// Bars that lie side by side, in order.
+pub data Row { bars: List<Bar> }
+
+// All the bars of one rule in one pier.
+pub data Placed { rows: List<Row>, has_merged_zones: Bool }
+
+// A place that a chain of zones has given to a bar.
+pub data Station { at: Position, size: BarSize, is_on_boundary: Bool }
+
+// `boundaries` is where the chain's boundaries fall in this pier.
+pub fn stations(chain: Chain, boundaries: [Position]) -> List<Station> {
+  positions = spacing.place(
+    boundaries,
+    chain.zones.map(zone => zone.spacing),
+    chain.thickest(),
+  ) catch _ {
+    fail Misfit { reason: "its zones leave no room for its bars" }
+  }
+
+  positions.map(at => Station {
+    at,
+    size: size_at(at, chain, boundaries),
+    is_on_boundary: boundaries.has(at),
+  })
+}
+
+// A bar that's in two zones, as one on a boundary is, has the thicker of their diameters.
+fn size_at(at: Position, chain: Chain, boundaries: [Position]) -> BarSize {
+  var sizes = List<BarSize>()
+  for i, zone in chain.zones {
+    (start, end) = (boundaries[i], boundaries[i + 1])
+    if start.bottom <= at.bottom <= end.bottom or start.top <= at.top <= end.top {
+      sizes.push(zone.size)
+    }
+  }
+
+  sizes.max_by(size => size.diameter) else panic("a chain's zones leave no gaps")
+}
+
+pub fn has_merged_zones(chain: Chain, boundaries: [Position]) -> Bool {
+  for i in 0..boundaries.size {
+    if spacing.is_squeezed_out(boundaries, i, chain.thickest()) { return true }
+  }
+
+  false
+}
+
+// Bars may go past an end of the pier, into its footing or its cap, only by a distance that's
+// measured from that end. "base+8000" on a shorter pier would put them in the air.
+pub fn level_in(pier: Pier, offset: Offset) -> Int {
+  level = offset.along(pier.height)
+  if (level < 0 and offset.anchor != :start) or (level > pier.height and offset.anchor != :end) {
+    fail Misfit { reason: "it reaches level {level}, outside the pier" }
+  }
+
+  level
+}
+
+pub fn face_width(pier: Pier, face: Face, level: Int) -> Length {
+  pier.face_width(face, level)
+    else fail Misfit { reason: "the pier's taper can't be carried on to level {level}" }
+}
+
+pub fn round_down(length: Int, step: Length) -> Int { length.floor_div(step) * step }
+
+// Bends a bar with these legs along the faces, square corners between them, and its hooks.
+pub fn bend_bar(size: BarSize, face_legs: [Int], hooks: Hooks) -> Shape {
+  var legs = copy face_legs, bends = List<Bend>()
+  for _ in 1..legs.size { bends.push(bend_of(size, 90)) }
+  if hooks.start is some(hook) {
+    legs.insert(0, hook.length)
+    bends.insert(0, bend_of(size, hook.angle))
+  }
+
+  if hooks.end is some(hook) {
+    legs.push(hook.length)
+    bends.push(bend_of(size, hook.angle))
+  }
+
+  shape = Shape { diameter: size.diameter, legs, bends }
+  for leg, length in shape.legs {
+    straight = shape.straight_part(leg)
+    if straight.end <= straight.start {
+      fail Misfit {
+        reason: "a leg of {length} mm is too short for a {size.diameter} mm bar and its bends",
+      }
+    }
+  }
+
+  shape
+}
+
+fn bend_of(size: BarSize, angle: Int) -> Bend {
+  size.bend(angle) else fail Misfit {
+    reason: "diameter {size.diameter} has no allowance for a bend of {angle.abs()}",
+  }
+}
+
+// The index of the first leg that isn't a hook.
+pub fn first_face_leg(hooks: Hooks) -> Size {
+  if hooks.start is none { 0 } else { 1 }
+}

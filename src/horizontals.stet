@@ -1,0 +1,49 @@
+// Places the bars that run round a pier: links, U bars, corner bars and straight bars on one face.
+import ./bars { Bar, Placed, Row, Run, Station }
+import ./designs { Horizontal, Rule }
+import ./piers { Pier }
+import ./spacing { Position }
+import ./units { Length, Span }
+
+pub fn place(rule: Rule, layout: Horizontal, pier: Pier, rounding: Length) -> Placed {
+  offsets = layout.chain.boundaries
+  for end in [offsets[0], offsets[offsets.size - 1]] { _ = bars.level_in(pier, end) }
+  boundaries = offsets
+    .map(offset => offset.along(pier.height))
+    .map(level => Position { bottom: level, top: level })
+
+  row = Row {
+    bars: bars.stations(layout.chain, boundaries)
+      .map(station => bar_at(station, rule, layout, pier, rounding)),
+  }
+
+  Placed { rows: [row], has_merged_zones: bars.has_merged_zones(layout.chain, boundaries) }
+}
+
+fn bar_at(station: Station, rule: Rule, layout: Horizontal, pier: Pier, rounding: Length) -> Bar {
+  level = station.at.bottom
+  legs = layout.faces.map(face => {
+    inside_cover = bars.face_width(pier, face, level) - 2 * pier.inset(face.next(), rule.cover)
+    bars.round_down(inside_cover, rounding)
+  })
+
+  shape = bars.bend_bar(station.size, legs, rule.hooks)
+  var runs = List<Run>()
+  for i, face in layout.faces {
+    // The pier tapers about its axis, so the middles of the legs are above one another.
+    leg = bars.first_face_leg(rule.hooks) + i
+    runs.push(Run { leg, face, datum: shape.leg_start(leg) + legs[i] / 2 })
+  }
+
+  // A bar is in a forbidden zone if any of its thickness is.
+  radius = shape.diameter.ceil_div(2)
+  is_forbidden =
+    rule.forbidden_levels(pier).any(zone => zone.start - radius < level < zone.end + radius)
+  Bar {
+    place: :horizontal(level),
+    shape,
+    runs,
+    forbidden: if is_forbidden { [Span { start: 0, end: shape.cut_length() }] } else { [] },
+    is_on_boundary: station.is_on_boundary,
+  }
+}

@@ -1,0 +1,70 @@
+import ./bars { Misfit }
+import ./project
+import ./samples { project_text, square_pier }
+
+const tapered = "height 1000 base 3000 x 2000 top 2800 x 1900"
+
+fn bars_of(design: Str, size: Str = square_pier, rounding: Length = 1) -> List<Bar> {
+  file = project.read(project_text(design, size))
+  rule = file.designs["D"].rules[0]
+  :horizontal(layout) = rule.layout else panic("these tests have horizontal rules")
+  place(rule, layout, file.piers["P1"], rounding).rows[0].bars
+}
+
+fn misfit(design: Str, size: Str = square_pier) -> Text {
+  _ = bars_of(design, size) catch Misfit(e) { return e.reason }
+  "none"
+}
+
+const links = """
+  horizontal links
+    cover 50
+    faces front right back left
+      from base
+      16 at 500 to top
+    start-hook 135 160 in
+    end-hook 135 200 in
+  """
+
+test "links shrink with the taper" {
+  expect bars_of(links, tapered).map(bar => bar.shape.legs) == [
+    [160, 2900, 1900, 2900, 1900, 200],
+    [160, 2800, 1850, 2800, 1850, 200],
+    [160, 2700, 1800, 2700, 1800, 200],
+  ]
+  expect bars_of(links, tapered)[0].shape.cut_length() == 9960 - 3 * 30 + 2 * 10
+}
+
+test "legs along faces are rounded down, so they keep their cover, and hooks aren't" {
+  expect bars_of(links, tapered, 100)[1].shape.legs == [160, 2800, 1800, 2800, 1800, 200]
+}
+
+test "the one bar on a boundary has the thicker diameter" {
+  rule = "horizontal h\n cover 50\n faces front\n  from base\n  16 at 200 to base+200\n  32 at 200 to base+400\n  16 at 200 to base+600"
+  expect bars_of(rule).map(bar => bar.shape.diameter) == [16, 32, 32, 16]
+}
+
+test "a bar is in a forbidden zone if any of its thickness is" {
+  (zone, expected) = each(
+    ("base+507 to top", [false, true, true]),
+    ("base+508 to top", [false, false, true]),
+    ("base+600 to top-600", [false, true, false]),
+  )
+  expect bars_of("no-overlaps {zone}\n{links}", tapered).map(bar => not bar.forbidden.is_empty())
+    == expected
+}
+
+test "a rule that doesn't fit the pier is refused" {
+  expect misfit(links.replace("to top", "to base+10001"))
+    == "it reaches level 10001, outside the pier"
+  expect misfit(links.replace("to top", "to top+500")) == "none"
+  expect misfit(
+    links.replace("from base", "from top+20000").replace("to top", "to top+21000"),
+    tapered,
+  ) == "the pier's taper can't be carried on to level 21000"
+  expect misfit(links.replace("at 500", "at 15")) == "its zones leave no room for its bars"
+  expect misfit(links.replace("135 160", "180 160"))
+    == "diameter 16 has no allowance for a bend of 180"
+  expect misfit(links.replace("cover 50", "cover 952"))
+    == "a leg of 96 mm is too short for a 16 mm bar and its bends"
+}
