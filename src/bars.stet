@@ -1,4 +1,5 @@
 // A bar in its place in a pier, before it's divided, and what both kinds of bar have in common.
+import ./axes { Axis }
 import ./designs { Hook, Hooks }
 import ./piers { Face, Pier }
 import ./shapes { Bend, Shape }
@@ -18,14 +19,30 @@ pub data Bar {
   is_on_boundary: Bool,
 }
 
-pub type Place = horizontal(level: Int)
+pub type Place = horizontal(level: Int) | vertical(Upright)
+
+// `from_edge` is from the left edge of the face to the bar's centre.
+pub data Upright { face: Face, from_edge: Position, axis: Axis }
+
+// Whether both bars are vertical, and their steel would be in the same place at some level.
+pub fn Bar.runs_into(self, other: Bar) -> Bool {
+  @place is :vertical(this)
+    and other.place is :vertical(that)
+    and this.axis.comes_within(that.axis, @shape.diameter + other.shape.diameter)
+}
 
 // A leg that lies along a face. Only these can hold an overlap, and hooks can't. `datum` is the
 // distance along the steel of the point that the bars of a row have in line with each other.
 pub data Run { leg: Size, face: Face, datum: Int }
 
-// Bars that lie side by side, in order.
-pub data Row { bars: List<Bar> }
+// Bars that lie side by side, in order. In a ring, the last is beside the first.
+pub data Row { bars: List<Bar>, is_ring: Bool = false }
+
+// Returns the indexes of a bar's neighbours that come before it in the row.
+pub fn Row.neighbours_before(self, index: Size) -> List<Size> {
+  if index == 0 { return [] }
+  if @is_ring and index == @bars.size - 1 { [index - 1, 0] } else { [index - 1] }
+}
 
 // All the bars of one rule in one pier.
 pub data Placed { rows: List<Row>, has_merged_zones: Bool }

@@ -1,0 +1,50 @@
+// The centre line of a vertical bar, in space.
+import ./units { Span }
+
+// A point in plan, from the pier's axis. It's in half millimetres, since a width may be odd.
+pub data Point { x: Int, y: Int }
+
+pub data Axis { levels: Span, bottom: Point, top: Point } where levels.start < levels.end
+
+fn Axis.rise(self) -> Int { @levels.end - @levels.start }
+
+// The true length, rounded down to a millimetre.
+pub fn Axis.length(self) -> Int {
+  ((2 * @rise()).pow(2) + (@top.x - @bottom.x).pow(2) + (@top.y - @bottom.y).pow(2)).isqrt() / 2
+}
+
+// Returns distances along the axis, from its bottom, that take in all that's between two levels.
+pub fn Axis.stretch_between(self, levels: Span) -> Span {
+  Span {
+    start: ((levels.start - @levels.start) * @length()).floor_div(@rise()),
+    end: ((levels.end - @levels.start) * @length()).ceil_div(@rise()),
+  }
+}
+
+// Whether the two come closer in plan than `half_millimetres`, anywhere that they're side by side.
+pub fn Axis.comes_within(self, other: Axis, half_millimetres: Int) -> Bool {
+  low = max(@levels.start, other.levels.start)
+  high = min(@levels.end, other.levels.end)
+  if high <= low { return false }
+
+  // What separates them changes linearly with the level, so find where it's least.
+  (x, y) = @offset_to(other, low)
+  (top_x, top_y) = @offset_to(other, high)
+  (dx, dy) = (top_x - x, top_y - y)
+  drift = dx * dx + dy * dy
+  share = if drift == 0.0 { 0.0 } else { (-(x * dx + y * dy) / drift).clamp(0.0, 1.0) }
+  (x + share * dx).powi(2) + (y + share * dy).powi(2) < F64(half_millimetres).powi(2)
+}
+
+fn Axis.offset_to(self, other: Axis, level: Int) -> (F64, F64) {
+  (here, there) = (@plan_at(level), other.plan_at(level))
+  (there.0 - here.0, there.1 - here.1)
+}
+
+fn Axis.plan_at(self, level: Int) -> (F64, F64) {
+  share = F64(level - @levels.start) / F64(@rise())
+  (
+    F64(@bottom.x) + share * F64(@top.x - @bottom.x),
+    F64(@bottom.y) + share * F64(@top.y - @bottom.y),
+  )
+}

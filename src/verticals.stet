@@ -1,0 +1,154 @@
+// Places the bars that run up a pier. On a tapered face they fan out, so each has its own length.
+import ./axes { Axis, Point }
+import ./bars { Bar, Misfit, Placed, Row, Run, Station, Upright }
+import ./designs { Rule, Vertical }
+import ./piers { Face, Pier }
+import ./spacing { Position }
+import ./units { Length, Span }
+import ./zones { Chain }
+
+// The box whose edges are a rule's four corner bars. Zones across a face are measured in it.
+data Cage { pier: Pier, levels: Span, insets: List<Int>, widths: List<Position> }
+
+fn Cage.new(rule: Rule, layout: Vertical, pier: Pier) -> Cage {
+  levels = Span {
+    start: bars.level_in(pier, layout.levels.bottom),
+    end: bars.level_in(pier, layout.levels.top),
+  }
+
+  if levels.end <= levels.start { fail Misfit { reason: "its levels meet or cross" } }
+
+  // All of a rule's bars are centred where its thickest has its cover, so that corners line up.
+  thickest =
+    layout.chains.values().map(chain => chain.thickest()).max() else panic("a rule has a face")
+  insets = Face.all.map(face => pier.inset(face.next(), rule.cover + thickest.ceil_div(2)))
+  widths = Face.all.map(face => Position {
+    bottom: bars.face_width(pier, face, levels.start) - 2 * insets[Int(face)],
+    top: bars.face_width(pier, face, levels.end) - 2 * insets[Int(face)],
+  })
+
+  if widths.any(width => min(width.bottom, width.top) < thickest) {
+    fail Misfit { reason: "its cover leaves no room for its bars" }
+  }
+
+  Cage { pier, levels, insets, widths }
+}
+
+fn Cage.width(self, face: Face) -> Position { @widths[Int(face)] }
+
+fn Cage.boundaries(self, face: Face, chain: Chain) -> List<Position> {
+  width = @width(face)
+  boundaries = chain.boundaries.map(offset => Position {
+    bottom: offset.along(width.bottom),
+    top: offset.along(width.top),
+  })
+
+  (first, last) = (boundaries[0], boundaries[boundaries.size - 1])
+  if min(first.bottom, first.top) < 0 or last.bottom > width.bottom or last.top > width.top {
+    fail Misfit { reason: "its zones go past a corner of the {face.name} face" }
+  }
+
+  boundaries
+}
+
+fn Cage.axis(self, face: Face, at: Position) -> Axis {
+  (width, depth) = (@width(face), @width(face.next()))
+  Axis {
+    levels: @levels,
+    bottom: point_on(face, 2 * at.bottom - width.bottom, depth.bottom),
+    top: point_on(face, 2 * at.top - width.top, depth.top),
+  }
+}
+
+// `along` is from the middle of the face, and `out` is from the middle of the pier.
+fn point_on(face: Face, along: Int, out: Int) -> Point {
+  match face {
+    :front => Point { x: along, y: -out }
+    :right => Point { x: out, y: along }
+    :back => Point { x: -along, y: out }
+    :left => Point { x: -out, y: -along }
+  }
+}
+
+pub fn place(rule: Rule, layout: Vertical, pier: Pier, rounding: Length) -> Placed {
+  cage = Cage(rule, layout, pier)
+  var stations = Map<Face, List<Station>>(), has_merged_zones = false
+  for face, chain in layout.chains {
+    boundaries = cage.boundaries(face, chain)
+    stations[face] = bars.stations(chain, boundaries)
+    if bars.has_merged_zones(chain, boundaries) { has_merged_zones = true }
+  }
+
+  share_corners(edit stations, cage)
+
+  var rows = List<Row>()
+  for faces in adjoining(layout.chains.keys()) {
+    var row = Row { bars: [], is_ring: faces.size == 4 }
+    for face in faces {
+      for station in stations[face] { row.bars.push(bar_at(station, face, rule, cage, rounding)) }
+    }
+
+    for i, bar in row.bars {
+      if row.neighbours_before(i).any(other => bar.runs_into(row.bars[other])) {
+        fail Misfit { reason: "its bars run into each other near a corner" }
+      }
+    }
+
+    rows.push(row)
+  }
+
+  Placed { rows, has_merged_zones }
+}
+
+// Where two faces both put a bar in their corner, only the second keeps it, at the thicker size.
+fn share_corners(edit stations: Map<Face, List<Station>>, cage: Cage) {
+  for face in Face.all {
+    last = stations.get(face)?.last() else continue
+    first = stations.get(face.next())?.first() else continue
+    if last.at != cage.width(face) or first.at != Position { bottom: 0, top: 0 } { continue }
+
+    if last.size.diameter > first.size.diameter { stations[face.next()][0].size = last.size }
+    _ = stations[face].pop()
+  }
+}
+
+// Groups the faces that meet at corners, each group in order round the pier.
+fn adjoining(faces: [Face]) -> List<List<Face>> {
+  if faces.size == 4 { return [copy Face.all] }
+
+  Face.all.filter(face => faces.has(face) and not faces.has(face.previous())).map(first => {
+    var group: List<Face> = [first], next = first.next()
+    while faces.has(next) {
+      group.push(next)
+      next = next.next()
+    }
+
+    group
+  })
+}
+
+fn bar_at(station: Station, face: Face, rule: Rule, cage: Cage, rounding: Length) -> Bar {
+  axis = cage.axis(face, station.at)
+  shape = bars.bend_bar(station.size, [bars.round_down(axis.length(), rounding)], rule.hooks)
+  leg = bars.first_face_leg(rule.hooks)
+  datum = shape.leg_start(leg)
+
+  // Widening the zones to round figures gives bars that lean almost alike the same pieces.
+  forbidden = rule.forbidden_levels(cage.pier).map(levels => {
+    along = axis.stretch_between(levels)
+    Span {
+      start: datum + bars.round_down(along.start, rounding),
+      end: datum + along.end.round_up(rounding),
+    }
+  })
+
+  inset = cage.insets[Int(face)]
+  from_edge = Position { bottom: inset + station.at.bottom, top: inset + station.at.top }
+  Bar {
+    place: :vertical(Upright { face, from_edge, axis }),
+    shape,
+    runs: [Run { leg, face, datum }],
+    forbidden,
+    is_on_boundary: station.is_on_boundary,
+  }
+}

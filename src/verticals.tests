@@ -1,0 +1,71 @@
+import ./project
+import ./samples { project_text, square_pier }
+
+// With a cover of 84, the centre of a 32 mm bar is 100 from the surface.
+fn rows_of(faces: Str, size: Str = square_pier, levels: Str = "base to top") -> List<Row> {
+  file = project.read(project_text("vertical v\n cover 84\n levels {levels}\n{faces}", size))
+  rule = file.designs["D"].rules[0]
+  :vertical(layout) = rule.layout else panic("these tests have vertical rules")
+  place(rule, layout, file.piers["P1"], 1).rows
+}
+
+fn faces(names: Str, zone: Str = "32 at 900 to end", from: Str = "start") -> Text {
+  " faces {names}\n  from {from}\n  {zone}\n"
+}
+
+fn described(row: Row) -> Text {
+  row.bars
+    .map(bar => {
+      :vertical(upright) = bar.place else panic("these tests have vertical bars")
+      "{upright.face.name} {upright.from_edge.bottom}/{upright.from_edge.top} d{bar.shape.diameter}"
+    })
+    .join(", ")
+}
+
+fn misfit(rule: Str, size: Str = square_pier, levels: Str = "base to top") -> Text {
+  _ = rows_of(rule, size, levels) catch Misfit(e) { return e.reason }
+  "none"
+}
+
+test "a ring has one bar in each corner" {
+  [ring] = rows_of(faces("front right back left")) else panic("four faces make one row")
+  expect ring.is_ring and ring.bars.size == 8
+  expect described(ring).starts_with("front 100/100 d32, front 1000/1000 d32, right 100/100 d32")
+}
+
+test "a corner bar has the thicker diameter of its two faces" {
+  expect rows_of(faces("left") + faces("front", "16 at 900 to end")).map(row => described(row)) == [
+    "left 100/100 d32, left 1000/1000 d32, front 100/100 d32, front 1000/1000 d16, front 1900/1900 d16",
+  ]
+}
+
+test "opposite faces are separate rows" {
+  expect rows_of(faces("front back")).map(row => (row.bars.size, row.is_ring))
+    == [(3, false), (3, false)]
+}
+
+test "bars fan out on a tapered face, and are cut to their true lengths" {
+  [row] = rows_of(
+    faces("front", "32 at 4000 to end"),
+    "height 4000 base 8000 x 2000 top 2000 x 2000",
+  ) else panic("one face makes one row")
+  expect described(row) == "front 125/125 d32, front 4000/1000 d32, front 7875/1875 d32"
+  expect row.bars.map(bar => bar.shape.cut_length()) == [5000, 4000, 5000]
+}
+
+test "a forbidden zone is measured along a leaning bar, after its hook" {
+  rule = faces("front") + " no-overlaps base+400 to base+801\n start-hook 90 600 out"
+  bar = rows_of(rule, "height 4000 base 8000 x 2000 top 2000 x 2000")[0].bars[0]
+  expect bar.forbidden == [Span { start: 510 + 500, end: 510 + 1002 }]
+}
+
+test "a rule that doesn't fit the pier is refused" {
+  expect misfit(faces("front"), levels: "base+5000 to top-5000") == "its levels meet or cross"
+  expect misfit(faces("front"), "height 9000 base 2000 x 2000 top 2000 x 231")
+    == "its cover leaves no room for its bars"
+  expect misfit(faces("front", "32 at 900 to start+1801"))
+    == "its zones go past a corner of the front face"
+  expect misfit(faces("front") + faces("right", from: "start+31"))
+    == "its bars run into each other near a corner"
+  expect misfit(faces("front") + faces("right", from: "start+32")) == "none"
+}
