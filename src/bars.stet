@@ -19,16 +19,40 @@ pub data Bar {
   is_on_boundary: Bool,
 }
 
-pub type Place = horizontal(level: Int) | vertical(Upright)
+pub type Place = horizontal(level: Int, cover: Length) | vertical(Upright)
 
 // `from_edge` is from the left edge of the face to the bar's centre.
 pub data Upright { face: Face, from_edge: Position, axis: Axis }
 
-// Whether both bars are vertical, and their steel would be in the same place at some level.
+// As in "level 2500", or "front 82", or "front 600/550" for a bar whose bottom and top differ.
+pub fn Place.text(self) -> Text {
+  match self {
+    :horizontal(level, _) => "level {level}"
+    :vertical(upright) => {
+      Position { bottom, top } = upright.from_edge
+      if bottom == top {
+        "{upright.face.name} {bottom}"
+      } else {
+        "{upright.face.name} {bottom}/{top}"
+      }
+    }
+  }
+}
+
+// Whether two bars run the same way, with their steel in the same place somewhere.
 pub fn Bar.runs_into(self, other: Bar) -> Bool {
-  @place is :vertical(this)
-    and other.place is :vertical(that)
-    and this.axis.comes_within(that.axis, @shape.diameter + other.shape.diameter)
+  (thickness, other_thickness) = (@shape.diameter, other.shape.diameter)
+  match (@place, other.place) {
+    (:vertical(this), :vertical(that)) =>
+      this.axis.comes_within(that.axis, thickness + other_thickness)
+    (:horizontal(level, cover), :horizontal(other_level, other_cover)) => {
+      2 * (level - other_level).abs() < thickness + other_thickness
+        and cover < other_cover + other_thickness
+        and other_cover < cover + thickness
+        and @runs.any(run => other.runs.any(other_run => run.face == other_run.face))
+    }
+    else => false
+  }
 }
 
 // A leg that lies along a face. Only these can hold an overlap, and hooks can't. `datum` is the

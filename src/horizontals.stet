@@ -40,7 +40,7 @@ fn bar_at(station: Station, rule: Rule, layout: Horizontal, pier: Pier, rounding
   is_forbidden =
     rule.forbidden_levels(pier).any(zone => zone.start - radius < level < zone.end + radius)
   Bar {
-    place: :horizontal(level),
+    place: :horizontal(level, rule.cover),
     shape,
     runs,
     forbidden: if is_forbidden { [Span { start: 0, end: shape.cut_length() }] } else { [] },
