@@ -14,6 +14,7 @@ pub data Misfit { reason: Text }
 pub data Bar {
   place: Place,
   shape: Shape,
+  overlap: Length,  // the length of any overlap in it
   runs: List<Run>,
   forbidden: List<Span>,  // along the steel, where the design allows no overlap
   is_on_boundary: Bool,
@@ -57,7 +58,7 @@ pub fn Bar.runs_into(self, other: Bar) -> Bool {
 
 // A leg that lies along a face. Only these can hold an overlap, and hooks can't. `datum` is the
 // distance along the steel of the point that the bars of a row have in line with each other.
-pub data Run { leg: Size, face: Face, datum: Int }
+pub data Run { face: Face, straight: Span, datum: Int }
 
 // Bars that lie side by side, in order. In a ring, the last is beside the first.
 pub data Row { bars: List<Bar>, is_ring: Bool = false }

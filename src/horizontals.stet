@@ -32,7 +32,11 @@ fn bar_at(station: Station, rule: Rule, layout: Horizontal, pier: Pier, rounding
   for i, face in layout.faces {
     // The pier tapers about its axis, so the middles of the legs are above one another.
     leg = bars.first_face_leg(rule.hooks) + i
-    runs.push(Run { leg, face, datum: shape.leg_start(leg) + legs[i] / 2 })
+    runs.push(Run {
+      face,
+      straight: shape.straight_part(leg),
+      datum: shape.leg_start(leg) + legs[i] / 2,
+    })
   }
 
   // A bar is in a forbidden zone if any of its thickness is.
@@ -42,6 +46,7 @@ fn bar_at(station: Station, rule: Rule, layout: Horizontal, pier: Pier, rounding
   Bar {
     place: :horizontal(level, rule.cover),
     shape,
+    overlap: station.size.overlap,
     runs,
     forbidden: if is_forbidden { [Span { start: 0, end: shape.cut_length() }] } else { [] },
     is_on_boundary: station.is_on_boundary,

@@ -147,7 +147,8 @@ fn bar_at(station: Station, face: Face, rule: Rule, cage: Cage, rounding: Length
   Bar {
     place: :vertical(Upright { face, from_edge, axis }),
     shape,
-    runs: [Run { leg, face, datum }],
+    overlap: station.size.overlap,
+    runs: [Run { face, straight: shape.straight_part(leg), datum }],
     forbidden,
     is_on_boundary: station.is_on_boundary,
   }

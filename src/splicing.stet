@@ -1,0 +1,147 @@
+// Cuts placed bars into pieces, and staggers their overlaps.
+import ./bars { Bar, Row }
+import ./dividing { Job, divide }
+import ./shapes { Shape, developed_length }
+import ./steel { Steel }
+import ./units { Length, Span }
+
+// `run` is an index into the bar's runs, and `span` is measured from that run's datum.
+pub data Overlap { run: Size, span: Span }
+
+// Overlap i joins pieces i and i + 1.
+pub data Spliced { pieces: List<Shape>, overlaps: List<Overlap> }
+
+pub type Outcome = spliced(Spliced) | unresolved(Obstacle)
+
+pub table Obstacle | text: Str {
+  no_room          | "no room for its overlaps, clear of forbidden zones and bends, within the stock length"
+  neighbour        | "no room to stagger its overlaps from those of the bar beside it"
+}
+
+pub fn Outcome.overlaps(self) -> List<Overlap> {
+  if self is :spliced(spliced) { spliced.overlaps } else { [] }
+}
+
+spec fn are_staggered(these: [Overlap], those: [Overlap], stagger: Int) -> Bool {
+  every this in these {
+    every that in those {
+      this.run != that.run
+        or this.span.end + stagger <= that.span.start
+        or that.span.end + stagger <= this.span.start
+    }
+  }
+}
+
+// Whether an overlap has its full length, and is on a straight leg and out of forbidden zones.
+spec fn is_sound(overlap: Overlap, bar: Bar) -> Bool {
+  run = bar.runs.get(overlap.run) else return false
+  (start, end) = (run.datum + overlap.span.start, run.datum + overlap.span.end)
+  end - start == bar.overlap
+    and run.straight.start <= start
+    and end <= run.straight.end
+    and every zone in bar.forbidden { end <= zone.start or zone.end <= start }
+}
+
+spec fn is_buildable(spliced: Spliced, bar: Bar, stock: Length) -> Bool {
+  spliced.pieces.size == spliced.overlaps.size + 1
+    and (every piece in spliced.pieces { developed_length(piece) <= stock })
+    and (every overlap in spliced.overlaps { is_sound(overlap, bar) })
+    // The pieces have all the steel of the bar and of its overlaps, and no more.
+    and spliced.pieces.sum(piece => developed_length(piece))
+      == developed_length(bar.shape) + spliced.overlaps.size * bar.overlap
+}
+
+// Settles the bars in order, each around the overlaps that its neighbours already have.
+pub fn splice_row(row: Row, steel: Steel) -> List<Outcome> {
+  claim result.size == row.bars.size
+  claim every i, outcome in result {
+    if outcome is :spliced(spliced) { is_buildable(spliced, row.bars[i], steel.stock) }
+  }
+
+  claim every i in 1..result.size {
+    are_staggered(result[i].overlaps(), result[i - 1].overlaps(), steel.stagger)
+  }
+
+  claim if row.is_ring and result.size > 1 {
+    are_staggered(result[result.size - 1].overlaps(), result[0].overlaps(), steel.stagger)
+  }
+
+  var outcomes = List<Outcome>()
+  for i, bar in row.bars {
+    invariant outcomes.size == i
+    invariant every j in 1..i {
+      are_staggered(outcomes[j].overlaps(), outcomes[j - 1].overlaps(), steel.stagger)
+    }
+
+    invariant if row.is_ring and i > 1 and i == row.bars.size {
+      are_staggered(outcomes[i - 1].overlaps(), outcomes[0].overlaps(), steel.stagger)
+    }
+
+    beside = row.neighbours_before(i).flat_map(neighbour => outcomes[neighbour].overlaps())
+    outcomes.push(
+      if splice(bar, beside, steel) is some(spliced) {
+        :spliced(spliced)
+      } else {
+        :unresolved(if splice(bar, [], steel) is none { :no_room } else { :neighbour })
+      }
+    )
+  }
+
+  outcomes
+}
+
+fn splice(bar: Bar, beside: [Overlap], steel: Steel) -> Spliced? {
+  claim if result is some(spliced) {
+    is_buildable(spliced, bar, steel.stock)
+      and are_staggered(spliced.overlaps, beside, steel.stagger)
+  }
+
+  taken = beside.map(overlap => {
+    datum = bar.runs[overlap.run].datum
+    Span {
+      start: datum + overlap.span.start - steel.stagger,
+      end: datum + overlap.span.end + steel.stagger,
+    }
+  })
+
+  spans = try divide(Job {
+    length: bar.shape.cut_length(),
+    stock: steel.stock,
+    overlap: bar.overlap,
+    blocked: bar.forbidden + taken + bends_and_hooks(bar),
+  })
+
+  var spliced = Spliced { pieces: [bar.shape.part(spans[0].start, spans[0].end)], overlaps: [] }
+  for i in 1..spans.size {
+    invariant spliced.overlaps.size == i - 1 and spliced.pieces.size == i
+    invariant every piece in spliced.pieces { developed_length(piece) <= steel.stock }
+    invariant every overlap in spliced.overlaps { is_sound(overlap, bar) }
+    invariant are_staggered(spliced.overlaps, beside, steel.stagger)
+    invariant spliced.pieces.sum(piece => developed_length(piece))
+      == spans[i - 1].end + (i - 1) * bar.overlap
+
+    spliced.overlaps.push(overlap_at(bar, spans[i].start, spans[i - 1].end))
+    spliced.pieces.push(bar.shape.part(spans[i].start, spans[i].end))
+  }
+
+  spliced
+}
+
+// Returns all of the steel that isn't in the straight part of a run.
+fn bends_and_hooks(bar: Bar) -> List<Span> {
+  var spans = List<Span>(), start = 0
+  for run in bar.runs {
+    spans.push(Span { start, end: run.straight.start })
+    start = run.straight.end
+  }
+
+  spans.push(Span { start, end: bar.shape.cut_length() })
+  spans
+}
+
+fn overlap_at(bar: Bar, start: Int, end: Int) -> Overlap {
+  run = bar.runs.find_where(run => run.straight.start <= start and end <= run.straight.end)
+    else panic("all that's outside the runs was blocked")
+  datum = bar.runs[run].datum
+  Overlap { run, span: Span { start: start - datum, end: end - datum } }
+}

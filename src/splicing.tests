@@ -1,0 +1,66 @@
+import ./placing
+import ./project
+import ./samples { project_text }
+
+const tall = "height 20000 base 2000 x 2000 top 2000 x 2000"
+const wide = "height 200 base 4300 x 3100 top 4300 x 3100"
+
+fn outcomes_of(design: Str, size: Str) -> List<Outcome> {
+  file = project.read(project_text(design, size))
+  splice_row(placing.place(file.designs["D"], file.piers["P1"], 1)[0].rows[0], file.steel)
+}
+
+// Describes each bar by the legs of its pieces.
+fn pieces_of(design: Str, size: Str) -> List<Text> {
+  outcomes_of(design, size).map(outcome => match outcome {
+    :spliced(spliced) => spliced.pieces.map(piece => "{piece.legs}").join(" ")
+    :unresolved(obstacle) => obstacle.name
+  })
+}
+
+const three_bars =
+  "vertical v\n cover 84\n levels base to top\n faces front\n  from start\n  32 at 900 to end"
+
+const links = """
+  horizontal links
+    cover 50
+    faces front right back left
+      from base
+      16 at 100 to top
+    start-hook 135 160 in
+    end-hook 135 160 in
+  """
+
+test "overlaps alternate between two levels" {
+  expect pieces_of(three_bars, tall) == ["[12000] [9500]", "[10000] [11500]", "[12000] [9500]"]
+}
+
+test "a bar takes an extra piece if that's the only way to stagger it" {
+  expect pieces_of("no-overlaps base+8000 to base+10500\n{three_bars}", tall)[..2]
+    == ["[12000] [9500]", "[8000] [12000] [3000]"]
+}
+
+test "a bar with no room for an overlap is unresolved, and says why" {
+  expect pieces_of("no-overlaps base to base+10501\n{three_bars}", tall)
+    == ["no_room", "no_room", "no_room"]
+  expect pieces_of("no-overlaps base to base+10500\n{three_bars}", tall)
+    == ["[12000] [9500]", "neighbour", "[12000] [9500]"]
+}
+
+test "the last bar of an odd ring is staggered from the first as well" {
+  ring = "{three_bars}\n faces right back left\n  from start\n  32 at 1800 to end"
+  starts = outcomes_of(ring, tall).map(outcome => outcome.overlaps()[0].span.start)
+  expect starts == [10_500, 8500, 10_500, 8500, 6500]
+}
+
+test "a link's overlap stays clear of its corners" {
+  // The first overlap would have crossed the third corner, so it stops where that bend starts.
+  expect pieces_of(links, wide)[..2]
+    == ["[160, 4200, 3000, 4152] [848, 3000, 160]", "[160, 4200, 3000, 2852] [2148, 3000, 160]"]
+}
+
+test "a long link in a forbidden zone is unresolved, and a short one needs no overlap" {
+  expect pieces_of("no-overlaps base to top\n{links}", wide).all(pieces => pieces == "no_room")
+  expect pieces_of("no-overlaps base to top\n{links}", tall)[0]
+    == "[160, 1900, 1900, 1900, 1900, 160]"
+}
