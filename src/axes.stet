@@ -21,6 +21,11 @@ pub fn Axis.stretch_between(self, levels: Span) -> Span {
   }
 }
 
+// Returns the level that's a distance along the axis from its bottom, rounded down.
+pub fn Axis.level_at(self, distance: Int) -> Int {
+  @levels.start + (distance * @rise()).floor_div(@length())
+}
+
 // Whether the two come closer in plan than `half_millimetres`, anywhere that they're side by side.
 pub fn Axis.comes_within(self, other: Axis, half_millimetres: Int) -> Bool {
   low = max(@levels.start, other.levels.start)

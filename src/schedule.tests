@@ -1,0 +1,41 @@
+import ./samples { project_text }
+
+fn batches_of(text: Str) -> List<List<(Int, Int)>> {
+  schedule = compile(project.read(text))
+  schedule.piers.map(pier => pier.batches(schedule.marks).map(batch => (batch.mark, batch.count)))
+}
+
+fn corner_bars(name: Str, faces: Str) -> Text {
+  "horizontal {name}\n cover 50\n faces {faces}\n  from base\n  16 at 500 to top"
+}
+
+const three_bars =
+  "vertical v\n cover 84\n levels base to top\n faces front\n  from start\n  32 at 900 to end"
+
+const tall = "height 20000 base 2000 x 2000 top 2000 x 2000"
+
+test "bars of two rules share a mark when one is the other backward" {
+  design = "{corner_bars("a", "front right")}\n{corner_bars("b", "left back")}"
+  size = "height 1000 base 3000 x 2000 top 3000 x 2000"
+  expect batches_of(project_text(design, size)) == [[(1, 6)]]
+
+  mirrored = "{corner_bars("a", "front right")}\n{corner_bars("b", "left front").replace("from base", "from base+100").replace("to top", "to top-100")}"
+  expect batches_of(project_text(mirrored, size)) == [[(1, 6)]]
+}
+
+test "a mark means the same piece in every pier" {
+  text = "{project_text(three_bars, tall)}\npier P2 D height 9500 base 2000 x 2000 top 2000 x 2000"
+  expect batches_of(text) == [[(1, 2), (2, 2), (3, 1), (4, 1)], [(2, 3)]]
+}
+
+test "an unresolved bar keeps its number, and has no pieces" {
+  text = project_text("no-overlaps base to base+10500\n{three_bars}", tall)
+  pier = compile(project.read(text)).piers[0]
+  expect pier.bars.map(bar => bar.supply) == [
+    :pieces([1, 2], 1500, [:level(10_500)]),
+    :unresolved(:neighbour),
+    :pieces([1, 2], 1500, [:level(10_500)]),
+  ]
+  expect pier.unresolved_count() == 1
+  expect batches_of(text) == [[(1, 2), (2, 2)]]
+}
