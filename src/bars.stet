@@ -63,10 +63,15 @@ pub data Run { face: Face, straight: Span, datum: Int }
 // Bars that lie side by side, in order. In a ring, the last is beside the first.
 pub data Row { bars: List<Bar>, is_ring: Bool = false }
 
-// Returns the indexes of a bar's neighbours that come before it in the row.
-pub fn Row.neighbours_before(self, index: Size) -> List<Size> {
-  if index == 0 { return [] }
-  if @is_ring and index == @bars.size - 1 { [index - 1, 0] } else { [index - 1] }
+// Returns the indexes of the bars on either side of one.
+pub fn Row.neighbours(self, index: Size) -> List<Size> {
+  require index < @bars.size
+
+  last = @bars.size - 1
+  var indexes = List<Size>()
+  if index > 0 { indexes.push(index - 1) } else if @is_ring and last > 0 { indexes.push(last) }
+  if index < last { indexes.push(index + 1) } else if @is_ring and last > 0 { indexes.push(0) }
+  indexes
 }
 
 // All the bars of one rule in one pier.

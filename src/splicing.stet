@@ -51,43 +51,46 @@ spec fn is_buildable(spliced: Spliced, bar: Bar, stock: Length) -> Bool {
       == developed_length(bar.shape) + spliced.overlaps.size * bar.overlap
 }
 
-// Settles the bars in order, each around the overlaps that its neighbours already have.
+// Whether each bar is buildable or unresolved, and staggered from those on either side of it.
+spec fn is_sound_row(outcomes: [Outcome], row: Row, steel: Steel) -> Bool {
+  last = outcomes.size - 1
+  outcomes.size == row.bars.size
+    and (every i, outcome in outcomes {
+      if outcome is :spliced(spliced) { is_buildable(spliced, row.bars[i], steel.stock) }
+    })
+    and (every i in 0..last {
+      are_staggered(outcomes[i].overlaps(), outcomes[i + 1].overlaps(), steel.stagger)
+    })
+    and if row.is_ring and last > 0 {
+      are_staggered(outcomes[last].overlaps(), outcomes[0].overlaps(), steel.stagger)
+    }
+}
+
+// Every second bar takes the overlaps that suit it, and then the bars between fit around those on
+// both sides. Going straight along the row would let a bar take the only place that the next can
+// use, when that one leans a little differently or has a longer overlap.
 pub fn splice_row(row: Row, steel: Steel) -> List<Outcome> {
-  claim result.size == row.bars.size
-  claim every i, outcome in result {
-    if outcome is :spliced(spliced) { is_buildable(spliced, row.bars[i], steel.stock) }
-  }
+  claim is_sound_row(result, row, steel)
 
-  claim every i in 1..result.size {
-    are_staggered(result[i].overlaps(), result[i - 1].overlaps(), steel.stagger)
-  }
+  // A bar that hasn't had its turn has no overlaps for others to avoid.
+  var outcomes = List.filled(row.bars.size, Outcome.unresolved(:no_room))
+  for first in 0..2 {
+    invariant is_sound_row(outcomes, row, steel)
 
-  claim if row.is_ring and result.size > 1 {
-    are_staggered(result[result.size - 1].overlaps(), result[0].overlaps(), steel.stagger)
-  }
+    for i in first..row.bars.size by 2 {
+      invariant is_sound_row(outcomes, row, steel)
 
-  var outcomes = List<Outcome>()
-  for i, bar in row.bars {
-    invariant outcomes.size == i
-    invariant every j in 1..i {
-      are_staggered(outcomes[j].overlaps(), outcomes[j - 1].overlaps(), steel.stagger)
+      beside = row.neighbours(i).flat_map(neighbour => outcomes[neighbour].overlaps())
+      outcomes[i] = settle(row.bars[i], beside, steel)
     }
-
-    invariant if row.is_ring and i > 1 and i == row.bars.size {
-      are_staggered(outcomes[i - 1].overlaps(), outcomes[0].overlaps(), steel.stagger)
-    }
-
-    beside = row.neighbours_before(i).flat_map(neighbour => outcomes[neighbour].overlaps())
-    outcomes.push(
-      if splice(bar, beside, steel) is some(spliced) {
-        :spliced(spliced)
-      } else {
-        :unresolved(if splice(bar, [], steel) is none { :no_room } else { :neighbour })
-      }
-    )
   }
 
   outcomes
+}
+
+fn settle(bar: Bar, beside: [Overlap], steel: Steel) -> Outcome {
+  if splice(bar, beside, steel) is some(spliced) { return :spliced(spliced) }
+  :unresolved(if splice(bar, [], steel) is none { :no_room } else { :neighbour })
 }
 
 fn splice(bar: Bar, beside: [Overlap], steel: Steel) -> Spliced? {

@@ -50,7 +50,7 @@ test "a bar with no room for an overlap is unresolved, and says why" {
 test "the last bar of an odd ring is staggered from the first as well" {
   ring = "{three_bars}\n faces right back left\n  from start\n  32 at 1800 to end"
   starts = outcomes_of(ring, tall).map(outcome => outcome.overlaps()[0].span.start)
-  expect starts == [10_500, 8500, 10_500, 8500, 6500]
+  expect starts == [10_500, 8500, 10_500, 6500, 8500]
 }
 
 test "a link's overlap stays clear of its corners" {
@@ -63,4 +63,21 @@ test "a long link in a forbidden zone is unresolved, and a short one needs no ov
   expect pieces_of("no-overlaps base to top\n{links}", wide).all(pieces => pieces == "no_room")
   expect pieces_of("no-overlaps base to top\n{links}", tall)[0]
     == "[160, 1900, 1900, 1900, 1900, 160]"
+}
+
+test "fanned bars are resolved in a window that only holds two levels of overlaps" {
+  zones = "no-overlaps base to base+7000\nno-overlaps base+11000 to top"
+  fan = three_bars.replace("900", "400")
+  expect outcomes_of("{zones}\n{fan}", "height 18000 base 4000 x 2000 top 2000 x 2000")
+    .all(outcome => outcome is :spliced(_))
+}
+
+test "so are bars of two diameters" {
+  zones = "no-overlaps base to base+7500\nno-overlaps base+11000 to top"
+  mixed = three_bars.replace(
+    "32 at 900 to end",
+    "32 at 450 to start+450\n  16 at 300 to end-450\n  32 at 450 to end",
+  )
+  expect outcomes_of("{zones}\n{mixed}", "height 18000 base 2000 x 2000 top 2000 x 2000")
+    .all(outcome => outcome is :spliced(_))
 }

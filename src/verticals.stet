@@ -89,7 +89,7 @@ pub fn place(rule: Rule, layout: Vertical, pier: Pier, rounding: Length) -> Plac
     }
 
     for i, bar in row.bars {
-      if row.neighbours_before(i).any(other => bar.runs_into(row.bars[other])) {
+      if row.neighbours(i).any(other => bar.runs_into(row.bars[other])) {
         fail Misfit { reason: "its bars run into each other near a corner" }
       }
     }
