@@ -82,11 +82,7 @@ pub data Station { at: Position, size: BarSize, is_on_boundary: Bool }
 
 // `boundaries` is where the chain's boundaries fall in this pier.
 pub fn stations(chain: Chain, boundaries: [Position]) -> List<Station> {
-  positions = spacing.place(
-    boundaries,
-    chain.zones.map(zone => zone.spacing),
-    chain.thickest(),
-  ) catch _ {
+  positions = spacing.place(boundaries, chain.spacings(), chain.thickest()) catch _ {
     fail Misfit { reason: "its zones leave no room for its bars" }
   }
 
@@ -112,7 +108,7 @@ fn size_at(at: Position, chain: Chain, boundaries: [Position]) -> BarSize {
 
 pub fn has_merged_zones(chain: Chain, boundaries: [Position]) -> Bool {
   for i in 0..boundaries.size {
-    if spacing.is_squeezed_out(boundaries, i, chain.thickest()) { return true }
+    if spacing.is_squeezed_out(boundaries, chain.spacings(), chain.thickest(), i) { return true }
   }
 
   false

@@ -84,29 +84,37 @@ fn fill(start: Position, end: Position, spacing: Length, thickness: Length) -> L
   bars
 }
 
-// Whether `to` is far enough past `from` for a bar on each, with a bar's thickness between them.
-fn leaves_room(from: Position, to: Position, thickness: Length) -> Bool {
-  min(to.bottom - from.bottom, to.top - from.top) >= 2 * thickness
+// Whether `to` is far enough past `from` for a bar on each, with a bar's thickness between them,
+// and for the narrower end to hold all the bars that the wider end may need.
+fn leaves_room(from: Position, to: Position, spacing: Length, thickness: Length) -> Bool {
+  (bottom, top) = (to.bottom - from.bottom, to.top - from.top)
+  min(bottom, top) >= thickness * max(2, max(bottom, top).ceil_div(spacing))
 }
 
 // On a short pier or a narrow face, a boundary that's measured from one end can meet or pass one
 // that's measured from the other. Such a boundary is dropped, and the zones on its two sides are
 // filled as one. The ends of the chain always stay.
-pub fn is_squeezed_out(boundaries: [Position], index: Size, thickness: Length) -> Bool {
-  require index < boundaries.size
-  claim result
-    == (0 < index < boundaries.size - 1
-      and not ((every i in 0..index {
-        is_at_least(2 * thickness, boundaries[i], boundaries[index])
-      })
-        and (every i in index + 1..boundaries.size {
-          is_at_least(2 * thickness, boundaries[index], boundaries[i])
-        })))
+pub fn is_squeezed_out(
+  boundaries: [Position],
+  spacings: [Length],
+  thickness: Length,
+  index: Size,
+) -> Bool {
+  require boundaries.size == spacings.size + 1, index < boundaries.size
+  claim if index == 0 or index == spacings.size {
+    not result
+  } else if not result {
+    (every i in 0..index { is_at_least(2 * thickness, boundaries[i], boundaries[index]) })
+      and every i in index + 1..boundaries.size {
+        is_at_least(2 * thickness, boundaries[index], boundaries[i])
+      }
+  }
 
-  if index == 0 or index == boundaries.size - 1 { return false }
+  if index == 0 or index == spacings.size { return false }
+  closest = spacings.min() else panic("there are zones on both sides")
   for i, other in boundaries {
-    if i < index and not leaves_room(other, boundaries[index], thickness) { return true }
-    if i > index and not leaves_room(boundaries[index], other, thickness) { return true }
+    if i < index and not leaves_room(other, boundaries[index], closest, thickness) { return true }
+    if i > index and not leaves_room(boundaries[index], other, closest, thickness) { return true }
   }
 
   false
@@ -146,7 +154,7 @@ pub fn place(boundaries: [Position], spacings: [Length], thickness: Length) -> L
     invariant from > 0 or bars.size == 1
     invariant keeps_to(bars, boundaries, spacings)
 
-    if is_squeezed_out(boundaries, to, thickness) { continue }
+    if is_squeezed_out(boundaries, spacings, thickness, to) { continue }
     closest = spacings[from..to].min() else panic("a zone ends at this boundary")
 
     // The bar on the zone's first boundary is already there.

@@ -42,6 +42,17 @@ test "a boundary past the end is dropped, and the zones before it are kept" {
   expect levels([0, 100, 900, 500], [50, 200, 300]) == [0, 50, 100, 300, 500]
 }
 
+test "a zone that a taper narrows too far for its bars is merged" {
+  boundaries = [
+    level(0),
+    level(400),
+    Position { bottom: 1200, top: 440 },
+    Position { bottom: 1600, top: 840 },
+  ]
+  expect place(boundaries, [200, 200, 200], 16).map(bar => bar.top)
+    == [0, 105, 210, 315, 420, 525, 630, 735, 840]
+}
+
 type Spot = Int where -2000 <= it <= 2000
 type Roomy = Int where 32 <= it <= 400
 

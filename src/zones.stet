@@ -34,6 +34,8 @@ pub data Zone { size: BarSize, spacing: Length }
 pub data Chain { boundaries: List<Offset>, zones: List<Zone> }
   where not zones.is_empty() and boundaries.size == zones.size + 1
 
+pub fn Chain.spacings(self) -> List<Length> { @zones.map(zone => zone.spacing) }
+
 pub fn Chain.thickest(self) -> Length {
   @zones.map(zone => zone.size.diameter).max() else panic("a chain has a zone")
 }
