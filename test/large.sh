@@ -1,0 +1,55 @@
+#!/bin/sh
+# Runs the built program, $PROGRAM, on a long viaduct and on a pier of the largest size allowed.
+set -eu
+
+design() {
+  cat <<'END'
+stock 12000
+stagger 450
+diameter 16 overlap 800
+  bend 90 radius 32 allowance -33
+  bend 135 radius 32 allowance -2
+diameter 32 overlap 1600
+  bend 90 radius 112 allowance -87
+design D
+  no-overlaps base-1200 to base
+  vertical main
+    cover 66
+    levels base-1200 to top+900
+    start-hook 90 600 out
+    faces front right back left
+      from start
+      32 at 150 to end
+  horizontal links
+    cover 50
+    start-hook 135 160 in
+    end-hook 135 160 in
+    faces front right back left
+      from base+50
+      16 at 100 to base+2500
+      16 at 200 to top-50
+END
+}
+
+# Checks that the lists in the file out cover this many piers, and that no piece exceeds the stock.
+check_lists() {
+  [ "$(grep -c '^Bending list' out)" = "$1" ]
+  awk '/^Bending list/ { inside = 1; getline; next } /^$/ { inside = 0 }
+       inside && $4 > 12000 { print "too long: " $0; exit 1 }' out
+}
+
+{
+  design
+  for n in $(seq 500); do
+    echo "pier P$n D height $((5000 + n * 110)) base $((4000 + n * 5)) x $((2500 + n * 3)) top 4000 x 2500"
+  done
+} > viaduct
+"$PROGRAM" viaduct > out
+check_lists 500
+
+{
+  design
+  echo "pier P D height 1000000 base 1000000 x 1000000 top 1000000 x 1000000"
+} > largest
+"$PROGRAM" largest > out
+check_lists 1
