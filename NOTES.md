@@ -20,3 +20,33 @@ SPEC.md is a brief, so these were decided without the owner.
    its neighbours'. If that can't be done, the bar is reported as unresolved.
 5. Identical shapes have one mark, even when described backward, and different shapes never do.
 6. The lists order exactly the steel that was placed, cut to its legs plus its bend allowances.
+
+## Other rules that a user would notice
+- A zone has a bar on each boundary, and the fewest equal gaps between them. Spacing is between
+  centres: vertically for horizontal bars, and on the level for vertical ones, whose wider end counts.
+- A bar on a boundary or in a corner has the thicker of the two diameters. A shared corner bar is
+  listed with the face that starts there.
+- A boundary is dropped if it passes another, comes within two diameters of one, or leaves a zone
+  too narrow at one end for its bars. The pier's heading then has a note.
+- A chain that ends where it starts is one bar.
+- If a bar on one rule's boundary would run into a parallel bar of another rule, the file is refused.
+  Put the zones or faces in one rule, or give the rules different covers.
+- A rule that doesn't fit a pier is refused, and never skipped: its ends cross, its bars would run
+  into each other, or a leg is too short for its bends. Bars go past the base or the top only by a
+  distance that's measured from that end.
+- Cover is measured square to a sloping face. All of a vertical rule's bars are centred where its
+  thickest has that cover.
+- Vertical bars are straight, follow the taper past the ends of the pier, and are cut to their true
+  lengths. A hook's angle is as written, whatever the bar's lean.
+- A horizontal bar has square corners, and its hooks can only turn in. A four-faced one is closed
+  only by its hooks. Its start is at the first face listed, or with one face at the left edge.
+- Forbidden zones apply to horizontal bars too, if any of the bar's thickness is inside. One that a
+  short pier turns upside down still covers what's between its ends. On a vertical bar, a zone is
+  widened to multiples of `round`.
+- An overlap may touch a forbidden zone. It never lies in a hook, in another overlap, or within the
+  radius plus the diameter of a corner.
+- Stagger is measured along vertical bars from their bottoms, and along a face from its middle.
+- A bar has the fewest pieces, with its overlaps as late as they can be. The last piece is at least
+  two overlaps long where that takes no extra piece.
+- Every second bar is divided first, and those between fit around them. Earlier choices aren't
+  undone, so in a tight case a bar may be unresolved that could be staggered by moving others.
