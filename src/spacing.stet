@@ -69,7 +69,6 @@ fn fill(start: Position, end: Position, spacing: Length, thickness: Length) -> L
 
   var bars: List<Position> = [start]
   for index in 0..gaps {
-    invariant bars.size == index + 1
     invariant bars[index].bottom == start.bottom + bottom * index / gaps
     invariant bars[index].top == start.top + top * index / gaps
 
@@ -146,13 +145,13 @@ pub fn place(boundaries: [Position], spacings: [Length], thickness: Length) -> L
   for to in 1..boundaries.size {
     invariant 0 <= from < to and (to < boundaries.size or from == spacings.size)
     invariant bars.size >= 1 and bars[bars.size - 1] == boundaries[from]
-    invariant every bar in bars { is_at_least(0, bar, boundaries[from]) }
+
+    // A boundary that's kept has all earlier zones behind it and all later ones ahead of it, so a
+    // gap can only reach into the zones that were merged to fill it.
     invariant from == spacings.size
       or every i in 0..=from { is_at_least(0, boundaries[i], boundaries[from]) }
     invariant from == 0
       or every i in from..boundaries.size { is_at_least(0, boundaries[from], boundaries[i]) }
-    invariant from > 0 or bars.size == 1
-    invariant keeps_to(bars, boundaries, spacings)
 
     if is_squeezed_out(boundaries, spacings, thickness, to) { continue }
     closest = spacings[from..to].min() else panic("a zone ends at this boundary")

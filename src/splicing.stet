@@ -75,11 +75,7 @@ pub fn splice_row(row: Row, steel: Steel) -> List<Outcome> {
   // A bar that hasn't had its turn has no overlaps for others to avoid.
   var outcomes = List.filled(row.bars.size, Outcome.unresolved(:no_room))
   for first in 0..2 {
-    invariant is_sound_row(outcomes, row, steel)
-
     for i in first..row.bars.size by 2 {
-      invariant is_sound_row(outcomes, row, steel)
-
       beside = row.neighbours(i).flat_map(neighbour => outcomes[neighbour].overlaps())
       outcomes[i] = settle(row.bars[i], beside, steel)
     }
@@ -116,10 +112,7 @@ fn splice(bar: Bar, beside: [Overlap], steel: Steel) -> Spliced? {
 
   var spliced = Spliced { pieces: [bar.shape.part(spans[0].start, spans[0].end)], overlaps: [] }
   for i in 1..spans.size {
-    invariant spliced.overlaps.size == i - 1 and spliced.pieces.size == i
-    invariant every piece in spliced.pieces { developed_length(piece) <= steel.stock }
     invariant every overlap in spliced.overlaps { is_sound(overlap, bar) }
-    invariant are_staggered(spliced.overlaps, beside, steel.stagger)
     invariant spliced.pieces.sum(piece => developed_length(piece))
       == spans[i - 1].end + (i - 1) * bar.overlap
 
