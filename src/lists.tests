@@ -2,8 +2,8 @@
 // is worked out again from the description, and uses none of the program's.
 import random
 import ./project
-import ./samples { figures }
 import ./schedule
+import ./shapes { Bend }
 
 const stock = 12_000
 const stagger = 500
@@ -14,6 +14,22 @@ fn overlap_of(diameter: Int) -> Int {
 
 fn allowance_of(diameter: Int, angle: Int) -> Int {
   if angle.abs() == 135 { 10 } else if diameter == 16 { -30 } else { -90 }
+}
+
+// Each bend has its own radius, so that one can't be printed for another unnoticed.
+fn radius_of(diameter: Int, angle: Int) -> Int { diameter * angle.abs() / 45 }
+
+fn figures() -> Text {
+  var text = "stock {stock}\nstagger {stagger}\n"
+  for diameter in [16, 32] {
+    text.add("diameter {diameter} overlap {overlap_of(diameter)}\n")
+    for angle in [90, 135] {
+      (radius, allowance) = (radius_of(diameter, angle), allowance_of(diameter, angle))
+      text.add("  bend {angle} radius {radius} allowance {allowance}\n")
+    }
+  }
+
+  text
 }
 
 // Each chain has a zone of `end_zone` at each end, and one between them.
@@ -53,7 +69,7 @@ fn random_zones(edit rng: random.Rng, longest: Int) -> Zones {
 fn Site.text(self) -> Text {
   bands = @forbidden.map(((low, high)) => "  no-overlaps base+{low} to base+{high}").join("\n")
   """
-    {figures}
+    {figures()}
     design D
     {bands}
       vertical main
@@ -98,7 +114,39 @@ fn rows_of(output: Str, title: Str) -> List<List<Text>> {
   })
 }
 
-data Piece { diameter: Int, count: Int, cut: Int, legs: List<Int>, angles: List<Int> }
+// A bent bar or piece. An angle is negative to the right.
+data Form { diameter: Int, legs: List<Int>, angles: List<Int> }
+
+fn Form.length(self) -> Int {
+  @legs.sum() + @angles.sum(angle => allowance_of(@diameter, angle))
+}
+
+fn Form.turned_over(self) -> Form { Form { ..self, angles: @angles.map(angle => -angle) } }
+
+fn Form.backward(self) -> Form {
+  Form { ..self, legs: @legs.reversed(), angles: @angles.reversed() }.turned_over()
+}
+
+fn Form.descriptions(self) -> List<Form> {
+  [self, @turned_over(), @backward(), @backward().turned_over()]
+}
+
+// Returns what's left when a length of steel is cut off the start.
+fn Form.without_first(self, length: Int) -> Form {
+  var rest = self, to_cut = length
+  while to_cut >= rest.legs[0] {
+    to_cut -= rest.legs.remove(0) + allowance_of(@diameter, rest.angles.remove(0))
+  }
+
+  rest.legs[0] -= to_cut
+  rest
+}
+
+fn Form.between(self, start: Int, end: Int) -> Form {
+  @without_first(start).backward().without_first(@length() - end).backward()
+}
+
+data Piece { form: Form, count: Int, cut: Int, radii: Text }
 
 fn read_pieces(output: Str) -> Map<Int, Piece> {
   Map.of(rows_of(output, "Bending list"), row => {
@@ -111,10 +159,8 @@ fn read_pieces(output: Str) -> Map<Int, Piece> {
       }
     }
 
-    (
-      number(row[0]),
-      Piece { diameter: number(row[1]), count: number(row[2]), cut: number(row[3]), legs, angles },
-    )
+    form = Form { diameter: number(row[1]), legs, angles }
+    (number(row[0]), Piece { form, count: number(row[2]), cut: number(row[3]), radii: row[4] })
   })
 }
 
@@ -151,35 +197,54 @@ fn read_bar(row: [Text]) -> Printed {
   }
 }
 
-fn check_pieces(output: Str, bars: [Printed], pieces: Map<Int, Piece>) {
+fn check_pieces(bars: [Printed], pieces: Map<Int, Piece>) {
   used = bars.flat_map(bar => bar.marks)
-  expect bars.all(bar => bar.marks.all(mark => pieces[mark].diameter == bar.diameter))
-  var seen = Set<(Int, List<Int>, List<Int>)>()
+  var seen = Set<Form>()
   for mark, piece in pieces {
     expect piece.cut <= stock
-    expect piece.cut
-      == piece.legs.sum() + piece.angles.sum(angle => allowance_of(piece.diameter, angle))
+    expect piece.cut == piece.form.length()
     expect piece.count == used.count(each => each == mark)
-    expect not seen.has((piece.diameter, piece.legs, piece.angles))
-    for angles in [piece.angles, piece.angles.map(angle => -angle)] {
-      seen.add((piece.diameter, piece.legs, angles))
-      seen.add((piece.diameter, piece.legs.reversed(), angles.reversed()))
+    expect not seen.has(piece.form)
+    seen.extend(piece.form.descriptions())
+
+    radii = piece.form.angles.map(angle => "{radius_of(piece.form.diameter, angle)}")
+    expect piece.radii == match Set.of(radii).size {
+      0 => "-"
+      1 => radii[0]
+      else => radii.join("/")
     }
   }
+}
 
-  var cut_marks = List<Int>()
+fn check_cutting_list(output: Str, pieces: Map<Int, Piece>) {
+  var cut_marks = List<Int>(), totalled = List<Text>()
   for row in rows_of(output, "Cutting list") {
-    if row[1] == "total" { continue }
-    marks = row[5].words().map(word => number(word))
-    expect marks.all(
-      mark => (pieces[mark].diameter, pieces[mark].cut) == (number(row[0]), number(row[1]))
-    )
-    expect number(row[2]) == marks.sum(mark => pieces[mark].count)
-    cut_marks.extend(marks)
+    var covered = pieces.values()
+    if row[0] != "all" {
+      covered.retain(piece => piece.form.diameter == number(row[0]))
+    }
+
+    if row[1] == "total" {
+      totalled.push(row[0])
+    } else {
+      covered.retain(piece => piece.cut == number(row[1]))
+      marks = row[5].words().map(word => number(word))
+      expect marks.map(mark => pieces[mark]) == covered
+      cut_marks.extend(marks)
+    }
+
+    expect number(row[2]) == covered.sum(piece => piece.count)
+    expect number(row[3].replace(".", "")) == covered.sum(piece => piece.count * piece.cut)
+
+    // A metre of round steel weighs about 0.00617 kg times the square of its diameter.
+    weight = 6.165375583e-6
+      * F64(covered.sum(piece => piece.count * piece.cut * piece.form.diameter.pow(2)))
+    expect (F64(number(row[4].replace(".", ""))) / 10.0 - weight).abs() < 0.0501
   }
 
   expect cut_marks.sorted() == pieces.keys()
-  expect rows_of(output, "Unresolved bars").size == bars.count(bar => bar.marks.is_empty())
+  diameters = Set.of(pieces.values().map(piece => piece.form.diameter)).keys().sorted().reversed()
+  expect totalled == diameters.map(diameter => "{diameter}") + ["all"]
 }
 
 fn check_gaps(positions: [Int], start: Int, end: Int, zones: Zones) {
@@ -195,17 +260,21 @@ fn check_gaps(positions: [Int], start: Int, end: Int, zones: Zones) {
   }
 }
 
-// Lays a bar's pieces end to end. Returns where each overlap starts, and last the bar's length.
-fn lay_out(bar: Printed, pieces: Map<Int, Piece>) -> List<Int> {
+// Lays a bar's pieces along the whole bar, which each has to match. Returns where each overlap
+// starts.
+fn lay_out(bar: Printed, whole: Form, pieces: Map<Int, Piece>) -> List<Int> {
   expect bar.marks.size == bar.laps.size + 1
-  var distances = List<Int>(), start = 0
-  for mark in bar.marks {
-    start += pieces[mark].cut - overlap_of(bar.diameter)
-    distances.push(start)
+  overlap = overlap_of(bar.diameter)
+  expect bar.marks.sum(mark => pieces[mark].cut) == whole.length() + bar.laps.size * overlap
+
+  var starts: List<Int> = [0]
+  for i, mark in bar.marks {
+    end = starts[i] + pieces[mark].cut
+    expect whole.between(starts[i], end).descriptions().has(pieces[mark].form)
+    starts.push(end - overlap)
   }
 
-  distances[bar.laps.size] += overlap_of(bar.diameter)
-  distances
+  starts[1..bar.marks.size]
 }
 
 // Returns the stretches of the bar that are overlaps, measured along it from the base.
@@ -216,8 +285,9 @@ fn check_vertical(site: Site, bar: Printed, pieces: Map<Int, Piece>) -> List<(In
   length = (F64(site.height).powi(2) + sideways.powi(2) + tapers[1].powi(2)).sqrt()
 
   foot = 600 + allowance_of(bar.diameter, 90)
-  distances = lay_out(bar, pieces).map(distance => distance - foot)
-  expect F64(distances[bar.laps.size]) == length.floor()
+  leg = length.floor().to_int() else panic("it's small")
+  whole = Form { diameter: bar.diameter, legs: [600, leg], angles: [-90] }
+  distances = lay_out(bar, whole, pieces).map(distance => distance - foot)
 
   var stretches = List<(Int?, Int, Int)>()
   for i, (_, printed_level) in bar.laps {
@@ -239,8 +309,8 @@ fn check_link(site: Site, bar: Printed, pieces: Map<Int, Piece>) -> List<(Int?, 
     (base * (site.height - bar.bottom) + top * bar.bottom) / site.height - 2 * site.inset(face, 50)
   })
 
-  distances = lay_out(bar, pieces)
-  expect distances[bar.laps.size] == 2 * 170 + legs.sum() - 3 * 30
+  whole = Form { diameter: 16, legs: [160] + legs + [160], angles: [135, 90, 90, 90, 135] }
+  distances = lay_out(bar, whole, pieces)
 
   var stretches = List<(Int?, Int, Int)>()
   for i, (on_face, from_middle) in bar.laps {
@@ -270,7 +340,9 @@ fn check_site(site: Site) -> List<Printed> {
   output = write(compiled.piers[0], compiled.marks, Kind.all)
   bars = rows_of(output, "Bar list").map(row => read_bar(row))
   pieces = read_pieces(output)
-  check_pieces(output, bars, pieces)
+  check_pieces(bars, pieces)
+  check_cutting_list(output, pieces)
+  expect rows_of(output, "Unresolved bars").size == bars.count(bar => bar.marks.is_empty())
 
   links = bars.filter(bar => bar.face is none)
   check_gaps(links.map(bar => bar.bottom), 0, site.height, site.up)
@@ -310,4 +382,11 @@ test "the printed lists of random piers keep every rule" {
 test "no bar is unresolved when nothing is forbidden" (seed: u16) {
   expect check_site(Site { ..random_site(seed), forbidden: [] })
     .all(bar => not bar.marks.is_empty())
+}
+
+test "each radius is printed in the place of its bend" {
+  (corner, hook) =
+    (Bend { angle: 90, radius: 32, allowance: -30 }, Bend { angle: 135, radius: 48, allowance: 10 })
+  shape = Shape { diameter: 16, legs: [160, 900, 700, 900], bends: [hook, corner, corner] }
+  expect (radii(shape), legs_and_bends(shape)) == ("48/32/32", "160 L135 900 L90 700 L90 900")
 }
