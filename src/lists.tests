@@ -1,97 +1,21 @@
 // Compiles random piers, and inspects the printed lists as someone on site would. The geometry here
 // is worked out again from the description, and uses none of the program's.
-import random
 import ./project
 import ./schedule
 import ./shapes { Bend }
-
-const stock = 12_000
-const stagger = 500
-
-fn overlap_of(diameter: Int) -> Int {
-  if diameter == 16 { 800 } else { 1500 }
+import ./sites {
+  Chain, Rule, Site, Spot, allowance_of, face_names, overlap_of, radius_of, usual_site,
 }
 
-fn allowance_of(diameter: Int, angle: Int) -> Int {
-  if angle.abs() == 135 { 10 } else if diameter == 16 { -30 } else { -90 }
+fn Site.width(self, face: Int, level: Int) -> Int {
+  (@base[face % 2] * (@height - level) + @top[face % 2] * level) / @height
 }
 
-// Each bend has its own radius, so that one can't be printed for another unnoticed.
-fn radius_of(diameter: Int, angle: Int) -> Int { diameter * angle.abs() / 45 }
-
-fn figures() -> Text {
-  var text = "stock {stock}\nstagger {stagger}\n"
-  for diameter in [16, 32] {
-    text.add("diameter {diameter} overlap {overlap_of(diameter)}\n")
-    for angle in [90, 135] {
-      (radius, allowance) = (radius_of(diameter, angle), allowance_of(diameter, angle))
-      text.add("  bend {angle} radius {radius} allowance {allowance}\n")
-    }
-  }
-
-  text
-}
-
-// Each chain has a zone of `end_zone` at each end, and one between them.
-data Zones { end_zone: Int, spacings: [Int; 3] }
-
-data Site {
-  height: Int,
-  base: [Int; 2],
-  top: [Int; 2],
-  up: Zones,
-  across: Zones,
-  forbidden: List<(Int, Int)>,
-}
-
-fn random_site(seed: Int) -> Site {
-  var rng = random.new(u64(seed))
-  height = 2000 + rng.below(if seed % 4 == 0 { 4000 } else { 40_000 })
-  top = [1200 + rng.below(5000), 1200 + rng.below(2500)]
-  base = [top[0] - 200 + rng.below(900), top[1] - 200 + rng.below(600)]
-  var forbidden = List<(Int, Int)>()
-  for _ in 0..rng.below(4) {
-    bottom = rng.below(height)
-    forbidden.push((bottom, bottom + rng.below(9000)))
-  }
-
-  up = random_zones(edit rng, 3000)
-  Site { height, base, top, up, across: random_zones(edit rng, 900), forbidden }
-}
-
-fn random_zones(edit rng: random.Rng, longest: Int) -> Zones {
-  Zones {
-    end_zone: 100 + rng.below(longest),
-    spacings: [200 + rng.below(200), 200 + rng.below(800), 200 + rng.below(200)],
-  }
-}
-
-fn Site.text(self) -> Text {
-  bands = @forbidden.map(((low, high)) => "  no-overlaps base+{low} to base+{high}").join("\n")
-  """
-    {figures()}
-    design D
-    {bands}
-      vertical main
-        cover 84
-        levels base to top
-        start-hook 90 600 out
-        faces front right back left
-          from start
-          32 at {@across.spacings[0]} to start+{@across.end_zone}
-          16 at {@across.spacings[1]} to end-{@across.end_zone}
-          32 at {@across.spacings[2]} to end
-      horizontal links
-        cover 50
-        start-hook 135 160 in
-        end-hook 135 160 in
-        faces left back right front
-          from base
-          16 at {@up.spacings[0]} to base+{@up.end_zone}
-          16 at {@up.spacings[1]} to top-{@up.end_zone}
-          16 at {@up.spacings[2]} to top
-    pier P D height {@height} base {@base[0]} x {@base[1]} top {@top[0]} x {@top[1]}
-    """
+// Returns the lowest and highest level of each zone where a rule's bars may not overlap.
+fn Site.forbidden_to(self, rule: Rule) -> List<(Int, Int)> {
+  (@forbidden + rule.forbidden).map(((from, to)) => {
+    (min(from.on(@height), to.on(@height)), max(from.on(@height), to.on(@height)))
+  })
 }
 
 // How far in from the ends of a face a point is that's `distance` from the faces beside it.
@@ -100,11 +24,7 @@ fn Site.inset(self, face: Int, distance: Int) -> Int {
   (F64(distance) / slope.cos()).round().to_int() else panic("it's small")
 }
 
-const face_names: List<Text> = ["front", "right", "back", "left"]
-
 fn number(word: Str) -> Int { word.to_int() else panic("{word} isn't a number") }
-
-fn face_number(word: Str) -> Int { face_names.find(word) else panic("{word} isn't a face") }
 
 // Returns the cells of a printed table, without its title and its header.
 fn rows_of(output: Str, title: Str) -> List<List<Text>> {
@@ -197,7 +117,7 @@ fn read_bar(row: [Text]) -> Printed {
   }
 }
 
-fn check_pieces(bars: [Printed], pieces: Map<Int, Piece>) {
+fn check_pieces(bars: [Printed], pieces: Map<Int, Piece>, stock: Int) {
   used = bars.flat_map(bar => bar.marks)
   var seen = Set<Form>()
   for mark, piece in pieces {
@@ -247,22 +167,63 @@ fn check_cutting_list(output: Str, pieces: Map<Int, Piece>) {
   expect totalled == diameters.map(diameter => "{diameter}") + ["all"]
 }
 
-fn check_gaps(positions: [Int], start: Int, end: Int, zones: Zones) {
-  expect positions[0] == start and positions[positions.size - 1] == end
-  edges = [start, start + zones.end_zone, end - zones.end_zone, end]
+// Checks one end of a row's bars. The chain is measured on a length that begins at `origin`.
+fn check_gaps(positions: [Int], chain: Chain, origin: Int, length: Int) {
+  edges = chain.spots.map(spot => origin + spot.on(length))
+  expect positions.first() == edges.first() and positions.last() == edges.last()
   for i in 1..positions.size {
-    expect positions[i] - positions[i - 1] >= 16
-    for zone in 0..3 {
-      if max(positions[i - 1], edges[zone]) < min(positions[i], edges[zone + 1]) {
-        expect positions[i] - positions[i - 1] <= zones.spacings[zone]
+    expect positions[i] - positions[i - 1] >= thickest_of(chain)
+    for z, zone in chain.zones {
+      if max(positions[i - 1], edges[z]) < min(positions[i], edges[z + 1]) {
+        expect positions[i] - positions[i - 1] <= zone.spacing
       }
     }
   }
 }
 
+fn thickest_of(chain: Chain) -> Int {
+  chain.zones.map(zone => zone.diameter).max() else panic("a chain has a zone")
+}
+
+// Returns a whole bar with these legs along the faces.
+fn with_hooks(rule: Rule, diameter: Int, legs: [Int]) -> Form {
+  var form = Form { diameter, legs, angles: List.filled(legs.size - 1, 90) }
+  if rule.hooks[0] is some(hook) {
+    form = Form { diameter, legs: [hook.length] + form.legs, angles: [hook.angle] + form.angles }
+  }
+
+  hook = rule.hooks[1] else return form
+  Form { diameter, legs: form.legs + [hook.length], angles: form.angles + [hook.angle] }
+}
+
+// A leg along a face. `from` and `to` are the ends of its straight part, and `origin` is the point
+// that stagger is measured from. All three are distances along the steel.
+data Leg { face: Int?, from: Int, to: Int, origin: Int }
+
+// The origin of each is its start.
+fn face_legs(form: Form, rule: Rule, faces: [Int?]) -> List<Leg> {
+  curves = [0] + form.angles.map(angle => radius_of(form.diameter, angle) + form.diameter) + [0]
+  var legs = List<Leg>()
+  for i, face in faces {
+    at = if rule.hooks[0] is none { i } else { i + 1 }
+    origin =
+      form.legs[..at].sum() + form.angles[..at].sum(angle => allowance_of(form.diameter, angle))
+    legs.push(Leg {
+      face,
+      from: origin + curves[at],
+      to: origin + form.legs[at] - curves[at + 1],
+      origin,
+    })
+  }
+
+  legs
+}
+
 // Lays a bar's pieces along the whole bar, which each has to match. Returns where each overlap
 // starts.
 fn lay_out(bar: Printed, whole: Form, pieces: Map<Int, Piece>) -> List<Int> {
+  if bar.marks.is_empty() { return [] }
+
   expect bar.marks.size == bar.laps.size + 1
   overlap = overlap_of(bar.diameter)
   expect bar.marks.sum(mark => pieces[mark].cut) == whole.length() + bar.laps.size * overlap
@@ -277,60 +238,120 @@ fn lay_out(bar: Printed, whole: Form, pieces: Map<Int, Piece>) -> List<Int> {
   starts[1..bar.marks.size]
 }
 
-// Returns the stretches of the bar that are overlaps, measured along it from the base.
-fn check_vertical(site: Site, bar: Printed, pieces: Map<Int, Piece>) -> List<(Int?, Int, Int)> {
-  face = bar.face else panic("it's vertical")
-  tapers = [0, 1].map(side => F64(site.base[(face + side) % 2] - site.top[(face + side) % 2]) / 2.0)
-  sideways = F64(bar.top - bar.bottom) + tapers[0]
-  length = (F64(site.height).powi(2) + sideways.powi(2) + tapers[1].powi(2)).sqrt()
+// A bar, and how far along its steel each overlap starts. There are none if it's unresolved.
+data Laid { whole: Form, legs: List<Leg>, starts: List<Int> }
 
-  foot = 600 + allowance_of(bar.diameter, 90)
-  leg = length.floor().to_int() else panic("it's small")
-  whole = Form { diameter: bar.diameter, legs: [600, leg], angles: [-90] }
-  distances = lay_out(bar, whole, pieces).map(distance => distance - foot)
-
-  var stretches = List<(Int?, Int, Int)>()
-  for i, (_, printed_level) in bar.laps {
-    (start, end) = (distances[i], distances[i] + overlap_of(bar.diameter))
-    (low, high) =
-      (F64(start * site.height) / length.floor(), F64(end * site.height) / length.floor())
-    expect F64(printed_level) == low.floor()
-    expect site.forbidden.all(zone => high <= F64(zone.0) or F64(zone.1) <= low)
-    stretches.push((none, start, end))
-  }
-
-  stretches
+// Returns the leg that has all of an overlap in its straight part.
+fn Laid.leg_under(self, start: Int) -> Leg? {
+  @legs.first_where(leg => leg.from <= start and start + overlap_of(@whole.diameter) <= leg.to)
 }
 
-// Returns the stretches of the faces that have overlaps, measured from their middles.
-fn check_link(site: Site, bar: Printed, pieces: Map<Int, Piece>) -> List<(Int?, Int, Int)> {
-  legs = [0, 1, 2, 3].map(face => {
-    (base, top) = (site.base[face % 2], site.top[face % 2])
-    (base * (site.height - bar.bottom) + top * bar.bottom) / site.height - 2 * site.inset(face, 50)
+// Returns each overlap's face, and where it starts from its leg's origin.
+fn Laid.laps(self) -> List<(Int?, Int)> {
+  @starts.map(start => {
+    leg = @leg_under(start) else panic("the overlap at {start} isn't on a straight leg")
+    (leg.face, start - leg.origin)
+  })
+}
+
+fn check_vertical(site: Site, bar: Printed, pieces: Map<Int, Piece>) -> Laid {
+  face = bar.face else panic("it's vertical")
+  (bottom, top) = (site.levels.0.on(site.height), site.levels.1.on(site.height))
+  tapers = [face, face + 1].map(side => F64(site.width(side, bottom) - site.width(side, top)) / 2.0)
+  sideways = F64(bar.top - bar.bottom) + tapers[0]
+  rise = top - bottom
+  length = (F64(rise).powi(2) + sideways.powi(2) + tapers[1].powi(2)).sqrt().floor().to_int()
+    else panic("it's small")
+
+  whole = with_hooks(site.main, bar.diameter, [length - length % site.round])
+  laid = Laid {
+    whole,
+    legs: face_legs(whole, site.main, [none]),
+    starts: lay_out(bar, whole, pieces),
+  }
+
+  for i, (_, start) in laid.laps() {
+    low = F64(bottom) + F64(start * rise) / F64(length)
+    high = F64(bottom) + F64((start + overlap_of(bar.diameter)) * rise) / F64(length)
+    expect F64(bar.laps[i].1) == low.floor()
+    expect site.forbidden_to(site.main).all(zone => high <= F64(zone.0) or F64(zone.1) <= low)
+  }
+
+  laid
+}
+
+fn check_link(site: Site, bar: Printed, pieces: Map<Int, Piece>) -> Laid {
+  lengths = site.link_faces.map(face => {
+    length = site.width(face, bar.bottom) - 2 * site.inset(face, site.links.cover)
+    length - length % site.round
   })
 
-  whole = Form { diameter: 16, legs: [160] + legs + [160], angles: [135, 90, 90, 90, 135] }
-  distances = lay_out(bar, whole, pieces)
+  whole = with_hooks(site.links, bar.diameter, lengths)
+  var legs = face_legs(whole, site.links, site.link_faces.map(face => some(face)))
+  for i, length in lengths { legs[i].origin += length / 2 }
 
-  var stretches = List<(Int?, Int, Int)>()
-  for i, (on_face, from_middle) in bar.laps {
-    face = on_face else panic("a link's overlap is on a face")
-    from_corner = legs[face] / 2 + from_middle
-    expect distances[i] == 170 + legs[..face].sum(leg => leg - 30) + from_corner
-    expect 48 <= from_corner and from_corner + 800 <= legs[face] - 48
-    expect site.forbidden.all(zone => bar.bottom + 8 <= zone.0 or zone.1 <= bar.bottom - 8)
-    stretches.push((face, from_middle, from_middle + 800))
-  }
+  laid = Laid { whole, legs, starts: lay_out(bar, whole, pieces) }
+  expect laid.laps() == bar.laps
+  expect bar.laps.is_empty() or site.forbidden_to(site.links).all(zone => {
+    2 * (zone.0 - bar.bottom) >= bar.diameter or 2 * (bar.bottom - zone.1) >= bar.diameter
+  })
 
-  stretches
+  laid
 }
 
-fn check_stagger(row: [List<(Int?, Int, Int)>]) {
-  for i in 1..row.size {
-    for (face, start, end) in row[i] {
-      expect row[i - 1].all(
-        other => other.0 != face or other.2 + stagger <= start or end + stagger <= other.1
-      )
+fn check_stagger(site: Site, bar: Laid, beside: Laid) {
+  for (face, start) in bar.laps() {
+    expect beside.laps().all(((other_face, other_start)) => {
+      other_face != face
+        or other_start + overlap_of(beside.whole.diameter) + site.stagger <= start
+        or start + overlap_of(bar.whole.diameter) + site.stagger <= other_start
+    })
+  }
+}
+
+fn check_links(site: Site, bars: [Printed], pieces: Map<Int, Piece>) {
+  check_gaps(bars.map(bar => bar.bottom), site.up, 0, site.height)
+  laid = bars.map(bar => check_link(site, bar, pieces))
+  for i in 1..laid.size { check_stagger(site, laid[i], laid[i - 1]) }
+}
+
+// Whether a face's zones and the next face's both reach the corner between them.
+fn Site.shares_corner(self, face: Int) -> Bool {
+  @across.get(face)?.spots.last() == Spot { halves: 2 }
+    and @across.get((face + 1) % 4)?.spots.first() == Spot { halves: 0 }
+}
+
+fn check_face(site: Site, face: Int, bars: [Printed]) {
+  chain = site.across[face]
+  thickest = site.across.values().map(each => thickest_of(each)).max() else panic("it has a face")
+  inset = site.inset(face, site.main.cover + (thickest + 1) / 2)
+  [bottom, top] = [site.levels.0, site.levels.1].map(
+    level => site.width(face, level.on(site.height)) - 2 * inset
+  ) else panic("two ends")
+
+  // The bar in a shared corner is listed as the first of the next face.
+  var on_face = bars.filter(bar => bar.face == face)
+  if site.shares_corner(face) {
+    corner = bars.first_where(bar => bar.face == (face + 1) % 4) else panic("that face has bars")
+    on_face.push(Printed { ..corner, bottom: inset + bottom, top: inset + top })
+  }
+
+  check_gaps(on_face.map(bar => bar.bottom), chain, inset, bottom)
+  check_gaps(on_face.map(bar => bar.top), chain, inset, top)
+}
+
+fn check_verticals(site: Site, bars: [Printed], pieces: Map<Int, Piece>) {
+  expect Set.of(bars.filter_map(bar => bar.face)) == Set.of(site.across.keys())
+  for face, _ in site.across { check_face(site, face, bars) }
+
+  // Going round the pier, a bar is beside the next one unless there's a bare face between them.
+  ring = bars.sorted_by(bar => (bar.face else 0, bar.bottom))
+  laid = ring.map(bar => check_vertical(site, bar, pieces))
+  for i, bar in ring {
+    next = (i + 1) % ring.size
+    (face, next_face) = (bar.face else 0, ring[next].face else 0)
+    if (next > i and next_face == face) or next_face == (face + 1) % 4 {
+      check_stagger(site, laid[i], laid[next])
     }
   }
 }
@@ -340,38 +361,19 @@ fn check_site(site: Site) -> List<Printed> {
   output = write(compiled.piers[0], compiled.marks, Kind.all)
   bars = rows_of(output, "Bar list").map(row => read_bar(row))
   pieces = read_pieces(output)
-  check_pieces(bars, pieces)
+  check_pieces(bars, pieces, site.stock)
   check_cutting_list(output, pieces)
   expect rows_of(output, "Unresolved bars").size == bars.count(bar => bar.marks.is_empty())
 
-  links = bars.filter(bar => bar.face is none)
-  check_gaps(links.map(bar => bar.bottom), 0, site.height, site.up)
-  check_stagger(links.map(bar => if bar.marks.is_empty() {
-    []
-  } else {
-    check_link(site, bar, pieces)
-  }))
-
-  // The bar in a face's last corner is listed as the first of the next face.
-  for face in 0..4 {
-    inset = site.inset(face, 100)
-    on_face = bars.filter(bar => bar.face == face)
-    (base, top) = (site.base[face % 2] - inset, site.top[face % 2] - inset)
-    check_gaps(on_face.map(bar => bar.bottom) + [base], inset, base, site.across)
-    check_gaps(on_face.map(bar => bar.top) + [top], inset, top, site.across)
-  }
-
-  ring = bars
-    .filter(bar => bar.face is not none)
-    .map(bar => if bar.marks.is_empty() { [] } else { check_vertical(site, bar, pieces) })
-  check_stagger(ring + ring[..1])
+  check_links(site, bars.filter(bar => bar.face is none), pieces)
+  check_verticals(site, bars.filter(bar => bar.face is not none), pieces)
   bars
 }
 
 test "the printed lists of random piers keep every rule" {
   set_time_limit(120s)
   var bars = List<Printed>()
-  for seed in 0..200 { bars.append(check_site(random_site(seed))) }
+  for seed in 0..200 { bars.append(check_site(usual_site(seed))) }
 
   // The piers tried the hard cases, and giving up wasn't the usual answer.
   expect bars.count(bar => bar.face is none and bar.laps.size >= 1) > 1000
@@ -380,8 +382,7 @@ test "the printed lists of random piers keep every rule" {
 }
 
 test "no bar is unresolved when nothing is forbidden" (seed: u16) {
-  expect check_site(Site { ..random_site(seed), forbidden: [] })
-    .all(bar => not bar.marks.is_empty())
+  expect check_site(Site { ..usual_site(seed), forbidden: [] }).all(bar => not bar.marks.is_empty())
 }
 
 test "each radius is printed in the place of its bend" {
