@@ -4,7 +4,7 @@ import ./project
 import ./schedule
 import ./shapes { Bend }
 import ./sites {
-  Chain, Rule, Site, Spot, allowance_of, face_names, overlap_of, radius_of, usual_site,
+  Chain, Rule, Site, Spot, allowance_of, face_names, overlap_of, radius_of, usual_site, varied_site,
 }
 
 fn Site.width(self, face: Int, level: Int) -> Int {
@@ -378,6 +378,16 @@ test "the printed lists of random piers keep every rule" {
   // The piers tried the hard cases, and giving up wasn't the usual answer.
   expect bars.count(bar => bar.face is none and bar.laps.size >= 1) > 1000
   expect bars.count(bar => bar.face is not none and bar.laps.size >= 3) > 100
+  expect 100 < bars.count(bar => bar.marks.is_empty()) < bars.size / 4
+}
+
+test "so do those of random designs" {
+  set_time_limit(120s)
+  var bars = List<Printed>()
+  for seed in 0..600 { bars.append(check_site(varied_site(seed))) }
+
+  expect bars.count(bar => bar.face is none and bar.laps.size >= 1) > 1000
+  expect bars.count(bar => bar.face is not none and bar.laps.size >= 3) > 1000
   expect 100 < bars.count(bar => bar.marks.is_empty()) < bars.size / 4
 }
 

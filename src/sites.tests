@@ -2,12 +2,21 @@
 // It uses none of the program's code.
 import random
 
+const diameters = [16, 25, 32]
+const angles = [90, 135, 180]
+
 pub fn overlap_of(diameter: Int) -> Int {
-  if diameter == 16 { 800 } else { 1500 }
+  if diameter == 16 { 800 } else if diameter == 25 { 1205 } else { 1500 }
 }
 
 pub fn allowance_of(diameter: Int, angle: Int) -> Int {
-  if angle.abs() == 135 { 10 } else if diameter == 16 { -30 } else { -90 }
+  match (angle.abs(), diameter) {
+    (180, _) => 2 * diameter
+    (135, _) => 10
+    (_, 16) => -30
+    (_, 25) => -61
+    else => -90
+  }
 }
 
 // Each bend has its own radius, so that one can't be printed for another unnoticed.
@@ -96,6 +105,94 @@ fn usual_chain(edit rng: random.Rng, longest: Int, end_diameter: Int) -> Chain {
   }
 }
 
+fn one_of(edit rng: random.Rng, choices: [Int]) -> Int { choices[rng.below(choices.size)] }
+
+fn is_heads(edit rng: random.Rng) -> Bool { rng.below(2) == 0 }
+
+// Returns a pier in which all that a design can say is drawn too. Its rules always have room.
+pub fn varied_site(seed: Int) -> Site {
+  var rng = random.new(u64(seed) + 1_000_000)
+  usual = usual_site(seed)
+  var across = Map<Int, Chain>()
+  (first_face, face_set) = (rng.below(4), 1 + rng.below(15))
+  for face in first_face..first_face + 4 {
+    if (face_set >> (face % 4)) % 2 == 0 and seed % 5 != 0 { continue }
+    (start, end) = (one_of(edit rng, [0, 0, 0, 120]), one_of(edit rng, [0, 0, 0, -75]))
+    across[face % 4] = varied_chain(edit rng, from_start(start), from_end(end), 900)
+  }
+
+  link_faces = List.filled_by(1 + rng.below(4), i => (first_face + i) % 4)
+  (lowest, highest) = (from_start(rng.below(500) - 300), from_end(300 - rng.below(500)))
+  Site {
+    ..usual,
+    stock: one_of(edit rng, [6000, 9001, 12_000]),
+    stagger: one_of(edit rng, [0, 333, 500]),
+    round: one_of(edit rng, [1, 5, 25, 100]),
+    forbidden: varied_zones(edit rng, usual.height),
+    main: varied_rule(edit rng, usual.height, sides: [1, -1], may_be_backward: true),
+    levels: (from_start(rng.below(2000) - 1500), from_end(1200 - rng.below(1700))),
+    across,
+    // A link on one face starts at the left, however it's written.
+    links: varied_rule(edit rng, usual.height, sides: [1], may_be_backward: link_faces.size > 1),
+    link_faces,
+    up: varied_chain(edit rng, lowest, highest, 3000),
+  }
+}
+
+fn varied_rule(edit rng: random.Rng, height: Int, sides: [Int], may_be_backward: Bool) -> Rule {
+  var rule = Rule {
+    cover: 30 + rng.below(60),
+    hooks: [none, none],
+    forbidden: varied_zones(edit rng, height),
+    is_backward: may_be_backward and is_heads(edit rng),
+  }
+
+  for end in 0..2 {
+    angle = one_of(edit rng, sides) * one_of(edit rng, angles)
+    if is_heads(edit rng) {
+      rule.hooks[end] = Hook { angle, length: 200 + rng.below(600) }
+    }
+  }
+
+  rule
+}
+
+// These may be upside down, be a single level, or reach past the ends of the bars.
+fn varied_zones(edit rng: random.Rng, height: Int) -> List<(Spot, Spot)> {
+  var zones = List<(Spot, Spot)>()
+  for _ in 0..rng.below(3) {
+    level = rng.below(height + 3000) - 1500
+    other = if rng.below(8) == 0 { level } else { level + rng.below(8000) - 4000 }
+    zones.push((spot_at(level, rng.below(3), height), spot_at(other, rng.below(3), height)))
+  }
+
+  zones
+}
+
+fn spot_at(level: Int, halves: Int, height: Int) -> Spot {
+  Spot { halves, distance: level - height * halves / 2 }
+}
+
+// Round distances make some boundaries meet, and on a small pier others cross.
+fn varied_chain(edit rng: random.Rng, first: Spot, last: Spot, longest: Int) -> Chain {
+  var spots: List<Spot> = [first, last], zones = List<Zone>()
+  for _ in 0..rng.below(4) {
+    distance = rng.below(longest).round_up(one_of(edit rng, [1, 300]))
+    spots.push(match rng.below(3) {
+      0 => from_start(first.distance + distance)
+      1 => Spot { halves: 1, distance: distance - longest / 3 }
+      else => from_end(last.distance - distance)
+    })
+  }
+
+  spots.sort_by(spot => (spot.halves, spot.distance))
+  for _ in 1..spots.size {
+    zones.push(Zone { diameter: one_of(edit rng, diameters), spacing: 200 + rng.below(500) })
+  }
+
+  Chain { spots, zones, is_backward: is_heads(edit rng) }
+}
+
 const upward: List<Text> = ["base", "middle", "top"]
 const sideways: List<Text> = ["start", "middle", "end"]
 
@@ -130,9 +227,9 @@ fn Rule.text(self) -> Text {
 
 pub fn Site.text(self) -> Text {
   var text = "stock {@stock}\nstagger {@stagger}\nround {@round}\n"
-  for diameter in [16, 32] {
+  for diameter in diameters {
     text.add("diameter {diameter} overlap {overlap_of(diameter)}\n")
-    for angle in [90, 135] {
+    for angle in angles {
       (radius, allowance) = (radius_of(diameter, angle), allowance_of(diameter, angle))
       text.add(" bend {angle} radius {radius} allowance {allowance}\n")
     }
