@@ -8,7 +8,8 @@ SPEC.md is a brief, so these were decided without the owner.
 - **What does "staggered" ask for?** The overlaps of neighbouring bars of one rule are a clear
   distance apart, which the project gives. There's no rule about a percentage in one section.
 - **What if a short pier squeezes a zone out?** The zones around it are merged at the closest of
-  their spacings. That may use more steel than was needed, and never less.
+  their spacings, and each one's diameter is carried on to the first bar past it. That may use more
+  steel than was needed, and never less.
 - **Do marks run through the project, or start again at each pier?** Through the project, so that a
   mark is the same bar everywhere on site. Changing one pier can renumber the marks of later ones.
 
@@ -20,6 +21,7 @@ SPEC.md is a brief, so these were decided without the owner.
    its neighbours'. If that can't be done, the bar is reported as unresolved.
 5. Identical shapes have one mark, even when described backward, and different shapes never do.
 6. The lists order exactly the steel that was placed, cut to its legs plus its bend allowances.
+7. No bar is thinner than a zone that it's in at any level, or that a gap beside it reaches into.
 
 ## Other rules that a user would notice
 - A zone has a bar on each boundary, and the fewest equal gaps between them. Spacing is between
@@ -27,7 +29,8 @@ SPEC.md is a brief, so these were decided without the owner.
 - A bar on a boundary or in a corner has the thicker of the two diameters. A shared corner bar is
   listed with the face that starts there.
 - A boundary is dropped if it passes another, comes within two diameters of one, or leaves a zone
-  too narrow at one end for its bars. The pier's heading then has a note.
+  too narrow at one end for its bars. The pier's heading then has a note. A zone whose
+  boundaries have passed each other asks for no diameter.
 - A chain that ends where it starts is one bar.
 - If a bar on one rule's boundary would run into a parallel bar of another rule, the file is refused.
   Put the zones or faces in one rule, or give the rules different covers.

@@ -86,24 +86,40 @@ pub fn stations(chain: Chain, boundaries: [Position]) -> List<Station> {
     fail Misfit { reason: "its zones leave no room for its bars" }
   }
 
-  positions.map(at => Station {
-    at,
-    size: size_at(at, chain, boundaries),
-    is_on_boundary: boundaries.has(at),
+  List.filled_by(positions.size, i => Station {
+    at: positions[i],
+    size: size_at(positions, i, chain, boundaries),
+    is_on_boundary: boundaries.has(positions[i]),
   })
 }
 
-// A bar that's in two zones, as one on a boundary is, has the thicker of their diameters.
-fn size_at(at: Position, chain: Chain, boundaries: [Position]) -> BarSize {
+// A bar that serves two zones, as one on a boundary does, has the thicker of their diameters.
+fn size_at(positions: [Position], index: Size, chain: Chain, boundaries: [Position]) -> BarSize {
   var sizes = List<BarSize>()
   for i, zone in chain.zones {
-    (start, end) = (boundaries[i], boundaries[i + 1])
-    if start.bottom <= at.bottom <= end.bottom or start.top <= at.top <= end.top {
-      sizes.push(zone.size)
-    }
+    if serves(positions, index, boundaries[i], boundaries[i + 1]) { sizes.push(zone.size) }
   }
 
   sizes.max_by(size => size.diameter) else panic("a chain's zones leave no gaps")
+}
+
+// A merged zone has no bars on its boundaries, and may have none inside it. So a bar serves a zone
+// if a gap beside it reaches in. On a tapered face, that may be only between the bar's ends.
+fn serves(positions: [Position], index: Size, start: Position, end: Position) -> Bool {
+  at = positions[index]
+  before = positions.get(index - 1) else at
+  after = positions.get(index + 1) else at
+  not is_behind(end, start)
+    and (not is_behind(at, start) or is_ever_behind(start, after))
+    and (not is_behind(end, at) or is_ever_behind(before, end))
+}
+
+fn is_behind(this: Position, that: Position) -> Bool {
+  this.bottom < that.bottom and this.top < that.top
+}
+
+fn is_ever_behind(this: Position, that: Position) -> Bool {
+  this.bottom < that.bottom or this.top < that.top
 }
 
 pub fn has_merged_zones(chain: Chain, boundaries: [Position]) -> Bool {

@@ -181,6 +181,26 @@ fn check_gaps(positions: [Int], chain: Chain, origin: Int, length: Int) {
   }
 }
 
+// Checks a row's diameters at eleven levels, from the bars' bottoms to their tops. In a zone, and
+// on both sides of a gap that reaches into one, no bar is thinner than the zone asks.
+fn check_diameters(bars: [Printed], chain: Chain, origin: Int, lengths: [Int; 2]) {
+  for tenths in 0..=10 {
+    at = bars.map(bar => (bar.bottom - origin) * (10 - tenths) + (bar.top - origin) * tenths)
+    edges =
+      chain.spots.map(spot => spot.on(lengths[0]) * (10 - tenths) + spot.on(lengths[1]) * tenths)
+    for z, zone in chain.zones {
+      (start, end) = (edges[z], edges[z + 1])
+      if end < start { continue }
+      for i, bar in bars {
+        if start <= at[i] <= end { expect bar.diameter >= zone.diameter }
+        if i > 0 and at[i - 1] < end and start < at[i] {
+          expect min(bars[i - 1].diameter, bar.diameter) >= zone.diameter
+        }
+      }
+    }
+  }
+}
+
 fn thickest_of(chain: Chain) -> Int {
   chain.zones.map(zone => zone.diameter).max() else panic("a chain has a zone")
 }
@@ -311,6 +331,7 @@ fn check_stagger(site: Site, bar: Laid, beside: Laid) {
 
 fn check_links(site: Site, bars: [Printed], pieces: Map<Int, Piece>) {
   check_gaps(bars.map(bar => bar.bottom), site.up, 0, site.height)
+  check_diameters(bars, site.up, 0, [site.height, site.height])
   laid = bars.map(bar => check_link(site, bar, pieces))
   for i in 1..laid.size { check_stagger(site, laid[i], laid[i - 1]) }
 }
@@ -338,6 +359,7 @@ fn check_face(site: Site, face: Int, bars: [Printed]) {
 
   check_gaps(on_face.map(bar => bar.bottom), chain, inset, bottom)
   check_gaps(on_face.map(bar => bar.top), chain, inset, top)
+  check_diameters(on_face, chain, inset, [bottom, top])
 }
 
 fn check_verticals(site: Site, bars: [Printed], pieces: Map<Int, Piece>) {
