@@ -48,7 +48,8 @@ SPEC.md is a brief, so these were decided without the owner.
   widened to multiples of `round`.
 - An overlap may touch a forbidden zone. It never lies in a hook, in another overlap, or within the
   radius plus the diameter of a corner.
-- Stagger is measured along vertical bars from their bottoms, and along a face from its middle.
+- Stagger is measured along vertical bars from their bottoms, and along a face from its middle. On
+  a horizontal bar it goes on round a corner, along the steel of the bar that's divided later.
 - A bar has the fewest pieces, with its overlaps as late as they can be. The last piece is at least
   two overlaps long where that takes no extra piece.
 - Every second bar is divided first, and those between fit around them. Earlier choices aren't

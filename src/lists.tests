@@ -259,7 +259,13 @@ fn lay_out(bar: Printed, whole: Form, pieces: Map<Int, Piece>) -> List<Int> {
 }
 
 // A bar, and how far along its steel each overlap starts. There are none if it's unresolved.
-data Laid { whole: Form, legs: List<Leg>, starts: List<Int> }
+data Laid {
+  whole: Form,
+  legs: List<Leg>,
+  forbidden: List<(Int, Int)>,  // along the steel, widened as NOTES.md says
+  is_unresolved: Bool,
+  starts: List<Int>,
+}
 
 // Returns the leg that has all of an overlap in its straight part.
 fn Laid.leg_under(self, start: Int) -> Leg? {
@@ -284,12 +290,15 @@ fn check_vertical(site: Site, bar: Printed, pieces: Map<Int, Piece>) -> Laid {
     else panic("it's small")
 
   whole = with_hooks(site.main, bar.diameter, [length - length % site.round])
-  laid = Laid {
-    whole,
-    legs: face_legs(whole, site.main, [none]),
-    starts: lay_out(bar, whole, pieces),
-  }
+  legs = face_legs(whole, site.main, [none])
+  forbidden = site.forbidden_to(site.main).map(((low, high)) => {
+    from = ((low - bottom) * length).floor_div(rise * site.round)
+    to = ((high - bottom) * length).ceil_div(rise * site.round)
+    (legs[0].origin + from * site.round, legs[0].origin + to * site.round)
+  })
 
+  starts = lay_out(bar, whole, pieces)
+  laid = Laid { whole, legs, forbidden, is_unresolved: bar.marks.is_empty(), starts }
   for i, (_, start) in laid.laps() {
     low = F64(bottom) + F64(start * rise) / F64(length)
     high = F64(bottom) + F64((start + overlap_of(bar.diameter)) * rise) / F64(length)
@@ -310,22 +319,80 @@ fn check_link(site: Site, bar: Printed, pieces: Map<Int, Piece>) -> Laid {
   var legs = face_legs(whole, site.links, site.link_faces.map(face => some(face)))
   for i, length in lengths { legs[i].origin += length / 2 }
 
-  laid = Laid { whole, legs, starts: lay_out(bar, whole, pieces) }
-  expect laid.laps() == bar.laps
-  expect bar.laps.is_empty() or site.forbidden_to(site.links).all(zone => {
+  is_clear = site.forbidden_to(site.links).all(zone => {
     2 * (zone.0 - bar.bottom) >= bar.diameter or 2 * (bar.bottom - zone.1) >= bar.diameter
   })
 
+  forbidden: List<(Int, Int)> = if is_clear { [] } else { [(0, whole.length())] }
+  starts = lay_out(bar, whole, pieces)
+  laid = Laid { whole, legs, forbidden, is_unresolved: bar.marks.is_empty(), starts }
+  expect laid.laps() == bar.laps
   laid
 }
 
-fn check_stagger(site: Site, bar: Laid, beside: Laid) {
-  for (face, start) in bar.laps() {
-    expect beside.laps().all(((other_face, other_start)) => {
-      other_face != face
-        or other_start + overlap_of(beside.whole.diameter) + site.stagger <= start
-        or start + overlap_of(bar.whole.diameter) + site.stagger <= other_start
-    })
+// Returns the stretches of this bar that are too near a neighbour's overlaps. Those are lined up by
+// their own leg's origin, and the distance from them goes on round a corner.
+fn Laid.kept_from(self, other: Laid, stagger: Int) -> List<(Int, Int)> {
+  other.laps().map(((face, from_origin)) => {
+    leg = @legs.first_where(leg => leg.face == face) else panic("a row's bars have the same legs")
+    start = leg.origin + from_origin
+    (start - stagger, start + overlap_of(other.whole.diameter) + stagger)
+  })
+}
+
+// Whether an overlap may start here: on a straight leg, and out of what's forbidden or `taken`.
+fn Laid.allows(self, start: Int, taken: [(Int, Int)]) -> Bool {
+  end = start + overlap_of(@whole.diameter)
+  @leg_under(start) is not none
+    and 0 < start
+    and end < @whole.length()
+    and (@forbidden + taken).all(zone => end <= zone.0 or zone.1 <= start)
+}
+
+fn Laid.keeps_clear_of(self, other: Laid, stagger: Int) -> Bool {
+  @starts.all(start => @allows(start, @kept_from(other, stagger)))
+}
+
+// Returns the fewest pieces that a bar takes if its overlaps start at multiples of 250 mm.
+fn pieces_on_a_grid(bar: Laid, taken: [(Int, Int)], stock: Int) -> Int? {
+  (length, overlap) = (bar.whole.length(), overlap_of(bar.whole.diameter))
+
+  // Where a piece can start, and how many there are with it.
+  var reached: List<(Int, Int)> = [(0, 1)]
+  for start in 250..length by 250 {
+    if not bar.allows(start, taken) { continue }
+    before = reached.first_where(((from, _)) => {
+      (from == 0 or from + overlap <= start) and start + overlap - from <= stock
+    }) else continue
+
+    count = before.1 + 1
+    reached.push((start, count))
+  }
+
+  reached.filter(((from, _)) => length - from <= stock).map(((_, count)) => count).min()
+}
+
+// Checks that each overlap is allowed, and that nothing else has got in this bar's way.
+fn check_overlaps(site: Site, bar: Laid, neighbours: [Laid]) {
+  // On one leg these two are the same. Round a corner, a taper can make them differ.
+  for other in neighbours {
+    expect bar.keeps_clear_of(other, site.stagger) or other.keeps_clear_of(bar, site.stagger)
+  }
+
+  taken = neighbours.flat_map(other => bar.kept_from(other, site.stagger))
+  if pieces_on_a_grid(bar, taken, site.stock) is some(count) {
+    expect not bar.is_unresolved and bar.starts.size < count
+  }
+
+  (length, overlap) = (bar.whole.length(), overlap_of(bar.whole.diameter))
+  for i, start in bar.starts {
+    expect bar.allows(start, [])
+    expect i == 0 or bar.starts[i - 1] + overlap <= start
+
+    // It couldn't be a millimetre later.
+    expect not bar.allows(start + 1, taken)
+      or start + overlap - (bar.starts.get(i - 1) else 0) == site.stock
+      or start + overlap == (bar.starts.get(i + 1) else length - overlap)
   }
 }
 
@@ -333,7 +400,9 @@ fn check_links(site: Site, bars: [Printed], pieces: Map<Int, Piece>) {
   check_gaps(bars.map(bar => bar.bottom), site.up, 0, site.height)
   check_diameters(bars, site.up, 0, [site.height, site.height])
   laid = bars.map(bar => check_link(site, bar, pieces))
-  for i in 1..laid.size { check_stagger(site, laid[i], laid[i - 1]) }
+  for i, bar in laid {
+    check_overlaps(site, bar, laid[..i].last_items(1) + laid[i + 1..].first_items(1))
+  }
 }
 
 // Whether a face's zones and the next face's both reach the corner between them.
@@ -369,13 +438,17 @@ fn check_verticals(site: Site, bars: [Printed], pieces: Map<Int, Piece>) {
   // Going round the pier, a bar is beside the next one unless there's a bare face between them.
   ring = bars.sorted_by(bar => (bar.face else 0, bar.bottom))
   laid = ring.map(bar => check_vertical(site, bar, pieces))
+  var neighbours = List.filled(ring.size, List<Laid>())
   for i, bar in ring {
     next = (i + 1) % ring.size
     (face, next_face) = (bar.face else 0, ring[next].face else 0)
     if (next > i and next_face == face) or next_face == (face + 1) % 4 {
-      check_stagger(site, laid[i], laid[next])
+      neighbours[i].push(laid[next])
+      neighbours[next].push(laid[i])
     }
   }
+
+  for i, bar in laid { check_overlaps(site, bar, neighbours[i]) }
 }
 
 fn check_site(site: Site) -> List<Printed> {

@@ -44,6 +44,13 @@ test "opposite faces are separate rows" {
     == [(3, false), (3, false)]
 }
 
+test "three faces are one row, whose ends aren't beside each other" {
+  [row] = rows_of(faces("front back left")) else panic("these faces make one row")
+  expect not row.is_ring and row.bars.size == 7
+  expect described(row).starts_with("back 100/100")
+    and described(row).ends_with("front 1900/1900 d32")
+}
+
 test "bars fan out on a tapered face, and are cut to their true lengths" {
   [row] = rows_of(
     faces("front", "32 at 4000 to end"),
