@@ -201,6 +201,44 @@ fn check_diameters(bars: [Printed], chain: Chain, origin: Int, lengths: [Int; 2]
   }
 }
 
+// Where no zones were merged, each has a bar on its boundaries and the fewest equal gaps between
+// them, and only those on a boundary may be thicker than it asks. `corners` are the diameters that
+// other faces ask of the first bar and the last.
+fn check_unmerged(
+  bars: [Printed],
+  chain: Chain,
+  origin: Int,
+  lengths: [Int; 2],
+  corners: [Int; 2],
+) {
+  var expected: List<(Int, Int, Int)> = [
+    (origin + chain.spots[0].on(lengths[0]), origin + chain.spots[0].on(lengths[1]), corners[0]),
+  ]
+  for z, zone in chain.zones {
+    spans = lengths.map(length => chain.spots[z + 1].on(length) - chain.spots[z].on(length))
+    gaps = max(spans[0], spans[1]).ceil_div(zone.spacing)
+    (bottom, top, diameter) = expected.pop() else panic("there's a first bar")
+    expected.push((bottom, top, max(diameter, zone.diameter)))
+    for i in 1..=gaps {
+      expected.push((bottom + spans[0] * i / gaps, top + spans[1] * i / gaps, zone.diameter))
+    }
+  }
+
+  last = expected.size - 1
+  expected[last].2 = max(expected[last].2, corners[1])
+  expect bars.map(bar => (bar.bottom, bar.top, bar.diameter)) == expected
+}
+
+// Whether each zone has room for the thickest bars at the closest spacing that a site can have.
+fn is_roomy(chain: Chain, lengths: [Int; 2]) -> Bool {
+  for z in 0..chain.zones.size {
+    spans = lengths.map(length => chain.spots[z + 1].on(length) - chain.spots[z].on(length))
+    if min(spans[0], spans[1]) < 32 * max(2, max(spans[0], spans[1]).ceil_div(200)) { return false }
+  }
+
+  true
+}
+
 fn thickest_of(chain: Chain) -> Int {
   chain.zones.map(zone => zone.diameter).max() else panic("a chain has a zone")
 }
@@ -396,9 +434,16 @@ fn check_overlaps(site: Site, bar: Laid, neighbours: [Laid]) {
   }
 }
 
-fn check_links(site: Site, bars: [Printed], pieces: Map<Int, Piece>) {
+fn check_links(site: Site, bars: [Printed], pieces: Map<Int, Piece>, has_note: Bool) {
   check_gaps(bars.map(bar => bar.bottom), site.up, 0, site.height)
-  check_diameters(bars, site.up, 0, [site.height, site.height])
+  lengths = [site.height, site.height]
+  check_diameters(bars, site.up, 0, lengths)
+  if has_note {
+    expect not is_roomy(site.up, lengths)
+  } else {
+    check_unmerged(bars, site.up, 0, lengths, [0, 0])
+  }
+
   laid = bars.map(bar => check_link(site, bar, pieces))
   for i, bar in laid {
     check_overlaps(site, bar, laid[..i].last_items(1) + laid[i + 1..].first_items(1))
@@ -411,29 +456,42 @@ fn Site.shares_corner(self, face: Int) -> Bool {
     and @across.get((face + 1) % 4)?.spots.first() == Spot { halves: 0 }
 }
 
-fn check_face(site: Site, face: Int, bars: [Printed]) {
-  chain = site.across[face]
-  thickest = site.across.values().map(each => thickest_of(each)).max() else panic("it has a face")
-  inset = site.inset(face, site.main.cover + (thickest + 1) / 2)
-  [bottom, top] = [site.levels.0, site.levels.1].map(
-    level => site.width(face, level.on(site.height)) - 2 * inset
-  ) else panic("two ends")
-
-  // The bar in a shared corner is listed as the first of the next face.
-  var on_face = bars.filter(bar => bar.face == face)
-  if site.shares_corner(face) {
-    corner = bars.first_where(bar => bar.face == (face + 1) % 4) else panic("that face has bars")
-    on_face.push(Printed { ..corner, bottom: inset + bottom, top: inset + top })
-  }
-
-  check_gaps(on_face.map(bar => bar.bottom), chain, inset, bottom)
-  check_gaps(on_face.map(bar => bar.top), chain, inset, top)
-  check_diameters(on_face, chain, inset, [bottom, top])
+// Returns how far a face's corner bars are from its edges, and from each other at their two ends.
+fn Site.between_corners(self, face: Int) -> (Int, [Int; 2]) {
+  thickest = @across.values().map(each => thickest_of(each)).max() else panic("it has a face")
+  inset = @inset(face, @main.cover + (thickest + 1) / 2)
+  (bottom, top) = (@levels.0.on(@height), @levels.1.on(@height))
+  (inset, [@width(face, bottom) - 2 * inset, @width(face, top) - 2 * inset])
 }
 
-fn check_verticals(site: Site, bars: [Printed], pieces: Map<Int, Piece>) {
+fn check_face(site: Site, face: Int, bars: [Printed], has_note: Bool) {
+  chain = site.across[face]
+  (inset, lengths) = site.between_corners(face)
+  (next, previous) = ((face + 1) % 4, (face + 3) % 4)
+
+  // The bar in a shared corner is listed as the first of the next face.
+  var on_face = bars.filter(bar => bar.face == face), corners = [0, 0]
+  if site.shares_corner(face) {
+    corner = bars.first_where(bar => bar.face == next) else panic("that face has bars")
+    on_face.push(Printed { ..corner, bottom: inset + lengths[0], top: inset + lengths[1] })
+    corners[1] = site.across[next].zones[0].diameter
+  }
+
+  if site.shares_corner(previous) {
+    corners[0] = site.across[previous].zones.last()?.diameter else 0
+  }
+
+  check_gaps(on_face.map(bar => bar.bottom), chain, inset, lengths[0])
+  check_gaps(on_face.map(bar => bar.top), chain, inset, lengths[1])
+  check_diameters(on_face, chain, inset, lengths)
+  if not has_note { check_unmerged(on_face, chain, inset, lengths, corners) }
+}
+
+fn check_verticals(site: Site, bars: [Printed], pieces: Map<Int, Piece>, has_note: Bool) {
   expect Set.of(bars.filter_map(bar => bar.face)) == Set.of(site.across.keys())
-  for face, _ in site.across { check_face(site, face, bars) }
+  expect not has_note
+    or site.across.any((face, chain) => not is_roomy(chain, site.between_corners(face).1))
+  for face, _ in site.across { check_face(site, face, bars, has_note) }
 
   // Going round the pier, a bar is beside the next one unless there's a bare face between them.
   ring = bars.sorted_by(bar => (bar.face else 0, bar.bottom))
@@ -460,8 +518,10 @@ fn check_site(site: Site) -> List<Printed> {
   check_cutting_list(output, pieces)
   expect rows_of(output, "Unresolved bars").size == bars.count(bar => bar.marks.is_empty())
 
-  check_links(site, bars.filter(bar => bar.face is none), pieces)
-  check_verticals(site, bars.filter(bar => bar.face is not none), pieces)
+  links = bars.filter(bar => bar.face is none)
+  check_links(site, links, pieces, output.contains("Note: zones of links"))
+  verticals = bars.filter(bar => bar.face is not none)
+  check_verticals(site, verticals, pieces, output.contains("Note: zones of main"))
   bars
 }
 
