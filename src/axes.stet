@@ -8,13 +8,37 @@ pub data Axis { levels: Span, bottom: Point, top: Point } where levels.start < l
 
 fn Axis.rise(self) -> Int { @levels.end - @levels.start }
 
+// `length` is proved to return this, so it never returns if the square is out of range.
+spec fn Axis.whole_length(self) -> Int {
+  opaque
+  (x, y, z) = (@top.x - @bottom.x, @top.y - @bottom.y, 2 * (@levels.end - @levels.start))
+  square = x * x + y * y + z * z
+  if 0 <= square <= Int.max_value() { square.isqrt() / 2 } else { 0 }
+}
+
+// Is negative if the point that's a distance along the axis is below a level, and positive if it's
+// above. The level rises evenly, from the axis's bottom to its top.
+pub spec fn Axis.above(self, distance: Int, level: Int) -> Int {
+  @levels.start * (@whole_length() - distance) + @levels.end * distance - level * @whole_length()
+}
+
 // The true length, rounded down to a millimetre.
 pub fn Axis.length(self) -> Int {
+  claim result == @whole_length() and result >= @levels.end - @levels.start
+
   ((2 * @rise()).pow(2) + (@top.x - @bottom.x).pow(2) + (@top.y - @bottom.y).pow(2)).isqrt() / 2
 }
 
 // Returns distances along the axis, from its bottom, that take in all that's between two levels.
 pub fn Axis.stretch_between(self, levels: Span) -> Span {
+  claim every distance: Int {
+    (distance <= result.start) == (@above(distance, levels.start) <= 0)
+  }
+
+  claim every distance: Int {
+    (distance >= result.end) == (@above(distance, levels.end) >= 0)
+  }
+
   Span {
     start: ((levels.start - @levels.start) * @length()).floor_div(@rise()),
     end: ((levels.end - @levels.start) * @length()).ceil_div(@rise()),
@@ -23,6 +47,8 @@ pub fn Axis.stretch_between(self, levels: Span) -> Span {
 
 // Returns the level that's a distance along the axis from its bottom, rounded down.
 pub fn Axis.level_at(self, distance: Int) -> Int {
+  claim @above(distance, result + 1) < 0 <= @above(distance, result)
+
   @levels.start + (distance * @rise()).floor_div(@length())
 }
 

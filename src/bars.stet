@@ -1,8 +1,8 @@
 // A bar in its place in a pier, before it's divided, and what both kinds of bar have in common.
 import ./axes { Axis }
-import ./designs { Hook, Hooks }
+import ./designs { Hook, Hooks, Rule }
 import ./piers { Face, Pier }
-import ./shapes { Bend, Shape }
+import ./shapes { Bend, Shape, developed_length }
 import ./spacing { Position }
 import ./steel { BarSize }
 import ./units { Length, Span }
@@ -18,6 +18,30 @@ pub data Bar {
   runs: List<Run>,
   forbidden: List<Span>,  // along the steel, where the design allows no overlap
   is_on_boundary: Bool,
+}
+
+// Whether a stretch of a bar's steel is all below one level or all above another.
+pub spec fn Bar.is_outside(self, start: Int, end: Int, lowest: Int, highest: Int) -> Bool {
+  match @place {
+    :horizontal(level, _) => 2 * max(lowest - level, level - highest) >= @shape.diameter
+    :vertical(upright) => {
+      run = @runs.first() else return false
+      upright.axis.above(end - run.datum, lowest) <= 0
+        or upright.axis.above(start - run.datum, highest) >= 0
+    }
+  }
+}
+
+// Whether an overlap that keeps out of `forbidden` is sure to be out of the rule's forbidden zones.
+pub spec fn Bar.forbids_zones_of(self, rule: Rule, pier: Pier) -> Bool {
+  every stretch: Span {
+    if 0 <= stretch.start < stretch.end <= developed_length(@shape)
+        and every span in @forbidden { stretch.end <= span.start or span.end <= stretch.start } {
+      every band in rule.no_overlaps {
+        @is_outside(stretch.start, stretch.end, band.lowest(pier), band.highest(pier))
+      }
+    }
+  }
 }
 
 pub type Place = horizontal(level: Int, cover: Length) | vertical(Upright)
@@ -76,6 +100,12 @@ pub fn Row.neighbours(self, index: Size) -> List<Size> {
 
 // All the bars of one rule in one pier.
 pub data Placed { rows: List<Row>, has_merged_zones: Bool }
+
+pub spec fn Placed.forbids_zones_of(self, rule: Rule, pier: Pier) -> Bool {
+  every row in @rows {
+    every bar in row.bars { bar.forbids_zones_of(rule, pier) }
+  }
+}
 
 // A place that a chain of zones has given to a bar.
 pub data Station { at: Position, size: BarSize, is_on_boundary: Bool }
@@ -204,8 +234,17 @@ pub fn face_width(pier: Pier, face: Face, level: Int) -> Length {
 
 pub fn round_down(length: Int, step: Length) -> Int { length.floor_div(step) * step }
 
+pub spec fn hook_leg(hook: Hook?) -> [Int] {
+  if hook is some(given) { [given.length] } else { [] }
+}
+
 // Bends a bar with these legs along the faces, square corners between them, and its hooks.
 pub fn bend_bar(size: BarSize, face_legs: [Int], hooks: Hooks) -> Shape {
+  claim if succeeds { result.diameter == size.diameter }
+  claim if succeeds {
+    result.legs == hook_leg(hooks.start) + face_legs + hook_leg(hooks.end)
+  }
+
   var legs = copy face_legs, bends = List<Bend>()
   for _ in 1..legs.size { bends.push(bend_of(size, 90)) }
   if hooks.start is some(hook) {

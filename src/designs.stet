@@ -18,6 +18,10 @@ pub data Rule {
 
 // If a short pier turns a forbidden zone upside down, it still covers what's between its two ends.
 pub fn Rule.forbidden_levels(self, pier: Pier) -> List<Span> {
+  claim result.size == @no_overlaps.size and every i, band in @no_overlaps {
+    result[i].start == band.lowest(pier) and result[i].end == band.highest(pier)
+  }
+
   @no_overlaps.map(band => {
     (bottom, top) = (band.bottom.along(pier.height), band.top.along(pier.height))
     Span { start: min(bottom, top), end: max(bottom, top) }
@@ -33,6 +37,14 @@ pub data Horizontal { faces: List<Face>, chain: Chain }
 pub data Vertical { levels: Band, chains: Map<Face, Chain> }
 
 pub data Band { bottom: Offset, top: Offset }
+
+pub spec fn Band.lowest(self, pier: Pier) -> Int {
+  min(@bottom.place_on(pier.height), @top.place_on(pier.height))
+}
+
+pub spec fn Band.highest(self, pier: Pier) -> Int {
+  max(@bottom.place_on(pier.height), @top.place_on(pier.height))
+}
 
 // The angle is positive if the hook turns into the pier, and negative if it turns out.
 pub data Hook { angle: Int, length: Length }

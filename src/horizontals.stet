@@ -6,6 +6,8 @@ import ./spacing { Position }
 import ./units { Length, Span }
 
 pub fn place(rule: Rule, layout: Horizontal, pier: Pier, rounding: Length) -> Placed {
+  claim if succeeds { result.forbids_zones_of(rule, pier) }
+
   offsets = layout.chain.boundaries
   for end in [offsets[0], offsets[offsets.size - 1]] { _ = bars.level_in(pier, end) }
   boundaries = offsets
@@ -21,6 +23,11 @@ pub fn place(rule: Rule, layout: Horizontal, pier: Pier, rounding: Length) -> Pl
 }
 
 fn bar_at(station: Station, rule: Rule, layout: Horizontal, pier: Pier, rounding: Length) -> Bar {
+  claim if succeeds { result.forbids_zones_of(rule, pier) }
+  claim if succeeds {
+    result.shape.diameter == station.size.diameter and result.overlap == station.size.overlap
+  }
+
   level = station.at.bottom
   legs = layout.faces.map(face => {
     inside_cover = bars.face_width(pier, face, level) - 2 * pier.inset(face.next(), rule.cover)

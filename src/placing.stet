@@ -9,6 +9,11 @@ import ./verticals
 
 // Returns the bars of each rule, in the design's order.
 pub fn place(design: Design, pier: Pier, rounding: Length) -> List<Placed> {
+  claim if succeeds {
+    result.size == design.rules.size
+      and every i, rule in design.rules { result[i].forbids_zones_of(rule, pier) }
+  }
+
   var placed = List<Placed>()
   for rule in design.rules {
     new = place_rule(rule, pier, rounding) catch Misfit(e) { fail mistake(rule, pier, e.reason) }

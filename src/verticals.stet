@@ -70,7 +70,34 @@ fn point_on(face: Face, along: Int, out: Int) -> Point {
   }
 }
 
+// Whether a bar's axis is between these levels, and is measured from the end of any start hook.
+spec fn rises_between(bar: Bar, bottom: Int, top: Int, rule: Rule) -> Bool {
+  :vertical(upright) = bar.place else return false
+  run = bar.runs.first() else return false
+  upright.axis.levels.start == bottom
+    and upright.axis.levels.end == top
+    and if rule.hooks.start is some(hook) {
+      bar.shape.bends.first() is some(bend) and run.datum == hook.length + bend.allowance
+    } else {
+      run.datum == 0
+    }
+}
+
 pub fn place(rule: Rule, layout: Vertical, pier: Pier, rounding: Length) -> Placed {
+  claim if succeeds { result.forbids_zones_of(rule, pier) }
+  claim if succeeds {
+    every row in result.rows {
+      every bar in row.bars {
+        rises_between(
+          bar,
+          layout.levels.bottom.place_on(pier.height),
+          layout.levels.top.place_on(pier.height),
+          rule,
+        )
+      }
+    }
+  }
+
   cage = Cage(rule, layout, pier)
   var stations = Map<Face, List<Station>>(), has_merged_zones = false
   for face, chain in layout.chains {
@@ -128,6 +155,15 @@ fn adjoining(faces: [Face]) -> List<List<Face>> {
 }
 
 fn bar_at(station: Station, face: Face, rule: Rule, cage: Cage, rounding: Length) -> Bar {
+  claim if succeeds { result.forbids_zones_of(rule, cage.pier) }
+  claim if succeeds {
+    rises_between(result, cage.levels.start, cage.levels.end, rule)
+  }
+
+  claim if succeeds {
+    result.shape.diameter == station.size.diameter and result.overlap == station.size.overlap
+  }
+
   axis = cage.axis(face, station.at)
   shape = bars.bend_bar(station.size, [bars.round_down(axis.length(), rounding)], rule.hooks)
   leg = bars.first_face_leg(rule.hooks)

@@ -2,11 +2,16 @@ import ./project
 import ./samples { project_text, square_pier }
 
 // With a cover of 84, the centre of a 32 mm bar is 100 from the surface.
-fn rows_of(faces: Str, size: Str = square_pier, levels: Str = "base to top") -> List<Row> {
+fn rows_of(
+  faces: Str,
+  size: Str = square_pier,
+  levels: Str = "base to top",
+  rounding: Length = 1,
+) -> List<Row> {
   file = project.read(project_text("vertical v\n cover 84\n levels {levels}\n{faces}", size))
   rule = file.designs["D"].rules[0]
   :vertical(layout) = rule.layout else panic("these tests have vertical rules")
-  place(rule, layout, file.piers["P1"], 1).rows
+  place(rule, layout, file.piers["P1"], rounding).rows
 }
 
 fn faces(names: Str, zone: Str = "32 at 900 to end", from: Str = "start") -> Text {
@@ -64,6 +69,14 @@ test "a forbidden zone is measured along a leaning bar, after its hook" {
   rule = faces("front") + " no-overlaps base+400 to base+801\n start-hook 90 600 out"
   bar = rows_of(rule, "height 4000 base 8000 x 2000 top 2000 x 2000")[0].bars[0]
   expect bar.forbidden == [Span { start: 510 + 500, end: 510 + 1002 }]
+}
+
+test "a bar that starts in the footing has all of a forbidden zone, widened to round figures" {
+  rule = faces("front") + " no-overlaps base+30 to base+2510"
+  expect rows_of(rule, levels: "base-1200 to top")[0].bars[0].forbidden
+    == [Span { start: 1230, end: 3710 }]
+  expect rows_of(rule, levels: "base-1200 to top", rounding: 50)[0].bars[0].forbidden
+    == [Span { start: 1200, end: 3750 }]
 }
 
 test "a rule that doesn't fit the pier is refused" {

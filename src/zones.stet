@@ -14,7 +14,12 @@ pub type Anchor = start | middle | end
 // A place such as "top-1500".
 pub data Offset { anchor: Anchor, distance: Int }
 
+// Each anchor is half of the length on from the one before.
+pub spec fn Offset.place_on(self, length: Int) -> Int { Int(@anchor) * length / 2 + @distance }
+
 pub fn Offset.along(self, length: Int) -> Int {
+  claim result == @place_on(length)
+
   match @anchor {
     :start => @distance
     :middle => length / 2 + @distance
