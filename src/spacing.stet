@@ -32,6 +32,37 @@ spec fn keeps_to(bars: [Position], boundaries: [Position], spacings: [Length]) -
   }
 }
 
+// Whether this many equal gaps keep to a spacing at the wider end, and hold bars at the narrower.
+spec fn fits(gaps: Int, from: Position, to: Position, spacing: Int, thickness: Int) -> Bool {
+  gaps >= 1 and is_at_least(gaps * thickness, from, to) and is_at_most(gaps * spacing, from, to)
+}
+
+spec fn fewest_gaps(from: Position, to: Position, spacing: Length) -> Int {
+  (max(to.bottom - from.bottom, to.top - from.top) + spacing - 1) / spacing
+}
+
+spec fn can_fill(from: Position, to: Position, spacing: Length, thickness: Length) -> Bool {
+  fits(fewest_gaps(from, to, spacing), from, to, spacing, thickness)
+}
+
+proof fn fewer_gaps_fit(
+  gaps: Int,
+  from: Position,
+  to: Position,
+  close: Length,
+  wide: Length,
+  thickness: Length,
+) {
+  require close <= wide
+  claim if fits(gaps, from, to, close, thickness) { can_fill(from, to, wide, thickness) }
+
+  if fits(gaps, from, to, close, thickness) {
+    prove gaps * close <= gaps * wide
+    prove 1 <= fewest_gaps(from, to, wide) <= gaps
+    prove fewest_gaps(from, to, wide) * thickness <= gaps * thickness
+  }
+}
+
 // Returns how far along a length the end of its `index`th equal gap is.
 fn share(length: Int, index: Int, gaps: Int) -> Int {
   require length >= 0, 0 <= index <= gaps, gaps >= 1
@@ -46,6 +77,8 @@ proof fn shares_are_even(length: Int, index: Int, gaps: Int, least: Int, most: I
 
 // Returns the fewest evenly spread bars that fill one zone, with a bar on each of its boundaries.
 fn fill(start: Position, end: Position, spacing: Length, thickness: Length) -> List<Position> {
+  claim succeeds == can_fill(start, end, spacing, thickness)
+  claim if succeeds { result.size == fewest_gaps(start, end, spacing) + 1 }
   claim if succeeds {
     result.size >= 2 and result[0] == start and result[result.size - 1] == end
   }
@@ -83,9 +116,15 @@ fn fill(start: Position, end: Position, spacing: Length, thickness: Length) -> L
   bars
 }
 
+spec fn has_room(from: Position, to: Position, spacing: Length, thickness: Length) -> Bool {
+  is_at_least(2 * thickness, from, to) and can_fill(from, to, spacing, thickness)
+}
+
 // Whether `to` is far enough past `from` for a bar on each, with a bar's thickness between them,
 // and for the narrower end to hold all the bars that the wider end may need.
 fn leaves_room(from: Position, to: Position, spacing: Length, thickness: Length) -> Bool {
+  claim result == has_room(from, to, spacing, thickness)
+
   (bottom, top) = (to.bottom - from.bottom, to.top - from.top)
   min(bottom, top) >= thickness * max(2, max(bottom, top).ceil_div(spacing))
 }
@@ -109,6 +148,17 @@ pub fn is_squeezed_out(
       }
   }
 
+  // A boundary is dropped only if it lacks room between it and another.
+  claim if 0 < index < spacings.size and spacings.min() is some(closest) {
+    result
+      == not ((every i in 0..index {
+        has_room(boundaries[i], boundaries[index], closest, thickness)
+      })
+        and every i in index + 1..boundaries.size {
+          has_room(boundaries[index], boundaries[i], closest, thickness)
+        })
+  }
+
   if index == 0 or index == spacings.size { return false }
   closest = spacings.min() else panic("there are zones on both sides")
   for i, other in boundaries {
@@ -123,6 +173,22 @@ pub fn is_squeezed_out(
 // `thickness` is the diameter of the thickest bar. A chain that ends where it starts is one bar.
 pub fn place(boundaries: [Position], spacings: [Length], thickness: Length) -> List<Position> {
   require boundaries.size == spacings.size + 1
+
+  // A chain is never refused if bars at its closest spacing would fit from one end to the other,
+  // wherever its other boundaries fall.
+  claim every count: Int {
+    if spacings.min() is some(closest)
+        and fits(count, boundaries[0], boundaries[spacings.size], closest, thickness) {
+      succeeds
+    }
+  }
+
+  // Each boundary that isn't squeezed out has a bar.
+  claim if succeeds and boundaries[0] != boundaries[spacings.size] {
+    every i, boundary in boundaries {
+      is_squeezed_out(boundaries, spacings, thickness, i) or result.has(boundary)
+    }
+  }
 
   // The bars run from the first boundary to the last.
   claim if succeeds {
@@ -142,9 +208,14 @@ pub fn place(boundaries: [Position], spacings: [Length], thickness: Length) -> L
   var bars: List<Position> = [boundaries[0]], from = 0
   if boundaries[spacings.size] == boundaries[0] { return bars }
 
+  spec tightest = spacings.min() else thickness
   for to in 1..boundaries.size {
     invariant 0 <= from < to and (to < boundaries.size or from == spacings.size)
     invariant bars.size >= 1 and bars[bars.size - 1] == boundaries[from]
+
+    invariant from == 0 or every i in from + 1..boundaries.size {
+      has_room(boundaries[from], boundaries[i], tightest, thickness)
+    }
 
     // A boundary that's kept has all earlier zones behind it and all later ones ahead of it, so a
     // gap can only reach into the zones that were merged to fill it.
@@ -155,6 +226,26 @@ pub fn place(boundaries: [Position], spacings: [Length], thickness: Length) -> L
 
     if is_squeezed_out(boundaries, spacings, thickness, to) { continue }
     closest = spacings[from..to].min() else panic("a zone ends at this boundary")
+
+    // A boundary that's kept has room on both sides, so only a merge of the whole chain can fail.
+    spec (start, end) = (boundaries[from], boundaries[to])
+    prove tightest <= closest
+    prove if to < spacings.size { has_room(start, end, tightest, thickness) }
+    prove if from > 0 { has_room(start, end, tightest, thickness) }
+    proof fewer_gaps_fit(
+      fewest_gaps(start, end, tightest),
+      start,
+      end,
+      tightest,
+      closest,
+      thickness,
+    )
+    prove if from > 0 or to < spacings.size { can_fill(start, end, closest, thickness) }
+    prove every count: Int {
+      if fits(count, start, end, tightest, thickness) { can_fill(start, end, closest, thickness) }
+    } by {
+      fewer_gaps_fit(count, start, end, tightest, closest, thickness)
+    }
 
     // The bar on the zone's first boundary is already there.
     bars.extend(fill(boundaries[from], boundaries[to], closest, thickness)[1..])
