@@ -37,13 +37,49 @@ pub fn Shape.straight_part(self, leg: Size) -> Span {
   Span { start: start + curve_before, end: start + @legs[leg] - curve_after }
 }
 
+// How far along the steel the leg before a bend ends.
+spec fn corner_at(legs: [Int], bends: [Bend], bend: Int) -> Int {
+  if 0 <= bend < min(legs.size, bends.size) {
+    legs[..bend + 1].sum() + bends[..bend].sum(each => each.allowance)
+  } else {
+    0
+  }
+}
+
+// The indexes of those of a bar's first `count` bends that are between two distances along it.
+spec fn bends_between(whole: Shape, start: Int, end: Int, count: Int) -> [Int] {
+  range_list(0, count).filter(i => start < corner_at(whole.legs, whole.bends, i) < end)
+}
+
+// Whether a piece, laid along a bar from `start`, reaches `end` and has just the bar's bends
+// between the two, each in its place.
+pub spec fn is_part(piece: Shape, whole: Shape, start: Int, end: Int) -> Bool {
+  opaque
+  kept = bends_between(whole, start, end, whole.bends.size)
+  piece.diameter == whole.diameter
+    and developed_length(piece) == end - start
+    and piece.bends.size == kept.size
+    and every k, i in kept {
+      whole.bends.get(i) == piece.bends[k]
+        and start + corner_at(piece.legs, piece.bends, k) == corner_at(whole.legs, whole.bends, i)
+    }
+}
+
 // Returns the part of this bar between two distances along its steel, neither of them in a bend.
 pub fn Shape.part(self, start: Int, end: Int) -> Shape {
   claim result.diameter == @diameter and developed_length(result) == end - start
+  claim is_part(result, self, start, end)
 
   var legs = List<Int>(), bends = List<Bend>(), leg_start = start
   for i, bend in @bends {
+    invariant legs.size == bends.size and bends.size == bends_between(self, start, end, i).size
+    invariant leg_start == start + legs.sum() + bends.sum(each => each.allowance)
+    invariant every k, j in bends_between(self, start, end, i) {
+      @bends.get(j) == bends[k] and start + corner_at(legs, bends, k) == corner_at(@legs, @bends, j)
+    }
+
     corner = @leg_start(i) + @legs[i]
+    prove corner == corner_at(@legs, @bends, i)
     if start < corner < end {
       legs.push(corner - leg_start)
       bends.push(bend)

@@ -1,7 +1,7 @@
 // Cuts placed bars into pieces, and staggers their overlaps.
 import ./bars { Bar, Row }
 import ./dividing { Job, divide }
-import ./shapes { Shape, developed_length }
+import ./shapes { Shape, developed_length, is_part }
 import ./steel { Steel }
 import ./units { Length, Span }
 
@@ -42,10 +42,33 @@ spec fn is_sound(overlap: Overlap, bar: Bar) -> Bool {
     and every zone in bar.forbidden { end <= zone.start or zone.end <= start }
 }
 
+// How far along a bar's steel an overlap starts. It may be the overlap of the bar beside it.
+spec fn Overlap.start_on(self, bar: Bar) -> Int { (bar.runs.get(@run)?.datum else 0) + @span.start }
+
+spec fn Overlap.end_on(self, bar: Bar) -> Int { (bar.runs.get(@run)?.datum else 0) + @span.end }
+
+// Whether the pieces are the parts of the bar that run from each overlap to the next.
+spec fn makes_up(spliced: Spliced, bar: Bar) -> Bool {
+  every i, piece in spliced.pieces {
+    start = if spliced.overlaps.get(i - 1) is some(before) { before.start_on(bar) } else { 0 }
+    end = if spliced.overlaps.get(i) is some(after) {
+      after.end_on(bar)
+    } else {
+      developed_length(bar.shape)
+    }
+
+    is_part(piece, bar.shape, start, end)
+  }
+}
+
 spec fn is_buildable(spliced: Spliced, bar: Bar, stock: Length) -> Bool {
   spliced.pieces.size == spliced.overlaps.size + 1
     and (every piece in spliced.pieces { developed_length(piece) <= stock })
     and (every overlap in spliced.overlaps { is_sound(overlap, bar) })
+    and (every i in 1..spliced.overlaps.size {
+      spliced.overlaps[i - 1].end_on(bar) <= spliced.overlaps[i].start_on(bar)
+    })
+    and makes_up(spliced, bar)
     // The pieces have all the steel of the bar and of its overlaps, and no more.
     and spliced.pieces.sum(piece => developed_length(piece))
       == developed_length(bar.shape) + spliced.overlaps.size * bar.overlap
@@ -115,6 +138,14 @@ fn splice(bar: Bar, beside: [Overlap], steel: Steel) -> Spliced? {
     invariant every overlap in spliced.overlaps { is_sound(overlap, bar) }
     invariant spliced.pieces.sum(piece => developed_length(piece))
       == spans[i - 1].end + (i - 1) * bar.overlap
+    invariant spliced.pieces.size == i and spliced.overlaps.size == i - 1
+    invariant every k, overlap in spliced.overlaps {
+      overlap.start_on(bar) == spans[k + 1].start and overlap.end_on(bar) == spans[k].end
+    }
+
+    invariant every k, piece in spliced.pieces {
+      is_part(piece, bar.shape, spans[k].start, spans[k].end)
+    }
 
     spliced.overlaps.push(overlap_at(bar, spans[i].start, spans[i - 1].end))
     spliced.pieces.push(bar.shape.part(spans[i].start, spans[i].end))
