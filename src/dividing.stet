@@ -24,11 +24,22 @@ spec fn is_sound_joint(job: Job, before: Span, after: Span) -> Bool {
     and every span in job.blocked { before.end <= span.start or span.end <= after.start }
 }
 
+pub spec fn run_forward(spans: [Span]) -> Bool {
+  every span in spans { span.start <= span.end }
+}
+
 // Returns the fewest pieces that make up the bar, or none if its overlaps can't all be placed.
 pub fn divide(job: Job) -> List<Span>? {
   require job.length >= 1
   claim if result is some(pieces) { is_sound_division(job, pieces) }
   claim if job.length <= job.stock { result is some(pieces) and pieces.size == 1 }
+
+  // It gives up only if there's no sound division, and none has fewer pieces.
+  claim every other: List<Span> {
+    if run_forward(job.blocked) and is_sound_division(job, other) {
+      result is some(pieces) and pieces.size <= other.size
+    }
+  }
 
   if job.length <= job.stock { return [Span { start: 0, end: job.length }] }
 
@@ -43,7 +54,8 @@ pub fn divide(job: Job) -> List<Span>? {
   pieces
 }
 
-// The search is only tested, so each of its answers has to pass this.
+// The search is proved to miss nothing, but not to be sound, so each of its answers has to pass
+// this.
 fn check(job: Job, pieces: [Span]) -> Bool {
   claim result == is_sound_division(job, pieces)
 
@@ -69,15 +81,68 @@ fn check(job: Job, pieces: [Span]) -> Bool {
 // A joint is where an overlap starts. A window is a range of joints, with both ends included.
 data Window { first: Int, last: Int }
 
+spec fn covers(windows: [Window], joint: Int) -> Bool {
+  any window in windows { window.first <= joint <= window.last }
+}
+
+spec fn are_in_order(windows: [Window]) -> Bool {
+  every j in 0..windows.size {
+    every i in 0..j { windows[i].last < windows[j].first }
+  }
+}
+
+spec fn are_open(windows: [Window]) -> Bool {
+  every window in windows { window.first <= window.last }
+}
+
+spec fn is_free(job: Job, joint: Int) -> Bool {
+  1 <= joint < job.length - job.overlap
+    and every span in job.blocked { joint + job.overlap <= span.start or span.end <= joint }
+}
+
+proof fn joints_are_free(job: Job, pieces: [Span], i: Int) {
+  require is_sound_division(job, pieces), 1 <= i < pieces.size
+  claim is_free(job, pieces[i].start)
+  claim pieces[i].start - pieces[i - 1].start <= job.stock - job.overlap
+  claim i == 1 or pieces[i].start - pieces[i - 1].start >= job.overlap
+}
+
 // Taking each overlap as late as the stock allows can leave no room for the next one. So this
 // works out every place that the first joint can be, then the second and so on, until one is close
 // enough to the bar's end. Then it chooses among them, from the last joint back to the first.
 fn find_joints(job: Job) -> List<Int>? {
+  require job.length > job.stock
+  claim every pieces: List<Span> {
+    if run_forward(job.blocked) and is_sound_division(job, pieces) {
+      result is some(joints) and joints.size < pieces.size
+    }
+  }
+
   free = free_windows(job)
   reach = job.stock - job.overlap
   var rounds = List<List<Window>>(), windows = common([Window { first: 1, last: reach }], free)
   while (try windows.last()).last < job.length - job.stock {
+    invariant if run_forward(job.blocked) { are_in_order(windows) and are_open(windows) }
+
+    // Any sound division has another joint, and it's in these windows.
+    invariant every pieces: List<Span> {
+      if run_forward(job.blocked) and is_sound_division(job, pieces) {
+        rounds.size + 1 < pieces.size and covers(windows, pieces[rounds.size + 1].start)
+      }
+    }
+
     next = common(one_piece_on(windows, job.overlap, reach), free)
+    prove every pieces: List<Span> {
+      if run_forward(job.blocked) and is_sound_division(job, pieces) {
+        rounds.size + 2 < pieces.size and covers(next, pieces[rounds.size + 2].start)
+      }
+    } by {
+      prove pieces[rounds.size + 1].start < job.length - job.stock
+      prove rounds.size + 2 < pieces.size
+      joints_are_free(job, pieces, rounds.size + 2)
+      prove covers(free, pieces[rounds.size + 2].start)
+    }
+
     rounds.push(replace(edit windows, next))
   }
 
@@ -96,9 +161,23 @@ fn find_joints(job: Job) -> List<Int>? {
 
 // Returns the joints whose overlaps are inside the bar and clear of all that's blocked, in order.
 fn free_windows(job: Job) -> List<Window> {
+  claim if run_forward(job.blocked) { are_in_order(result) }
+  claim every joint: Int {
+    if is_free(job, joint) { covers(result, joint) }
+  }
+
   last_joint = job.length - job.overlap - 1
   var windows = List<Window>(), first = 1
   for span in job.blocked.sorted_by(span => span.start) {
+    invariant are_open(windows)
+    invariant if run_forward(job.blocked) {
+      are_in_order(windows) and every window in windows { window.last < first }
+    }
+
+    invariant every joint: Int {
+      if is_free(job, joint) { covers(windows, joint) or first <= joint }
+    }
+
     last = min(span.start - job.overlap, last_joint)
     if first <= last { windows.push(Window { first, last }) }
     first = max(first, span.end)
@@ -110,10 +189,39 @@ fn free_windows(job: Job) -> List<Window> {
 
 // Returns the joints that are from `nearest` to `farthest` past one of these, in order.
 fn one_piece_on(windows: [Window], nearest: Int, farthest: Int) -> List<Window> {
+  claim if are_in_order(windows) and are_open(windows) {
+    are_in_order(result) and every window in windows {
+      every joint: Int {
+        if nearest <= farthest and window.first + nearest <= joint <= window.last + farthest {
+          covers(result, joint)
+        }
+      }
+    }
+  }
+
   var moved = List<Window>()
   if farthest < nearest { return moved }
 
-  for window in windows {
+  for at, window in windows {
+    invariant if are_in_order(windows) and are_open(windows) {
+      are_in_order(moved)
+        and are_open(moved)
+        and (at == 0) == (moved.size == 0)
+        and (at == 0
+          or (moved[moved.size - 1].last == windows[at - 1].last + farthest
+            and moved[moved.size - 1].first <= windows[at - 1].first + nearest))
+    }
+
+    invariant if are_in_order(windows) and are_open(windows) {
+      every i in 0..at {
+        every joint: Int {
+          if windows[i].first + nearest <= joint <= windows[i].last + farthest {
+            covers(moved, joint)
+          }
+        }
+      }
+    }
+
     next = Window { first: window.first + nearest, last: window.last + farthest }
     if not moved.is_empty() and next.first <= moved[moved.size - 1].last {
       moved[moved.size - 1].last = next.last
@@ -126,9 +234,42 @@ fn one_piece_on(windows: [Window], nearest: Int, farthest: Int) -> List<Window> 
 }
 
 fn common(these: [Window], those: [Window]) -> List<Window> {
+  claim are_open(result)
+  claim if are_in_order(these) and are_in_order(those) { are_in_order(result) }
+  claim every joint: Int {
+    if covers(these, joint) and covers(those, joint) { covers(result, joint) }
+  }
+
   var both = List<Window>()
-  for this in these {
-    for that in those {
+  for i, this in these {
+    invariant are_open(both)
+    invariant if are_in_order(these) and are_in_order(those) {
+      are_in_order(both) and every window in both {
+        every k in i..these.size { window.last < these[k].first }
+      }
+    }
+
+    invariant every joint: Int {
+      if covers(these[..i], joint) and covers(those, joint) { covers(both, joint) }
+    }
+
+    for j, that in those {
+      invariant are_open(both)
+      invariant if are_in_order(these) and are_in_order(those) {
+        are_in_order(both) and every window in both {
+          (every k in i + 1..these.size { window.last < these[k].first })
+            and (window.last < this.first
+              or every k in j..those.size { window.last < those[k].first })
+        }
+      }
+
+      invariant every joint: Int {
+        if (covers(these[..i], joint) and covers(those, joint))
+            or (this.first <= joint <= this.last and covers(those[..j], joint)) {
+          covers(both, joint)
+        }
+      }
+
       window = Window { first: max(this.first, that.first), last: min(this.last, that.last) }
       if window.first <= window.last { both.push(window) }
     }
