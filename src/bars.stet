@@ -19,6 +19,12 @@ pub data Bar {
   forbidden: List<Span>,  // along the steel, where the design allows no overlap
   is_on_boundary: Bool,
 }
+  where forbidden.all(span => span.start <= span.end),
+    not runs.is_empty(),
+    runs.all(run => 0 <= run.straight.start <= run.straight.end <= shape.cut_length()),
+    every j in 0..runs.size {
+      every i in 0..j { runs[i].straight.end <= runs[j].straight.start }
+    }
 
 // Whether a stretch of a bar's steel is all below one level or all above another.
 pub spec fn Bar.is_outside(self, start: Int, end: Int, lowest: Int, highest: Int) -> Bool {
@@ -87,9 +93,15 @@ pub data Run { face: Face, straight: Span, datum: Int }
 // Bars that lie side by side, in order. In a ring, the last is beside the first.
 pub data Row { bars: List<Bar>, is_ring: Bool = false }
 
+pub spec fn Row.are_beside(self, i: Int, j: Int) -> Bool {
+  (low, high) = (min(i, j), max(i, j))
+  0 <= low < high < @bars.size and (high == low + 1 or (@is_ring and high - low == @bars.size - 1))
+}
+
 // Returns the indexes of the bars on either side of one.
 pub fn Row.neighbours(self, index: Size) -> List<Size> {
   require index < @bars.size
+  claim every other: Size { result.has(other) == @are_beside(index, other) }
 
   last = @bars.size - 1
   var indexes = List<Size>()

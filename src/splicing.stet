@@ -1,12 +1,12 @@
 // Cuts placed bars into pieces, and staggers their overlaps.
 import ./bars { Bar, Row }
-import ./dividing { Job, divide }
+import ./dividing { Job, divide, is_sound_division, run_forward }
 import ./shapes { Shape, developed_length, is_part }
 import ./steel { Steel }
 import ./units { Length, Span }
 
 // `run` is an index into the bar's runs, and `span` is measured from that run's datum.
-pub data Overlap { run: Size, span: Span }
+pub data Overlap { run: Size, span: Span } where span.start <= span.end
 
 // Overlap i joins pieces i and i + 1.
 pub data Spliced { pieces: List<Shape>, overlaps: List<Overlap> }
@@ -89,25 +89,158 @@ spec fn is_sound_row(outcomes: [Outcome], row: Row, steel: Steel) -> Bool {
     }
 }
 
+// Whether two bars' overlaps are staggered along the steel of one of them, whatever their legs.
+spec fn are_apart_on(bar: Bar, these: [Overlap], those: [Overlap], stagger: Int) -> Bool {
+  every this in these {
+    every that in those {
+      this.end_on(bar) + stagger <= that.start_on(bar)
+        or that.end_on(bar) + stagger <= this.start_on(bar)
+    }
+  }
+}
+
+spec fn staggers_round_corners(outcomes: [Outcome], row: Row, steel: Steel) -> Bool {
+  outcomes.size == row.bars.size and every i, this in outcomes {
+    every j, that in outcomes {
+      if row.are_beside(i, j) {
+        are_apart_on(row.bars[i], this.overlaps(), that.overlaps(), steel.stagger)
+          or are_apart_on(row.bars[j], that.overlaps(), this.overlaps(), steel.stagger)
+      }
+    }
+  }
+}
+
+// Whether a bar could be cut into these stretches, if it had no neighbours.
+spec fn can_be_cut(bar: Bar, spans: [Span], stock: Length) -> Bool {
+  length = developed_length(bar.shape)
+  spans.size >= 1
+    and spans[0].start == 0
+    and spans[spans.size - 1].end == length
+    and (every span in spans {
+      0 <= span.start < span.end <= min(length, span.start + stock)
+    })
+    and (every i in 1..spans.size {
+      spans[i - 1].start < spans[i].start
+        and spans[i - 1].end < spans[i].end
+        and can_overlap(bar, spans[i].start, spans[i - 1].end)
+    })
+    and every i in 2..spans.size { spans[i - 2].end <= spans[i].start }
+}
+
+spec fn can_overlap(bar: Bar, start: Int, end: Int) -> Bool {
+  end - start == bar.overlap
+    and (any run in bar.runs { run.straight.start <= start and end <= run.straight.end })
+    and every zone in bar.forbidden { end <= zone.start or zone.end <= start }
+}
+
+// Whether the overlaps between these stretches would be staggered from those of another bar.
+spec fn would_stagger(bar: Bar, spans: [Span], others: [Overlap], stagger: Int) -> Bool {
+  every i in 1..spans.size {
+    every other in others {
+      spans[i - 1].end + stagger <= other.start_on(bar)
+        or other.end_on(bar) + stagger <= spans[i].start
+    }
+  }
+}
+
+spec fn Outcome.has_at_most(self, pieces: Int) -> Bool {
+  self is :spliced(spliced) and spliced.pieces.size <= pieces
+}
+
+// Whether a bar is spliced, in the fewest pieces, if there's any way to fit it beside the overlaps
+// that its neighbours have.
+spec fn misses_nothing(outcomes: [Outcome], row: Row, steel: Steel, index: Int) -> Bool {
+  opaque
+  (some(bar), some(outcome)) = (row.bars.get(index), outcomes.get(index)) else return false
+  every spans: List<Span> {
+    if can_be_cut(bar, spans, steel.stock) and every j, other in outcomes {
+      if row.are_beside(index, j) { would_stagger(bar, spans, other.overlaps(), steel.stagger) }
+    } {
+      outcome.has_at_most(spans.size)
+    }
+  }
+}
+
 // Every second bar takes the overlaps that suit it, and then the bars between fit around those on
 // both sides. Going straight along the row would let a bar take the only place that the next can
 // use, when that one leans a little differently or has a longer overlap.
 pub fn splice_row(row: Row, steel: Steel) -> List<Outcome> {
   claim is_sound_row(result, row, steel)
+  claim staggers_round_corners(result, row, steel)
+  claim every i in 0..row.bars.size { misses_nothing(result, row, steel, i) }
 
   // A bar that hasn't had its turn has no overlaps for others to avoid.
   var outcomes = List.filled(row.bars.size, Outcome.unresolved(:no_room))
   for first in 0..2 {
-    for i in first..row.bars.size by 2 {
-      beside = row.neighbours(i).flat_map(neighbour => outcomes[neighbour].overlaps())
-      outcomes[i] = settle(row.bars[i], beside, steel)
+    invariant is_sound_row(outcomes, row, steel) and staggers_round_corners(outcomes, row, steel)
+    invariant every k, outcome in outcomes {
+      if k % 2 < first {
+        misses_nothing(outcomes, row, steel, k)
+      } else {
+        outcome is :unresolved(_)
+      }
+    }
+
+    for i in 0..row.bars.size {
+      invariant is_sound_row(outcomes, row, steel) and staggers_round_corners(outcomes, row, steel)
+      invariant every k, outcome in outcomes {
+        if k % 2 < first or (k % 2 == first and k < i) {
+          misses_nothing(outcomes, row, steel, k)
+        } else {
+          outcome is :unresolved(_)
+        }
+      }
+
+      if i % 2 == first { take_turn(edit outcomes, row, i, steel) }
     }
   }
 
   outcomes
 }
 
+fn take_turn(edit outcomes: [Outcome], row: Row, index: Size, steel: Steel) {
+  require index < outcomes.size, outcomes.size == row.bars.size
+  proved require outcomes[index] is :unresolved(_)
+  proved require is_sound_row(outcomes, row, steel) and staggers_round_corners(outcomes, row, steel)
+  claim is_sound_row(outcomes, row, steel) and staggers_round_corners(outcomes, row, steel)
+  claim misses_nothing(outcomes, row, steel, index)
+  claim every k in 0..outcomes.size {
+    if k != index {
+      outcomes[k] == (old outcomes)[k]
+        and if misses_nothing(old outcomes, row, steel, k) {
+          misses_nothing(outcomes, row, steel, k)
+        }
+    }
+  }
+
+  beside = row.neighbours(index).flat_map(neighbour => outcomes[neighbour].overlaps())
+  prove every j, other in outcomes {
+    if row.are_beside(index, j) {
+      every overlap in other.overlaps() { beside.has(overlap) }
+    }
+  }
+
+  prove every overlap in beside {
+    any j, other in outcomes { row.are_beside(index, j) and other.overlaps().has(overlap) }
+  }
+
+  outcomes[index] = settle(row.bars[index], beside, steel)
+}
+
 fn settle(bar: Bar, beside: [Overlap], steel: Steel) -> Outcome {
+  claim if result is :spliced(spliced) {
+    is_buildable(spliced, bar, steel.stock)
+      and are_staggered(spliced.overlaps, beside, steel.stagger)
+      and are_apart_on(bar, spliced.overlaps, beside, steel.stagger)
+  }
+
+  claim every spans: List<Span> {
+    if can_be_cut(bar, spans, steel.stock) {
+      result != :unresolved(:no_room)
+        and if would_stagger(bar, spans, beside, steel.stagger) { result.has_at_most(spans.size) }
+    }
+  }
+
   if splice(bar, beside, steel) is some(spliced) { return :spliced(spliced) }
   :unresolved(if splice(bar, [], steel) is none { :no_room } else { :neighbour })
 }
@@ -116,6 +249,13 @@ fn splice(bar: Bar, beside: [Overlap], steel: Steel) -> Spliced? {
   claim if result is some(spliced) {
     is_buildable(spliced, bar, steel.stock)
       and are_staggered(spliced.overlaps, beside, steel.stagger)
+      and are_apart_on(bar, spliced.overlaps, beside, steel.stagger)
+  }
+
+  claim every spans: List<Span> {
+    if can_be_cut(bar, spans, steel.stock) and would_stagger(bar, spans, beside, steel.stagger) {
+      result is some(spliced) and spliced.pieces.size <= spans.size
+    }
   }
 
   taken = beside.map(overlap => {
@@ -126,13 +266,21 @@ fn splice(bar: Bar, beside: [Overlap], steel: Steel) -> Spliced? {
     }
   })
 
-  spans = try divide(Job {
+  job = Job {
     length: bar.shape.cut_length(),
     stock: steel.stock,
     overlap: bar.overlap,
     blocked: bar.forbidden + taken + bends_and_hooks(bar),
-  })
+  }
 
+  prove run_forward(job.blocked)
+  prove every other: List<Span> {
+    if can_be_cut(bar, other, steel.stock) and would_stagger(bar, other, beside, steel.stagger) {
+      is_sound_division(job, other)
+    }
+  }
+
+  spans = try divide(job)
   var spliced = Spliced { pieces: [bar.shape.part(spans[0].start, spans[0].end)], overlaps: [] }
   for i in 1..spans.size {
     invariant every overlap in spliced.overlaps { is_sound(overlap, bar) }
@@ -156,8 +304,22 @@ fn splice(bar: Bar, beside: [Overlap], steel: Steel) -> Spliced? {
 
 // Returns all of the steel that isn't in the straight part of a run.
 fn bends_and_hooks(bar: Bar) -> List<Span> {
+  claim run_forward(result)
+  claim every span in result {
+    every run in bar.runs {
+      run.straight.end <= span.start or span.end <= run.straight.start
+    }
+  }
+
   var spans = List<Span>(), start = 0
-  for run in bar.runs {
+  for at, run in bar.runs {
+    invariant start == if at == 0 { 0 } else { bar.runs[at - 1].straight.end }
+    invariant every span in spans {
+      every each in bar.runs {
+        each.straight.end <= span.start or span.end <= each.straight.start
+      }
+    }
+
     spans.push(Span { start, end: run.straight.start })
     start = run.straight.end
   }

@@ -5,7 +5,7 @@ import ./units { Length, max_length }
 
 pub data Steel {
   stock: Length,
-  stagger: Int,      // the clear distance between the overlaps of neighbouring bars
+  stagger: Size,     // the clear distance between the overlaps of neighbouring bars
   rounding: Length,  // legs that follow the concrete are rounded down to a multiple of this
   sizes: Map<Length, BarSize>,
 }
