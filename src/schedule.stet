@@ -5,8 +5,8 @@ import ./marks { Marks }
 import ./piers { Face, Pier }
 import ./placing
 import ./project { Project }
-import ./shapes { Shape }
-import ./splicing { Obstacle, Outcome, Overlap }
+import ./shapes { Shape, is_same_bar }
+import ./splicing { Obstacle, Outcome, Overlap, is_safe_to_make }
 import ./steel { Steel }
 import ./units { Length }
 
@@ -40,9 +40,12 @@ fn compile_pier(pier: Pier, design: Design, steel: Steel, edit marks: Marks) -> 
     rule = design.rules[index].name
     if placed.has_merged_zones { schedule.rules_with_merged_zones.push(rule) }
     for row in placed.rows {
-      for i, outcome in splicing.splice_row(row, steel) {
+      outcomes = splicing.splice_row(row, steel)
+      for i, outcome in outcomes {
         bar = row.bars[i]
-        supply = supply_of(bar, outcome, edit marks)
+        proof splicing.keeps_out_of_zones(outcomes, row, i, design.rules[index], pier, steel)
+        spec is_safe = is_safe_to_make(outcome, bar, design.rules[index], pier, steel.stock)
+        supply = supply_of(bar, outcome, edit marks, proof_only(is_safe))
         schedule.bars.push(Entry { rule, place: bar.place, diameter: bar.shape.diameter, supply })
       }
     }
@@ -51,12 +54,34 @@ fn compile_pier(pier: Pier, design: Design, steel: Steel, edit marks: Marks) -> 
   schedule
 }
 
-fn supply_of(bar: Bar, outcome: Outcome, edit marks: Marks) -> Supply {
+fn supply_of(bar: Bar, outcome: Outcome, edit marks: Marks, is_safe: ProofOnly<Bool>) -> Supply {
+  proved require is_safe
+
+  // Each piece is ordered by the mark of its own shape, and earlier marks keep theirs.
+  claim (old marks).shapes.is_prefix_of(marks.shapes)
+  claim match outcome {
+    :unresolved(obstacle) => result == :unresolved(obstacle)
+    :spliced(spliced) => result is :pieces(numbers, overlap, _)
+      and overlap == bar.overlap
+      and numbers.size == spliced.pieces.size
+      and every i, mark in numbers {
+        marks.shapes.get(mark - 1) is some(shape) and is_same_bar(shape, spliced.pieces[i])
+      }
+  }
+
   match outcome {
     :unresolved(obstacle) => :unresolved(obstacle)
     :spliced(spliced) => {
       var numbers = List<Int>()
-      for piece in spliced.pieces { numbers.push(marks.assign(piece)) }
+      for at, piece in spliced.pieces {
+        invariant numbers.size == at and (old marks).shapes.is_prefix_of(marks.shapes)
+        invariant every i, mark in numbers {
+          marks.shapes.get(mark - 1) is some(shape) and is_same_bar(shape, spliced.pieces[i])
+        }
+
+        numbers.push(marks.assign(piece))
+      }
+
       :pieces(numbers, bar.overlap, spliced.overlaps.map(overlap => joint_of(bar, overlap)))
     }
   }
@@ -76,12 +101,43 @@ pub fn PierSchedule.unresolved_count(self) -> Int {
 // The pieces of one mark that a pier needs.
 pub data Batch { mark: Int, shape: Shape, count: Int }
 
+spec fn Entry.pieces_marked(self, mark: Int) -> Int {
+  if @supply is :pieces(numbers, _, _) { numbers.count(each => each == mark) } else { 0 }
+}
+
 // Returns what to make for a pier, in order of mark. Unresolved bars have no pieces.
 pub fn PierSchedule.batches(self, marks: Marks) -> List<Batch> {
+  claim every batch in result {
+    marks.shapes.get(batch.mark - 1) == batch.shape
+      and batch.count == @bars.sum(bar => bar.pieces_marked(batch.mark))
+  }
+
+  claim every mark: Int {
+    if @bars.sum(bar => bar.pieces_marked(mark)) > 0 {
+      any batch in result { batch.mark == mark }
+    }
+  }
+
+  claim every j in 0..result.size {
+    every i in 0..j { result[i].mark != result[j].mark }
+  }
+
   var counts = Map<Int, Int>()
-  for bar in @bars {
+  for at, bar in @bars {
+    invariant every mark: Int {
+      (counts.get(mark) else 0) == @bars[..at].sum(each => each.pieces_marked(mark))
+    }
+
     :pieces(numbers, _, _) = bar.supply else continue
-    for mark in numbers { counts.increment(mark) }
+    for i, number in numbers {
+      invariant every mark: Int {
+        (counts.get(mark) else 0)
+          == @bars[..at].sum(each => each.pieces_marked(mark))
+            + numbers[..i].count(each => each == mark)
+      }
+
+      counts.get_or_insert(number, 0) += 1
+    }
   }
 
   counts

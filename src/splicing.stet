@@ -1,6 +1,8 @@
 // Cuts placed bars into pieces, and staggers their overlaps.
 import ./bars { Bar, Row }
+import ./designs { Rule }
 import ./dividing { Job, divide, is_sound_division, run_forward }
+import ./piers { Pier }
 import ./shapes { Shape, developed_length, is_part }
 import ./steel { Steel }
 import ./units { Length, Span }
@@ -158,6 +160,55 @@ spec fn misses_nothing(outcomes: [Outcome], row: Row, steel: Steel, index: Int) 
     } {
       outcome.has_at_most(spans.size)
     }
+  }
+}
+
+// What a bar's row and its placing each prove, put together.
+pub spec fn is_safe_to_make(
+  outcome: Outcome,
+  bar: Bar,
+  rule: Rule,
+  pier: Pier,
+  stock: Length,
+) -> Bool {
+  :spliced(spliced) = outcome else return true
+  is_buildable(spliced, bar, stock) and every overlap in spliced.overlaps {
+    every band in rule.no_overlaps {
+      bar.is_outside(
+        overlap.start_on(bar),
+        overlap.end_on(bar),
+        band.lowest(pier),
+        band.highest(pier),
+      )
+    }
+  }
+}
+
+pub proof fn keeps_out_of_zones(
+  outcomes: [Outcome],
+  row: Row,
+  index: Int,
+  rule: Rule,
+  pier: Pier,
+  steel: Steel,
+) {
+  require is_sound_row(outcomes, row, steel), 0 <= index < row.bars.size
+  require row.bars[index].forbids_zones_of(rule, pier)
+  claim is_safe_to_make(outcomes[index], row.bars[index], rule, pier, steel.stock)
+
+  bar = row.bars[index]
+  prove every overlap in outcomes[index].overlaps() {
+    every band in rule.no_overlaps {
+      bar.is_outside(
+        overlap.start_on(bar),
+        overlap.end_on(bar),
+        band.lowest(pier),
+        band.highest(pier),
+      )
+    }
+  } by {
+    stretch = Span { start: overlap.start_on(bar), end: overlap.end_on(bar) }
+    prove every zone in bar.forbidden { stretch.end <= zone.start or zone.end <= stretch.start }
   }
 }
 
