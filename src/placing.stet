@@ -7,6 +7,17 @@ import ./piers { Pier }
 import ./units { Length }
 import ./verticals
 
+spec fn doubles(these: Placed, those: Placed) -> Bool {
+  opaque
+  any row in these.rows {
+    any bar in row.bars {
+      bar.is_on_boundary and any others in those.rows {
+        any other in others.bars { bar.runs_into(other) }
+      }
+    }
+  }
+}
+
 // Returns the bars of each rule, in the design's order.
 pub fn place(design: Design, pier: Pier, rounding: Length) -> List<Placed> {
   claim if succeeds {
@@ -14,13 +25,26 @@ pub fn place(design: Design, pier: Pier, rounding: Length) -> List<Placed> {
       and every i, rule in design.rules { result[i].forbids_zones_of(rule, pier) }
   }
 
+  // No bar on a boundary of one rule runs into a bar of another.
+  claim if succeeds {
+    every i, these in result {
+      every j, those in result { i == j or not doubles(these, those) }
+    }
+  }
+
   var placed = List<Placed>()
   for rule in design.rules {
+    invariant every j, these in placed {
+      every k, those in placed { j == k or not doubles(these, those) }
+    }
+
     new = place_rule(rule, pier, rounding) catch Misfit(e) { fail mistake(rule, pier, e.reason) }
 
     // One chain can't double a bar, but zones that are split between two rules can. Which bar
     // should give way is the engineer's choice.
     for i, earlier in placed {
+      invariant every j in 0..i { not doubles(placed[j], new) and not doubles(new, placed[j]) }
+
       if (doubled_bar(earlier, new) else doubled_bar(new, earlier)) is some(bar) {
         reason = "it doubles a bar of {design.rules[i].name}, at {bar.place.text()}"
         fail mistake(rule, pier, reason)
@@ -46,6 +70,8 @@ fn mistake(rule: Rule, pier: Pier, reason: Str) -> Mistake {
 
 // Returns a bar on a zone boundary of `these` that runs into any bar of `those`.
 fn doubled_bar(these: Placed, those: Placed) -> Bar? {
+  claim (result is not none) == doubles(these, those)
+
   for row in these.rows {
     for bar in row.bars {
       if bar.is_on_boundary

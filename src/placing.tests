@@ -40,3 +40,57 @@ test "two rules can't both put a bar in a corner" {
   expect outcome(vertical("a", "front", "base to middle"), vertical("b", "front", "middle to top"))
     == "placed"
 }
+
+test "a doubled bar is found whichever rules come between, and on any face" {
+  (lower, upper) =
+    (horizontal("lower", "base", "base+2000"), horizontal("upper", "base+2000", "top"))
+  expect outcome("{vertical("main", "front")}\n{lower}", upper).contains("doubles a bar of lower")
+  expect outcome("{lower}\n{vertical("main", "front")}", upper).contains("doubles a bar of lower")
+
+  // Only the pair's last boundary, on its second face, meets a bar of the other rule.
+  pair = vertical("pair", "front back")
+    .replace("from start", "from start+100")
+    .replace("to end", "to start+500")
+  single = vertical("single", "back")
+    .replace("from start", "from start+400")
+    .replace("200 to end", "100 to start+600")
+  expect outcome(pair, single).contains("at back 600")
+}
+
+test "a boundary inside a chain counts too, but a bar between boundaries doesn't" {
+  across = horizontal("across", "base+100", "base+1900").replace("at 200", "at 900")
+  expect outcome(horizontal("plain", "base", "base+2000"), across) == "placed"
+  zoned = horizontal("zoned", "base", "base+1000") + "\n  16 at 200 to base+2000"
+  expect outcome(zoned, across).contains("at level 1000")
+
+  between = vertical("between", "front")
+    .replace("from start", "from start+100")
+    .replace("200 to end", "300 to start+700")
+  expect outcome(vertical("plain", "front"), between) == "placed"
+}
+
+test "bars of two diameters are doubled only if their steel would be in the same place" {
+  // These are the thick bar's level and cover. The thin one's are 2000 and 50.
+  (level, cover, is_doubled) = each(
+    (2023, 50, true),
+    (2024, 50, false),
+    (2000, 65, true),
+    (2000, 66, false),
+    (2000, 19, true),
+    (2000, 18, false),
+  )
+  thin = horizontal("thin", "base", "base+2000")
+  thick = horizontal("thick", "base+{level}", "top", cover: cover).replace("16 at", "32 at")
+  expect (outcome(thin, thick) != "placed", outcome(thick, thin) != "placed")
+    == (is_doubled, is_doubled)
+}
+
+test "so are vertical ones" {
+  (distance, is_doubled) = each((23, true), (24, false))
+  thick = vertical("thick", "front").replace("to end", "to middle")
+  thin = vertical("thin", "front", cover: 92)
+    .replace("32 at", "16 at")
+    .replace("from start", "from middle+{distance}")
+  expect (outcome(thin, thick) != "placed", outcome(thick, thin) != "placed")
+    == (is_doubled, is_doubled)
+}
