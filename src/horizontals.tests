@@ -57,6 +57,8 @@ test "a bar is in a forbidden zone if any of its thickness is" {
 test "a rule that doesn't fit the pier is refused" {
   expect misfit(links.replace("to top", "to base+10001"))
     == "it reaches level 10001, outside the pier"
+  expect misfit(links.replace("from base", "from top-10001"))
+    == "it reaches level -1, outside the pier"
   expect misfit(links.replace("to top", "to top+500")) == "none"
   expect misfit(
     links.replace("from base", "from top+20000").replace("to top", "to top+21000"),

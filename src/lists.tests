@@ -136,6 +136,16 @@ fn check_pieces(bars: [Printed], pieces: Map<Int, Piece>, stock: Int) {
   }
 }
 
+// The bars are numbered in order, and each that's unresolved is reported under its own number.
+fn check_numbers(output: Str) {
+  rows = rows_of(output, "Bar list")
+  expect rows.map(row => number(row[0])) == List.filled_by(rows.size, i => i + 1)
+
+  unresolved = rows.filter(row => row[4] == "UNRESOLVED").map(row => copy row[..4])
+  expect rows_of(output, "Unresolved bars").map(row => copy row[..4]) == unresolved
+  expect output.contains("leave out {unresolved.size} unresolved") == not unresolved.is_empty()
+}
+
 fn check_cutting_list(output: Str, pieces: Map<Int, Piece>) {
   var cut_marks = List<Int>(), totalled = List<Text>()
   for row in rows_of(output, "Cutting list") {
@@ -516,7 +526,7 @@ fn check_site(site: Site) -> List<Printed> {
   pieces = read_pieces(output)
   check_pieces(bars, pieces, site.stock)
   check_cutting_list(output, pieces)
-  expect rows_of(output, "Unresolved bars").size == bars.count(bar => bar.marks.is_empty())
+  check_numbers(output)
 
   links = bars.filter(bar => bar.face is none)
   check_links(site, links, pieces, output.contains("Note: zones of links"))

@@ -107,6 +107,21 @@ test "an unresolved bar is reported whichever list is printed" with scenarios {
   })
 }
 
+test "the exit code counts the unresolved bars of just the piers that are printed" with scenarios {
+  with_tool(() => {
+    small = "height 9000 base 2000 x 2000 top 2000 x 2000"
+    first = project_text("no-overlaps top-500 to top\n{design}", small)
+    write_file("in", "{first}\npier P2 D {size}\npier P3 D {size}")
+    (arguments, exit_code, stderr) = each(
+      ("in", 1, "barlist: 2 bars are unresolved\n"),
+      ("in --pier P1", 0, ""),
+      ("in --pier P1 --pier P3", 1, "barlist: 1 bar is unresolved\n"),
+    )
+    run = run_command(arguments)
+    expect (run.exit_code, run.stderr) == (exit_code, stderr)
+  })
+}
+
 fn refusal(message: Str) -> CommandResult {
   CommandResult { exit_code: 2, stderr: "barlist: {message}\n" }
 }

@@ -1,4 +1,4 @@
-import ./samples { project_text }
+import ./samples { project_text, square_pier }
 
 fn batches_of(text: Str) -> List<List<(Int, Int)>> {
   schedule = compile(project.read(text))
@@ -38,4 +38,20 @@ test "an unresolved bar keeps its number, and has no pieces" {
   ]
   expect pier.unresolved_count() == 1
   expect batches_of(text) == [[(1, 2), (2, 2)]]
+}
+
+test "each pier follows its own design" {
+  other = "design E\n {three_bars.replace("900", "600").replace("\n", "\n ")}"
+  text = "{project_text(three_bars)}\n{other}\npier P2 E {square_pier}\npier P3 D {square_pier}"
+  expect batches_of(text) == [[(1, 3)], [(1, 4)], [(1, 3)]]
+}
+
+test "overlaps are staggered within a rule, and not from another rule's" {
+  left = three_bars.replace("to end", "to start+100")
+  right = left
+    .replace("vertical v", "vertical w")
+    .replace("from start", "from start+200")
+    .replace("to start+100", "to start+300")
+  pier = compile(project.read(project_text("{left}\n{right}", tall))).piers[0]
+  expect pier.bars.map(bar => bar.supply)[..2] == pier.bars.map(bar => bar.supply)[2..]
 }

@@ -89,3 +89,25 @@ test "a rule that doesn't fit the pier is refused" {
     == "its bars run into each other near a corner"
   expect misfit(faces("front") + faces("right", from: "start+32")) == "none"
 }
+
+test "a rule is refused if it lacks room at only one end of a taper" {
+  size = each(
+    "height 9000 base 2000 x 2000 top 3000 x 2000",
+    "height 9000 base 3000 x 2000 top 2000 x 2000",
+  )
+  for rule in [faces("front", "32 at 900 to start+1801"), faces("front", from: "end-1801")] {
+    expect misfit(rule, size) == "its zones go past a corner of the front face"
+    expect misfit(rule.replace("1801", "1800"), size) == "none"
+  }
+
+  expect misfit(faces("left"), size.replace("base 2000", "base 231").replace("top 2000", "top 231"))
+    == "its cover leaves no room for its bars"
+}
+
+test "bars go past an end only by a distance that's measured from that end" {
+  expect misfit(faces("front"), levels: "top-10001 to top")
+    == "it reaches level -1, outside the pier"
+  expect misfit(faces("front"), levels: "top-10000 to top") == "none"
+  expect misfit(faces("front"), levels: "base to middle+5001")
+    == "it reaches level 10001, outside the pier"
+}
