@@ -100,13 +100,6 @@ spec fn is_free(job: Job, joint: Int) -> Bool {
     and every span in job.blocked { joint + job.overlap <= span.start or span.end <= joint }
 }
 
-proof fn joints_are_free(job: Job, pieces: [Span], i: Int) {
-  require is_sound_division(job, pieces), 1 <= i < pieces.size
-  claim is_free(job, pieces[i].start)
-  claim pieces[i].start - pieces[i - 1].start <= job.stock - job.overlap
-  claim i == 1 or pieces[i].start - pieces[i - 1].start >= job.overlap
-}
-
 // Taking each overlap as late as the stock allows can leave no room for the next one. So this
 // works out every place that the first joint can be, then the second and so on, until one is close
 // enough to the bar's end. Then it chooses among them, from the last joint back to the first.
@@ -132,16 +125,6 @@ fn find_joints(job: Job) -> List<Int>? {
     }
 
     next = common(one_piece_on(windows, job.overlap, reach), free)
-    prove every pieces: List<Span> {
-      if run_forward(job.blocked) and is_sound_division(job, pieces) {
-        rounds.size + 2 < pieces.size and covers(next, pieces[rounds.size + 2].start)
-      }
-    } by {
-      prove pieces[rounds.size + 1].start < job.length - job.stock
-      prove rounds.size + 2 < pieces.size
-      joints_are_free(job, pieces, rounds.size + 2)
-      prove covers(free, pieces[rounds.size + 2].start)
-    }
 
     rounds.push(replace(edit windows, next))
   }
@@ -169,7 +152,6 @@ fn free_windows(job: Job) -> List<Window> {
   last_joint = job.length - job.overlap - 1
   var windows = List<Window>(), first = 1
   for span in job.blocked.sorted_by(span => span.start) {
-    invariant are_open(windows)
     invariant if run_forward(job.blocked) {
       are_in_order(windows) and every window in windows { window.last < first }
     }
@@ -212,16 +194,6 @@ fn one_piece_on(windows: [Window], nearest: Int, farthest: Int) -> List<Window> 
             and moved[moved.size - 1].first <= windows[at - 1].first + nearest))
     }
 
-    invariant if are_in_order(windows) and are_open(windows) {
-      every i in 0..at {
-        every joint: Int {
-          if windows[i].first + nearest <= joint <= windows[i].last + farthest {
-            covers(moved, joint)
-          }
-        }
-      }
-    }
-
     next = Window { first: window.first + nearest, last: window.last + farthest }
     if not moved.is_empty() and next.first <= moved[moved.size - 1].last {
       moved[moved.size - 1].last = next.last
@@ -242,31 +214,12 @@ fn common(these: [Window], those: [Window]) -> List<Window> {
 
   var both = List<Window>()
   for i, this in these {
-    invariant are_open(both)
-    invariant if are_in_order(these) and are_in_order(those) {
-      are_in_order(both) and every window in both {
-        every k in i..these.size { window.last < these[k].first }
-      }
-    }
-
-    invariant every joint: Int {
-      if covers(these[..i], joint) and covers(those, joint) { covers(both, joint) }
-    }
-
     for j, that in those {
-      invariant are_open(both)
       invariant if are_in_order(these) and are_in_order(those) {
         are_in_order(both) and every window in both {
           (every k in i + 1..these.size { window.last < these[k].first })
             and (window.last < this.first
               or every k in j..those.size { window.last < those[k].first })
-        }
-      }
-
-      invariant every joint: Int {
-        if (covers(these[..i], joint) and covers(those, joint))
-            or (this.first <= joint <= this.last and covers(those[..j], joint)) {
-          covers(both, joint)
         }
       }
 

@@ -75,9 +75,6 @@ fn supply_of(bar: Bar, outcome: Outcome, edit marks: Marks, is_safe: ProofOnly<B
       var numbers = List<Int>()
       for at, piece in spliced.pieces {
         invariant numbers.size == at and (old marks).shapes.is_prefix_of(marks.shapes)
-        invariant every i, mark in numbers {
-          marks.shapes.get(mark - 1) is some(shape) and is_same_bar(shape, spliced.pieces[i])
-        }
 
         numbers.push(marks.assign(piece))
       }

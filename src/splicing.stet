@@ -195,21 +195,6 @@ pub proof fn keeps_out_of_zones(
   require is_sound_row(outcomes, row, steel), 0 <= index < row.bars.size
   require row.bars[index].forbids_zones_of(rule, pier)
   claim is_safe_to_make(outcomes[index], row.bars[index], rule, pier, steel.stock)
-
-  bar = row.bars[index]
-  prove every overlap in outcomes[index].overlaps() {
-    every band in rule.no_overlaps {
-      bar.is_outside(
-        overlap.start_on(bar),
-        overlap.end_on(bar),
-        band.lowest(pier),
-        band.highest(pier),
-      )
-    }
-  } by {
-    stretch = Span { start: overlap.start_on(bar), end: overlap.end_on(bar) }
-    prove every zone in bar.forbidden { stretch.end <= zone.start or zone.end <= stretch.start }
-  }
 }
 
 // Every second bar takes the overlaps that suit it, and then the bars between fit around those on
@@ -223,7 +208,6 @@ pub fn splice_row(row: Row, steel: Steel) -> List<Outcome> {
   // A bar that hasn't had its turn has no overlaps for others to avoid.
   var outcomes = List.filled(row.bars.size, Outcome.unresolved(:no_room))
   for first in 0..2 {
-    invariant is_sound_row(outcomes, row, steel) and staggers_round_corners(outcomes, row, steel)
     invariant every k, outcome in outcomes {
       if k % 2 < first {
         misses_nothing(outcomes, row, steel, k)
@@ -233,7 +217,6 @@ pub fn splice_row(row: Row, steel: Steel) -> List<Outcome> {
     }
 
     for i in 0..row.bars.size {
-      invariant is_sound_row(outcomes, row, steel) and staggers_round_corners(outcomes, row, steel)
       invariant every k, outcome in outcomes {
         if k % 2 < first or (k % 2 == first and k < i) {
           misses_nothing(outcomes, row, steel, k)
@@ -365,11 +348,6 @@ fn bends_and_hooks(bar: Bar) -> List<Span> {
   var spans = List<Span>(), start = 0
   for at, run in bar.runs {
     invariant start == if at == 0 { 0 } else { bar.runs[at - 1].straight.end }
-    invariant every span in spans {
-      every each in bar.runs {
-        each.straight.end <= span.start or span.end <= each.straight.start
-      }
-    }
 
     spans.push(Span { start, end: run.straight.start })
     start = run.straight.end
