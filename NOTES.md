@@ -28,9 +28,11 @@ SPEC.md is a brief, so these were decided without the owner.
   centres: vertically for horizontal bars, and on the level for vertical ones, whose wider end counts.
 - A bar on a boundary or in a corner has the thicker of the two diameters. A shared corner bar is
   listed with the face that starts there.
-- A boundary is dropped if it passes another, comes within two diameters of one, or leaves a zone
-  too narrow at one end for its bars. The pier's heading then has a note. A zone whose
-  boundaries have passed each other asks for no diameter.
+- A zone has room if its narrower end holds the bars that its wider end needs, and at least two
+  diameters, all at the chain's thickest. If every zone has room, no boundary is dropped. Otherwise
+  one is dropped if it passes another, or leaves no such room between them at the chain's closest
+  spacing. The pier's heading then has a note. A zone whose boundaries have passed each other asks
+  for no diameter.
 - A chain that ends where it starts is one bar.
 - If a bar on one rule's boundary would run into a parallel bar of another rule, the file is refused.
   Put the zones or faces in one rule, or give the rules different covers.

@@ -239,11 +239,12 @@ fn check_unmerged(
   expect bars.map(bar => (bar.bottom, bar.top, bar.diameter)) == expected
 }
 
-// Whether each zone has room for the thickest bars at the closest spacing that a site can have.
+// Whether each zone has room for the thickest bars, at its own spacing.
 fn is_roomy(chain: Chain, lengths: [Int; 2]) -> Bool {
-  for z in 0..chain.zones.size {
+  for z, zone in chain.zones {
     spans = lengths.map(length => chain.spots[z + 1].on(length) - chain.spots[z].on(length))
-    if min(spans[0], spans[1]) < 32 * max(2, max(spans[0], spans[1]).ceil_div(200)) { return false }
+    gaps = max(spans[0], spans[1]).ceil_div(zone.spacing)
+    if min(spans[0], spans[1]) < thickest_of(chain) * max(2, gaps) { return false }
   }
 
   true

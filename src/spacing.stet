@@ -129,6 +129,32 @@ fn leaves_room(from: Position, to: Position, spacing: Length, thickness: Length)
   min(bottom, top) >= thickness * max(2, max(bottom, top).ceil_div(spacing))
 }
 
+spec fn is_roomy(boundaries: [Position], spacings: [Length], thickness: Length) -> Bool {
+  boundaries.size > spacings.size and every i, spacing in spacings {
+    has_room(boundaries[i], boundaries[i + 1], spacing, thickness)
+  }
+}
+
+fn every_zone_has_room(boundaries: [Position], spacings: [Length], thickness: Length) -> Bool {
+  require boundaries.size == spacings.size + 1
+  claim result == is_roomy(boundaries, spacings, thickness)
+  claim if result {
+    every j in 0..boundaries.size {
+      every i in 0..j { is_at_least(2 * thickness, boundaries[i], boundaries[j]) }
+    }
+  }
+
+  for zone, spacing in spacings {
+    invariant every j in 0..=zone {
+      every i in 0..j { is_at_least(2 * thickness, boundaries[i], boundaries[j]) }
+    }
+
+    if not leaves_room(boundaries[zone], boundaries[zone + 1], spacing, thickness) { return false }
+  }
+
+  true
+}
+
 // On a short pier or a narrow face, a boundary that's measured from one end can meet or pass one
 // that's measured from the other. Such a boundary is dropped, and the zones on its two sides are
 // filled as one. The ends of the chain always stay.
@@ -148,8 +174,10 @@ pub fn is_squeezed_out(
       }
   }
 
-  // A boundary is dropped only if it lacks room between it and another.
-  claim if 0 < index < spacings.size and spacings.min() is some(closest) {
+  // A boundary is dropped only if some zone lacks room, and it's too near another boundary.
+  claim if is_roomy(boundaries, spacings, thickness) {
+    not result
+  } else if 0 < index < spacings.size and spacings.min() is some(closest) {
     result
       == not ((every i in 0..index {
         has_room(boundaries[i], boundaries[index], closest, thickness)
@@ -160,6 +188,9 @@ pub fn is_squeezed_out(
   }
 
   if index == 0 or index == spacings.size { return false }
+  if every_zone_has_room(boundaries, spacings, thickness) { return false }
+
+  // Any zones might now be merged, so a boundary has to leave room for the closest spacing.
   closest = spacings.min() else panic("there are zones on both sides")
   for i, other in boundaries {
     if i < index and not leaves_room(other, boundaries[index], closest, thickness) { return true }
@@ -174,7 +205,10 @@ pub fn is_squeezed_out(
 pub fn place(boundaries: [Position], spacings: [Length], thickness: Length) -> List<Position> {
   require boundaries.size == spacings.size + 1
 
-  // A chain is never refused if bars at its closest spacing would fit from one end to the other,
+  // A chain is never refused if each of its zones has room.
+  claim if is_roomy(boundaries, spacings, thickness) { succeeds }
+
+  // Nor is it if bars at its closest spacing would fit from one end to the other,
   // wherever its other boundaries fall.
   claim every count: Int {
     if spacings.min() is some(closest)
@@ -213,9 +247,12 @@ pub fn place(boundaries: [Position], spacings: [Length], thickness: Length) -> L
     invariant 0 <= from < to and (to < boundaries.size or from == spacings.size)
     invariant bars.size >= 1 and bars[bars.size - 1] == boundaries[from]
 
-    invariant from == 0 or every i in from + 1..boundaries.size {
-      has_room(boundaries[from], boundaries[i], tightest, thickness)
-    }
+    invariant if is_roomy(boundaries, spacings, thickness) { to == from + 1 }
+    invariant from == 0
+      or is_roomy(boundaries, spacings, thickness)
+      or every i in from + 1..boundaries.size {
+        has_room(boundaries[from], boundaries[i], tightest, thickness)
+      }
 
     // A boundary that's kept has all earlier zones behind it and all later ones ahead of it, so a
     // gap can only reach into the zones that were merged to fill it.
@@ -229,9 +266,6 @@ pub fn place(boundaries: [Position], spacings: [Length], thickness: Length) -> L
 
     // A boundary that's kept has room on both sides, so only a merge of the whole chain can fail.
     spec (start, end) = (boundaries[from], boundaries[to])
-    prove tightest <= closest
-    prove if to < spacings.size { has_room(start, end, tightest, thickness) }
-    prove if from > 0 { has_room(start, end, tightest, thickness) }
     proof fewer_gaps_fit(
       fewest_gaps(start, end, tightest),
       start,
@@ -240,7 +274,6 @@ pub fn place(boundaries: [Position], spacings: [Length], thickness: Length) -> L
       closest,
       thickness,
     )
-    prove if from > 0 or to < spacings.size { can_fill(start, end, closest, thickness) }
     prove every count: Int {
       if fits(count, start, end, tightest, thickness) { can_fill(start, end, closest, thickness) }
     } by {

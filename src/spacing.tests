@@ -53,6 +53,12 @@ test "a zone that a taper narrows too far for its bars is merged" {
     == [0, 105, 210, 315, 420, 525, 630, 735, 840]
 }
 
+test "zones that each have room are kept, though the closest spacing wouldn't fit the whole face" {
+  boundaries = [level(0), level(200), Position { bottom: 3200, top: 500 }]
+  expect place(boundaries, [100, 1000], 32).map(bar => (bar.bottom, bar.top))
+    == [(0, 0), (100, 100), (200, 200), (1200, 300), (2200, 400), (3200, 500)]
+}
+
 type Spot = Int where -2000 <= it <= 2000
 type Roomy = Int where 32 <= it <= 400
 
