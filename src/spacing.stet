@@ -55,12 +55,6 @@ proof fn fewer_gaps_fit(
 ) {
   require close <= wide
   claim if fits(gaps, from, to, close, thickness) { can_fill(from, to, wide, thickness) }
-
-  if fits(gaps, from, to, close, thickness) {
-    prove gaps * close <= gaps * wide
-    prove 1 <= fewest_gaps(from, to, wide) <= gaps
-    prove fewest_gaps(from, to, wide) * thickness <= gaps * thickness
-  }
 }
 
 // Returns how far along a length the end of its `index`th equal gap is.
@@ -145,10 +139,6 @@ fn every_zone_has_room(boundaries: [Position], spacings: [Length], thickness: Le
   }
 
   for zone, spacing in spacings {
-    invariant every j in 0..=zone {
-      every i in 0..j { is_at_least(2 * thickness, boundaries[i], boundaries[j]) }
-    }
-
     if not leaves_room(boundaries[zone], boundaries[zone + 1], spacing, thickness) { return false }
   }
 
@@ -254,10 +244,12 @@ pub fn place(boundaries: [Position], spacings: [Length], thickness: Length) -> L
         has_room(boundaries[from], boundaries[i], tightest, thickness)
       }
 
-    // A boundary that's kept has all earlier zones behind it and all later ones ahead of it, so a
-    // gap can only reach into the zones that were merged to fill it.
+    // A boundary that's kept has all earlier zones behind it.
     invariant from == spacings.size
       or every i in 0..=from { is_at_least(0, boundaries[i], boundaries[from]) }
+
+    // And it has all later ones ahead, so a gap can only reach into those that were merged to fill
+    // it.
     invariant from == 0
       or every i in from..boundaries.size { is_at_least(0, boundaries[from], boundaries[i]) }
 
@@ -274,11 +266,6 @@ pub fn place(boundaries: [Position], spacings: [Length], thickness: Length) -> L
       closest,
       thickness,
     )
-    prove every count: Int {
-      if fits(count, start, end, tightest, thickness) { can_fill(start, end, closest, thickness) }
-    } by {
-      fewer_gaps_fit(count, start, end, tightest, closest, thickness)
-    }
 
     // The bar on the zone's first boundary is already there.
     bars.extend(fill(boundaries[from], boundaries[to], closest, thickness)[1..])

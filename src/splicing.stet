@@ -163,7 +163,7 @@ spec fn misses_nothing(outcomes: [Outcome], row: Row, steel: Steel, index: Int) 
   }
 }
 
-// What a bar's row and its placing each prove, put together.
+// Whether a bar is unresolved, or buildable with its overlaps out of its rule's forbidden zones.
 pub spec fn is_safe_to_make(
   outcome: Outcome,
   bar: Bar,
@@ -208,14 +208,6 @@ pub fn splice_row(row: Row, steel: Steel) -> List<Outcome> {
   // A bar that hasn't had its turn has no overlaps for others to avoid.
   var outcomes = List.filled(row.bars.size, Outcome.unresolved(:no_room))
   for first in 0..2 {
-    invariant every k, outcome in outcomes {
-      if k % 2 < first {
-        misses_nothing(outcomes, row, steel, k)
-      } else {
-        outcome is :unresolved(_)
-      }
-    }
-
     for i in 0..row.bars.size {
       invariant every k, outcome in outcomes {
         if k % 2 < first or (k % 2 == first and k < i) {
