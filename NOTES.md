@@ -6,7 +6,8 @@ SPEC.md is a brief, so these were decided without the owner.
 - **What shape is a pier?** A solid rectangle with four faces, whose width and depth each change
   evenly from base to top. Round and hollow piers, and ties across the section, can't be described.
 - **What does "staggered" ask for?** The overlaps of neighbouring bars of one rule are a clear
-  distance apart, which the project gives. There's no rule about a percentage in one section.
+  distance apart, which the project gives. Bars of two rules aren't staggered from each other, and
+  there's no rule about a percentage in one section.
 - **What if a short pier squeezes a zone out?** The zones around it are merged at the closest of
   their spacings, and each one's diameter is carried on to the first bar past it. That may use more
   steel than was needed, and never less.
