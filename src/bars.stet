@@ -141,6 +141,11 @@ spec fn meets(height: Height, bars: [Position], i: Int, zone: (Position, Positio
 pub fn stations(chain: Chain, boundaries: [Position]) -> List<Station> {
   require boundaries.size == chain.zones.size + 1
 
+  // The bars are just those that the chain's spacings give.
+  claim if spacing.place(boundaries, chain.spacings(), chain.thickest()) returns placed {
+    succeeds and result.map(station => station.at) == placed
+  }
+
   // No bar is thinner than a zone that it meets at any level.
   claim if succeeds {
     every i, station in result {

@@ -39,9 +39,16 @@ pub data Zone { size: BarSize, spacing: Length }
 pub data Chain { boundaries: List<Offset>, zones: List<Zone> }
   where not zones.is_empty() and boundaries.size == zones.size + 1
 
-pub fn Chain.spacings(self) -> List<Length> { @zones.map(zone => zone.spacing) }
+pub fn Chain.spacings(self) -> List<Length> {
+  claim result.size == @zones.size and every i, zone in @zones { result[i] == zone.spacing }
+
+  @zones.map(zone => zone.spacing)
+}
 
 pub fn Chain.thickest(self) -> Length {
+  claim every zone in @zones { zone.size.diameter <= result }
+  claim any zone in @zones { zone.size.diameter == result }
+
   @zones.map(zone => zone.size.diameter).max() else panic("a chain has a zone")
 }
 
