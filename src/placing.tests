@@ -1,9 +1,9 @@
 import ./project
-import ./samples { project_text }
+import ./samples { project_text, square_pier }
 
-fn outcome(first: Str, second: Str) -> Text {
-  file = project.read(project_text("{first}\n{second}"))
-  _ = place(file.designs["D"], file.piers["P1"], 1) catch e { return e.message }
+fn outcome(first: Str, second: Str, size: Str = square_pier, rounding: Length = 1) -> Text {
+  file = project.read(project_text("{first}\n{second}", size))
+  _ = place(file.designs["D"], file.piers["P1"], rounding) catch e { return e.message }
   "placed"
 }
 
@@ -93,4 +93,14 @@ test "so are vertical ones" {
     .replace("from start", "from middle+{distance}")
   expect (outcome(thin, thick) != "placed", outcome(thick, thin) != "placed")
     == (is_doubled, is_doubled)
+}
+
+test "links with different covers are doubled if they're rounded to the same size" {
+  // Their legs are 1940 and 1908 before they're rounded, and both 1900 after.
+  lower = horizontal("lower", "base", "base+1000", "front right back left")
+  upper = horizontal("upper", "base+1000", "top", "front right back left", cover: 66)
+  size = "height 2000 base 2040 x 2040 top 2040 x 2040"
+  expect outcome(lower, upper, size) == "placed"
+  expect outcome(lower, upper, size, rounding: 50)
+    == "upper doesn't fit pier P1: it doubles a bar of lower, at level 1000"
 }
