@@ -1,5 +1,7 @@
+import random
 import ./project
 import ./samples { project_text, square_pier }
+import ./sites { face_names }
 
 fn outcome(first: Str, second: Str, size: Str = square_pier, rounding: Length = 1) -> Text {
   file = project.read(project_text("{first}\n{second}", size))
@@ -103,4 +105,50 @@ test "links with different covers are doubled if they're rounded to the same siz
   expect outcome(lower, upper, size) == "placed"
   expect outcome(lower, upper, size, rounding: 50)
     == "upper doesn't fit pier P1: it doubles a bar of lower, at level 1000"
+}
+
+// A rule of horizontal bars, on `count` faces in order round the pier.
+data Link { first_face: Int, count: Int, cover: Int, diameter: Int }
+
+fn random_link(edit rng: random.Rng) -> Link {
+  Link {
+    first_face: rng.below(4),
+    count: 1 + rng.below(4),
+    cover: 30 + rng.below(80),
+    diameter: 16 + 16 * rng.below(2),
+  }
+}
+
+fn Link.faces(self) -> List<Int> { List.filled_by(@count, i => (@first_face + i) % 4) }
+
+fn Link.text(self, name: Str, from: Str, to: Str) -> Text {
+  faces = @faces().map(face => face_names[face]).join(" ")
+  horizontal(name, from, to, faces, @cover).replace("16 at", "{@diameter} at")
+}
+
+// Returns twice the cover that the bar has on a face once it's made. A leg that's joined to one on
+// the opposite face is held in by the length of the leg between them.
+fn Link.made_cover(self, face: Int, widths: [Int; 2], rounding: Int) -> Int {
+  if not @faces().has((face + 2) % 4) { return 2 * @cover }
+  width = widths[(face + 1) % 2]
+  width - (width - 2 * @cover) / rounding * rounding
+}
+
+test "horizontal rules that meet are refused just if their bars clash, as written or as made" {
+  var rng = random.new(1)
+  for _ in 0..2000 {
+    (a, b) = (random_link(edit rng), random_link(edit rng))
+    widths = [1500 + rng.below(1000), 1500 + rng.below(1000)]
+    rounding = Length([1, 5, 25, 50, 100][rng.below(5)])
+    clash = a.faces().filter(face => b.faces().has(face)).any(face => {
+      made = a.made_cover(face, widths, rounding) - b.made_cover(face, widths, rounding)
+      [2 * (a.cover - b.cover), made].any(apart => -2 * a.diameter < apart < 2 * b.diameter)
+    })
+
+    plan = "{widths[0]} x {widths[1]}"
+    size = "height 1000 base {plan} top {plan}"
+    result = outcome(a.text("a", "base", "middle"), b.text("b", "middle", "top"), size, rounding)
+    expect result
+      == if clash { "b doesn't fit pier P1: it doubles a bar of a, at level 500" } else { "placed" }
+  }
 }
