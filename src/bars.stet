@@ -29,7 +29,7 @@ pub data Bar {
 // Whether a stretch of a bar's steel is all below one level or all above another.
 pub spec fn Bar.is_outside(self, start: Int, end: Int, lowest: Int, highest: Int) -> Bool {
   match @place {
-    :horizontal(level, _) => 2 * max(lowest - level, level - highest) >= @shape.diameter
+    :horizontal(flat) => 2 * max(lowest - flat.level, flat.level - highest) >= @shape.diameter
     :vertical(upright) => {
       run = @runs.first() else return false
       upright.axis.above(end - run.datum, lowest) <= 0
@@ -50,7 +50,11 @@ pub spec fn Bar.forbids_zones_of(self, rule: Rule, pier: Pier) -> Bool {
   }
 }
 
-pub type Place = horizontal(level: Int, cover: Length) | vertical(Upright)
+pub type Place = horizontal(Flat) | vertical(Upright)
+
+// `insets` has how far in from each of its faces the bar lies once it's made, in half millimetres.
+// Rounding its legs down can pull it in past its cover.
+pub data Flat { level: Int, cover: Length, insets: Map<Face, Int> }
 
 // `from_edge` is from the left edge of the face to the bar's centre.
 pub data Upright { face: Face, from_edge: Position, axis: Axis }
@@ -58,7 +62,7 @@ pub data Upright { face: Face, from_edge: Position, axis: Axis }
 // As in "level 2500", or "front 82", or "front 600/550" for a bar whose bottom and top differ.
 pub fn Place.text(self) -> Text {
   match self {
-    :horizontal(level, _) => "level {level}"
+    :horizontal(flat) => "level {flat.level}"
     :vertical(upright) => {
       Position { bottom, top } = upright.from_edge
       if bottom == top {
@@ -70,17 +74,20 @@ pub fn Place.text(self) -> Text {
   }
 }
 
-// Whether two bars run the same way, with their steel in the same place somewhere.
+// Whether two bars run the same way, with their steel in the same place somewhere. Horizontal bars
+// have to be clear of each other both at their covers and as they're made.
 pub fn Bar.runs_into(self, other: Bar) -> Bool {
   (thickness, other_thickness) = (@shape.diameter, other.shape.diameter)
   match (@place, other.place) {
     (:vertical(this), :vertical(that)) =>
       this.axis.comes_within(that.axis, thickness + other_thickness)
-    (:horizontal(level, cover), :horizontal(other_level, other_cover)) => {
-      2 * (level - other_level).abs() < thickness + other_thickness
-        and cover < other_cover + other_thickness
-        and other_cover < cover + thickness
-        and @runs.any(run => other.runs.any(other_run => run.face == other_run.face))
+    (:horizontal(this), :horizontal(that)) => {
+      2 * (this.level - that.level).abs() < thickness + other_thickness
+        and this.insets.any((face, inset) => {
+          other_inset = that.insets.get(face) else return false
+          -other_thickness < that.cover - this.cover < thickness
+            or -2 * other_thickness < other_inset - inset < 2 * thickness
+        })
     }
     else => false
   }

@@ -1,7 +1,7 @@
 // Places the bars that run round a pier: links, U bars, corner bars and straight bars on one face.
-import ./bars { Bar, Placed, Row, Run, Station }
+import ./bars { Bar, Flat, Placed, Row, Run, Station }
 import ./designs { Horizontal, Rule }
-import ./piers { Pier }
+import ./piers { Face, Pier }
 import ./spacing { Position }
 import ./units { Length, Span }
 
@@ -51,11 +51,28 @@ fn bar_at(station: Station, rule: Rule, layout: Horizontal, pier: Pier, rounding
   is_forbidden =
     rule.forbidden_levels(pier).any(zone => zone.start - radius < level < zone.end + radius)
   Bar {
-    place: :horizontal(level, rule.cover),
+    place: :horizontal(Flat {
+      level,
+      cover: rule.cover,
+      insets: insets(layout.faces, legs, rule.cover, pier, level),
+    }),
     shape,
     overlap: station.size.overlap,
     runs,
     forbidden: if is_forbidden { [Span { start: 0, end: shape.cut_length() }] } else { [] },
     is_on_boundary: station.is_on_boundary,
   }
+}
+
+// Returns how far in from each face its leg lies, in half millimetres. Legs on opposite faces are
+// as far apart as the leg that joins them is long, and any other leg has its cover.
+fn insets(faces: [Face], legs: [Int], cover: Length, pier: Pier, level: Int) -> Map<Face, Int> {
+  var by_face = Map.of(faces, face => (face, 2 * pier.inset(face, cover)))
+  for i in 2..faces.size {
+    spare = bars.face_width(pier, faces[i - 1], level) - legs[i - 1]
+    by_face[faces[i - 2]] = spare
+    by_face[faces[i]] = spare
+  }
+
+  by_face
 }

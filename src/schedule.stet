@@ -87,7 +87,7 @@ fn supply_of(bar: Bar, outcome: Outcome, edit marks: Marks, is_safe: ProofOnly<B
 fn joint_of(bar: Bar, overlap: Overlap) -> Joint {
   match bar.place {
     :vertical(upright) => :level(upright.axis.level_at(overlap.span.start))
-    :horizontal(_, _) => :on_face(bar.runs[overlap.run].face, overlap.span.start)
+    :horizontal(_) => :on_face(bar.runs[overlap.run].face, overlap.span.start)
   }
 }
 
