@@ -3,8 +3,10 @@ import ./project
 import ./samples { project_text, square_pier }
 import ./sites { face_names }
 
+const more_diameters = "diameter 10 overlap 500\ndiameter 40 overlap 2000\n"
+
 fn outcome(first: Str, second: Str, size: Str = square_pier, rounding: Length = 1) -> Text {
-  file = project.read(project_text("{first}\n{second}", size))
+  file = project.read(more_diameters + project_text("{first}\n{second}", size))
   _ = place(file.designs["D"], file.piers["P1"], rounding) catch e { return e.message }
   "placed"
 }
@@ -151,4 +153,12 @@ test "horizontal rules that meet are refused just if their bars clash, as writte
     expect result
       == if clash { "b doesn't fit pier P1: it doubles a bar of a, at level 500" } else { "placed" }
   }
+}
+
+test "a corner isn't given two thin bars because one rule has thick ones elsewhere" {
+  // The thick bars set the front's thin ones 12 mm farther in from both surfaces than the left's.
+  front = vertical("front", "front")
+    .replace("32 at 200 to end", "16 at 200 to start+400\n  40 at 200 to end")
+  left = vertical("left", "left").replace("32 at", "16 at")
+  expect outcome(front, left) == "left doesn't fit pier P1: it doubles a bar of front, at front 104"
 }
