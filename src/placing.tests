@@ -162,3 +162,40 @@ test "a corner isn't given two thin bars because one rule has thick ones elsewhe
   left = vertical("left", "left").replace("32 at", "16 at")
   expect outcome(front, left) == "left doesn't fit pier P1: it doubles a bar of front, at front 104"
 }
+
+const diameters = [10, 16, 32, 40]
+
+// Returns a vertical rule with two zones of any diameters, and the thicker of them.
+fn random_vertical(
+  edit rng: random.Rng,
+  name: Str,
+  face: Int,
+  cover: Int,
+  places: [Text; 3],
+) -> (Text, Int) {
+  sizes = [diameters[rng.below(4)], diameters[rng.below(4)]]
+  zones = "{sizes[0]} at 200 to {places[1]}\n  {sizes[1]} at 200 to {places[2]}"
+  rule = vertical(name, face_names[face % 4], cover: cover)
+    .replace("from start", "from {places[0]}")
+    .replace("32 at 200 to end", zones)
+  (rule, max(sizes[0], sizes[1]))
+}
+
+test "vertical rules that name the same place are refused, unless one is a layer behind" {
+  var rng = random.new(2)
+  for _ in 0..2000 {
+    plans = List.filled_by(2, _ => "{2000 + rng.below(2000)} x {2000 + rng.below(2000)}")
+    size = "height {4000 + rng.below(20_000)} base {plans[0]} top {plans[1]}"
+    (face, cover, is_behind) = (rng.below(4), 30 + rng.below(60), rng.below(4) == 0)
+    place = ["start+600", "middle", "end-600", "end"][rng.below(4)]
+    (a, thickest) = random_vertical(edit rng, "a", face, cover, ["start", "start+300", place])
+
+    // The second rule carries on from there, or from the same corner on the next face.
+    (next_face, from) = if place == "end" { (face + 1, "start") } else { (face, place) }
+    next_cover = if is_behind { cover + thickest } else { cover }
+    (b, _) = random_vertical(edit rng, "b", next_face, next_cover, [from, "end-300", "end"])
+
+    result = outcome(a, b, size)
+    expect if is_behind { result == "placed" } else { result.contains("it doubles a bar of a") }
+  }
+}
