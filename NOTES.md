@@ -38,7 +38,7 @@ SPEC.md is a brief, so these were decided without the owner.
 - If a bar on one rule's boundary would run into a parallel bar of another rule, the file is refused.
   Put the zones or faces in one rule, or give the rules different covers. Horizontal bars are
   compared at their covers, and again with their legs rounded, so one link inside another may need
-  up to half of `round` between them.
+  up to half of `round` between them. Here a vertical bar counts as its rule's thickest.
 - A rule that doesn't fit a pier is refused, and never skipped: its ends cross, its bars would run
   into each other, or a leg is too short for its bends. Bars go past the base or the top only by a
   distance that's measured from that end.

@@ -56,8 +56,9 @@ pub type Place = horizontal(Flat) | vertical(Upright)
 // Rounding its legs down can pull it in past its cover.
 pub data Flat { level: Int, cover: Length, insets: Map<Face, Int> }
 
-// `from_edge` is from the left edge of the face to the bar's centre.
-pub data Upright { face: Face, from_edge: Position, axis: Axis }
+// `from_edge` is from the left edge of the face to the bar's centre. That's where the rule's
+// thickest bar, whose diameter is `thickest`, would have its cover.
+pub data Upright { face: Face, from_edge: Position, axis: Axis, thickest: Length }
 
 // As in "level 2500", or "front 82", or "front 600/550" for a bar whose bottom and top differ.
 pub fn Place.text(self) -> Text {
@@ -91,6 +92,13 @@ pub fn Bar.runs_into(self, other: Bar) -> Bool {
     }
     else => false
   }
+}
+
+// Whether bars of two rules take the same place. A thin vertical bar is set in by its rule's
+// thickest, so it takes up as much room as that one, or it could slip past the bar that it doubles.
+pub fn Bar.doubles(self, other: Bar) -> Bool {
+  (:vertical(this), :vertical(that)) = (@place, other.place) else return @runs_into(other)
+  this.axis.comes_within(that.axis, this.thickest + that.thickest)
 }
 
 // A leg that lies along a face. Only these can hold an overlap, and hooks can't. `datum` is the

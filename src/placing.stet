@@ -12,7 +12,7 @@ spec fn doubles(these: Placed, those: Placed) -> Bool {
   any row in these.rows {
     any bar in row.bars {
       bar.is_on_boundary and any others in those.rows {
-        any other in others.bars { bar.runs_into(other) }
+        any other in others.bars { bar.doubles(other) }
       }
     }
   }
@@ -25,7 +25,7 @@ pub fn place(design: Design, pier: Pier, rounding: Length) -> List<Placed> {
       and every i, rule in design.rules { result[i].forbids_zones_of(rule, pier) }
   }
 
-  // No bar on a boundary of one rule runs into a bar of another.
+  // No bar on a boundary of one rule doubles a bar of another.
   claim if succeeds {
     every i, these in result {
       every j, those in result { i == j or not doubles(these, those) }
@@ -68,14 +68,14 @@ fn mistake(rule: Rule, pier: Pier, reason: Str) -> Mistake {
   Mistake { line: rule.line, message: "{rule.name} doesn't fit pier {pier.name}: {reason}" }
 }
 
-// Returns a bar on a zone boundary of `these` that runs into any bar of `those`.
+// Returns a bar on a zone boundary of `these` that doubles any bar of `those`.
 fn doubled_bar(these: Placed, those: Placed) -> Bar? {
   claim (result is not none) == doubles(these, those)
 
   for row in these.rows {
     for bar in row.bars {
       if bar.is_on_boundary
-          and those.rows.any(others => others.bars.any(other => bar.runs_into(other))) {
+          and those.rows.any(others => others.bars.any(other => bar.doubles(other))) {
         return bar
       }
     }

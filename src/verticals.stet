@@ -8,7 +8,7 @@ import ./units { Length, Span }
 import ./zones { Chain }
 
 // The box whose edges are a rule's four corner bars. Zones across a face are measured in it.
-data Cage { pier: Pier, levels: Span, insets: List<Int>, widths: List<Position> }
+data Cage { pier: Pier, levels: Span, thickest: Length, insets: List<Int>, widths: List<Position> }
 
 fn Cage.new(rule: Rule, layout: Vertical, pier: Pier) -> Cage {
   levels = Span {
@@ -31,7 +31,7 @@ fn Cage.new(rule: Rule, layout: Vertical, pier: Pier) -> Cage {
     fail Misfit { reason: "its cover leaves no room for its bars" }
   }
 
-  Cage { pier, levels, insets, widths }
+  Cage { pier, levels, thickest, insets, widths }
 }
 
 fn Cage.width(self, face: Face) -> Position { @widths[Int(face)] }
@@ -181,7 +181,7 @@ fn bar_at(station: Station, face: Face, rule: Rule, cage: Cage, rounding: Length
   inset = cage.insets[Int(face)]
   from_edge = Position { bottom: inset + station.at.bottom, top: inset + station.at.top }
   Bar {
-    place: :vertical(Upright { face, from_edge, axis }),
+    place: :vertical(Upright { face, from_edge, axis, thickest: cage.thickest }),
     shape,
     overlap: station.size.overlap,
     runs: [Run { face, straight: shape.straight_part(leg), datum }],
