@@ -55,3 +55,9 @@ test "overlaps are staggered within a rule, and not from another rule's" {
   pier = compile(project.read(project_text("{left}\n{right}", tall))).piers[0]
   expect pier.bars.map(bar => bar.supply)[..2] == pier.bars.map(bar => bar.supply)[2..]
 }
+
+test "a bend of 135 degrees may take three diameters off, with a radius of two" {
+  rule = "{corner_bars("a", "front")}\n start-hook 135 160 in"
+  text = project_text(rule).replace("allowance 10", "allowance -48")
+  expect compile(project.read(text)).marks.shapes.map(shape => shape.cut_length()) == [2012]
+}
