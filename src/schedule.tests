@@ -61,3 +61,21 @@ test "a bend of 135 degrees may take three diameters off, with a radius of two" 
   text = project_text(rule).replace("allowance 10", "allowance -48")
   expect compile(project.read(text)).marks.shapes.map(shape => shape.cut_length()) == [2012]
 }
+
+test "any allowance that leaves a bend some steel is used, and no piece is cut in the bend" {
+  for radius in [4, 16, 32, 64] {
+    curves = 2 * (radius + 16)
+    for saving in 0..curves {
+      // The bar's overlap has to start this far up, or nearer still to its hook.
+      for start in [radius + 16, saving, saving + 1, curves] {
+        rule = "{three_bars.replace("32 at", "16 at")}\n start-hook 135 1000 in"
+        design = "no-overlaps base+{start + 800} to top\n{rule}"
+        text = project_text(design, "height 11500 base 2000 x 2000 top 2000 x 2000")
+          .replace("radius 32 allowance 10", "radius {radius} allowance -{saving}")
+        pieces = compile(project.read(text)).marks.shapes.map(shape => shape.legs)
+        expect pieces == [[1000, start + 800], [11_500 - start]]
+          or (pieces.is_empty() and start < max(radius + 16, saving + 1))
+      }
+    }
+  }
+}

@@ -31,6 +31,10 @@ pub fn Shape.leg_start(self, leg: Size) -> Int {
 pub fn Shape.straight_part(self, leg: Size) -> Span {
   require leg < @legs.size
 
+  // A cut in it leaves each bend on its own side, whatever the allowances.
+  claim leg == 0 or corner_at(@legs, @bends, leg - 1) < result.start
+  claim leg == @bends.size or result.end < corner_at(@legs, @bends, leg)
+
   curve_before = if leg > 0 { @bends[leg - 1].radius + @diameter } else { 0 }
   curve_after = if leg < @bends.size { @bends[leg].radius + @diameter } else { 0 }
   start = @leg_start(leg)
