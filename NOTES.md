@@ -52,7 +52,8 @@ SPEC.md is a brief, so these were decided without the owner.
   short pier turns upside down still covers what's between its ends. On a vertical bar, a zone is
   widened to multiples of `round`.
 - An overlap may touch a forbidden zone. It never lies in a hook, in another overlap, or within the
-  radius plus the diameter of a corner.
+  radius plus the diameter of a corner, or within what that bend's allowance takes off.
+- An allowance is refused if it takes off twice the radius plus twice the diameter, or more.
 - Stagger is measured along vertical bars from their bottoms, and along a face from its middle. On
   a horizontal bar it goes on round a corner, along the steel of the bar that's divided later.
 - A bar has the fewest pieces, with its overlaps as late as they can be. The last piece is at least

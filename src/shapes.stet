@@ -6,6 +6,9 @@ import ./units { Length, Span }
 pub data Bend { angle: Angle, radius: Length, allowance: Int }
 pub type Angle = Int where -180 <= it <= 180
 
+// How much of each leg beside it a bend takes up: its outside radius, and more than it saves.
+fn Bend.reach(self, diameter: Length) -> Int { max(@radius + diameter, 1 - @allowance) }
+
 pub data Shape { diameter: Length, legs: List<Int>, bends: List<Bend> }
   where legs.size == bends.size + 1
 
@@ -35,8 +38,8 @@ pub fn Shape.straight_part(self, leg: Size) -> Span {
   claim leg == 0 or corner_at(@legs, @bends, leg - 1) < result.start
   claim leg == @bends.size or result.end < corner_at(@legs, @bends, leg)
 
-  curve_before = if leg > 0 { @bends[leg - 1].radius + @diameter } else { 0 }
-  curve_after = if leg < @bends.size { @bends[leg].radius + @diameter } else { 0 }
+  curve_before = if leg > 0 { @bends[leg - 1].reach(@diameter) } else { 0 }
+  curve_after = if leg < @bends.size { @bends[leg].reach(@diameter) } else { 0 }
   start = @leg_start(leg)
   Span { start: start + curve_before, end: start + @legs[leg] - curve_after }
 }

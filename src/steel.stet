@@ -49,11 +49,11 @@ fn read_bend(line: Block, diameter: Length) -> Bend {
     line.leaf() else fail line.expected("bend DEGREES radius MILLIMETRES allowance MILLIMETRES")
   inside = line.length(radius)
 
-  // No real bend saves as much steel as its outside radius.
+  // Each leg includes the outside radius, and a bend that saved both would have no steel in it.
   Bend {
     angle: line.number(angle, 1, 180),
     radius: inside,
-    allowance: line.number(allowance, 1 - (inside + diameter), max_length),
+    allowance: line.number(allowance, 1 - 2 * (inside + diameter), max_length),
   }
 }
 

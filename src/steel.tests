@@ -31,8 +31,8 @@ test "a figure that's missing, repeated or out of range is refused" {
   expect mistake_in("{sample}\n  bend 90 radius 9 allowance 0") == "5: bend 90 is given twice"
   expect mistake_in(sample.replace("12000", "12.5"))
     == "1: '12.5' should be a whole number from 1 to 1000000"
-  expect mistake_in(sample.replace("-32", "-48"))
-    == "4: '-48' should be a whole number from -47 to 1000000"
+  expect mistake_in(sample.replace("-32", "-96"))
+    == "4: '-96' should be a whole number from -95 to 1000000"
   expect mistake_in(sample.replace(" overlap 800", ""))
     == "3: expected: diameter MILLIMETRES overlap MILLIMETRES"
 }
