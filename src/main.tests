@@ -93,6 +93,17 @@ test "merged zones are noted" with scenarios {
   })
 }
 
+test "a zone that a short pier cuts short is noted" with scenarios {
+  with_tool(() => {
+    zones = "from base+50\n  16 at 150 to base+2500\n  16 at 300 to top-1500"
+    rule = "horizontal hinge\n cover 50\n faces front\n  {zones}"
+    (height, is_cut_short) = each((2800, true), (3999, true), (4000, false))
+    write_file("in", project_text(rule, "height {height} base 2000 x 2000 top 2000 x 2000"))
+    note = "Note: a zone of hinge reaches past where its bars end, and has none there.\n"
+    expect run_command("in").stdout.contains(note) == is_cut_short
+  })
+}
+
 test "an unresolved bar is reported whichever list is printed" with scenarios {
   with_tool(() => {
     write_file("in", project_text("no-overlaps top-500 to top\n{design}", size))
