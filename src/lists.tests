@@ -520,6 +520,25 @@ fn check_verticals(site: Site, bars: [Printed], pieces: Map<Int, Piece>, has_not
   for i, bar in laid { check_overlaps(site, bar, neighbours[i]) }
 }
 
+// Whether all of each zone is between the chain's first bar and its last, which `check_gaps` finds
+// at its two ends.
+fn has_bars_throughout(chain: Chain, length: Int) -> Bool {
+  edges = chain.spots.map(spot => spot.on(length))
+  for i in 1..edges.size {
+    is_zone = edges[i - 1] <= edges[i]
+    if is_zone and (edges[i - 1] < edges[0] or edges[i] > edges[edges.size - 1]) { return false }
+  }
+
+  true
+}
+
+fn check_bare_zones(site: Site, output: Str) {
+  expect output.contains("Note: a zone of links") == not has_bars_throughout(site.up, site.height)
+  expect output.contains("Note: a zone of main") == site.across.any((face, chain) => {
+    site.between_corners(face).1.any(length => not has_bars_throughout(chain, length))
+  })
+}
+
 fn check_site(site: Site) -> List<Printed> {
   compiled = schedule.compile(project.read(site.text()))
   output = write(compiled.piers[0], compiled.marks, Kind.all)
@@ -528,6 +547,7 @@ fn check_site(site: Site) -> List<Printed> {
   check_pieces(bars, pieces, site.stock)
   check_cutting_list(output, pieces)
   check_numbers(output)
+  check_bare_zones(site, output)
 
   links = bars.filter(bar => bar.face is none)
   check_links(site, links, pieces, output.contains("Note: zones of links"))
