@@ -9,13 +9,18 @@ SPEC.md is a brief, so these were decided without the owner.
   distance apart, which the project gives. Bars of two rules aren't staggered from each other, and
   there's no rule about a percentage in one section.
 - **What if a short pier squeezes a zone out?** The zones around it are merged at the closest of
-  their spacings, and each one's diameter is carried on to the first bar past it. That may use more
-  steel than was needed, and never less.
+  their spacings, and each one's diameter is carried on to the first bar past it. Between the
+  chain's ends, that may use more steel than was needed, and never less.
+- **What if a zone reaches past the end of its chain?** With `16 at 150 to base+2500` and then
+  `16 at 300 to top-1500`, a pier 2800 high has that rule's bars only up to 1300. The chain's end
+  wins, as it should under a cap, and the pier's heading has a note. But if another rule carries on
+  at a wider spacing, the rest of the zone gets that. The alternative is to refuse the pier.
 - **Do marks run through the project, or start again at each pier?** Through the project, so that a
   mark is the same bar everywhere on site. Changing one pier can renumber the marks of later ones.
 
 ## Rules that must always hold
-1. No gap between bars is wider than its zone's spacing, at either end of a tapered face.
+1. No gap between a chain's bars is wider than its zone's spacing, at either end of a tapered face.
+   If part of a zone is past the chain's ends, the pier's heading says so.
 2. A boundary between zones never gets two bars, and nor does a corner.
 3. No piece is longer than the stock.
 4. Every overlap has its full length, stays out of forbidden zones and bends, and is staggered from

@@ -126,7 +126,10 @@ pub fn Row.neighbours(self, index: Size) -> List<Size> {
 }
 
 // All the bars of one rule in one pier.
-pub data Placed { rows: List<Row>, has_merged_zones: Bool }
+pub data Placed { rows: List<Row>, squeezes: Set<Squeeze> }
+
+// What a short pier or a narrow face can do to a rule's zones, which the engineer has to be told.
+pub type Squeeze = merged | cut_short
 
 pub spec fn Placed.forbids_zones_of(self, rule: Rule, pier: Pier) -> Bool {
   every row in @rows {
@@ -240,12 +243,18 @@ fn is_ever_behind(this: Position, that: Position) -> Bool {
   this.bottom < that.bottom or this.top < that.top
 }
 
-pub fn has_merged_zones(chain: Chain, boundaries: [Position]) -> Bool {
-  for i in 0..boundaries.size {
-    if spacing.is_squeezed_out(boundaries, chain.spacings(), chain.thickest(), i) { return true }
+pub fn squeezes(chain: Chain, boundaries: [Position]) -> Set<Squeeze> {
+  (first, last) = (boundaries[0], boundaries[boundaries.size - 1])
+  var found = Set<Squeeze>()
+  for i, boundary in boundaries {
+    if spacing.is_squeezed_out(boundaries, chain.spacings(), chain.thickest(), i) {
+      found.add(:merged)
+    }
+
+    if is_ever_behind(boundary, first) or is_ever_behind(last, boundary) { found.add(:cut_short) }
   }
 
-  false
+  found
 }
 
 // Bars may go past an end of the pier, into its footing or its cap, only by a distance that's

@@ -19,7 +19,7 @@ pub fn place(rule: Rule, layout: Horizontal, pier: Pier, rounding: Length) -> Pl
       .map(station => bar_at(station, rule, layout, pier, rounding)),
   }
 
-  Placed { rows: [row], has_merged_zones: bars.has_merged_zones(layout.chain, boundaries) }
+  Placed { rows: [row], squeezes: bars.squeezes(layout.chain, boundaries) }
 }
 
 fn bar_at(station: Station, rule: Rule, layout: Horizontal, pier: Pier, rounding: Length) -> Bar {

@@ -2,7 +2,7 @@
 import math { pi }
 import unicode { Align }
 import ./marks { Marks }
-import ./schedule { Batch, Joint, PierSchedule }
+import ./schedule { Batch, Joint, Note, PierSchedule }
 import ./shapes { Shape }
 
 pub type Kind = bars | cutting | bending
@@ -24,9 +24,7 @@ fn heading(schedule: PierSchedule) -> Text {
   text.add(
     ", base {pier.base.width} x {pier.base.depth}, top {pier.top.width} x {pier.top.depth}\n"
   )
-  for rule in schedule.rules_with_merged_zones {
-    text.add("Note: zones of {rule} meet or cross here, and were merged at the closest spacing.\n")
-  }
+  for note in schedule.notes { text.add("Note: {note_text(note)}\n") }
 
   unresolved = schedule.unresolved_count()
   if unresolved > 0 {
@@ -36,6 +34,13 @@ fn heading(schedule: PierSchedule) -> Text {
   }
 
   text
+}
+
+fn note_text(note: Note) -> Text {
+  match note.squeeze {
+    :merged => "zones of {note.rule} meet or cross here, and were merged at the closest spacing."
+    :cut_short => "a zone of {note.rule} reaches past where its bars end, and has none there."
+  }
 }
 
 // A column whose title ends in ">" is aligned to the right.

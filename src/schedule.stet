@@ -1,5 +1,5 @@
 // Compiles a project: places every bar of every pier, cuts it, and marks its pieces.
-import ./bars { Bar, Place }
+import ./bars { Bar, Place, Squeeze }
 import ./designs { Design }
 import ./marks { Marks }
 import ./piers { Face, Pier }
@@ -13,7 +13,9 @@ import ./units { Length }
 pub data Schedule { marks: Marks, piers: List<PierSchedule> }
 
 // A bar's number is its position in `bars`, counting from 1.
-pub data PierSchedule { pier: Pier, bars: List<Entry>, rules_with_merged_zones: List<Text> }
+pub data PierSchedule { pier: Pier, bars: List<Entry>, notes: List<Note> }
+
+pub data Note { rule: Text, squeeze: Squeeze }
 
 pub data Entry { rule: Text, place: Place, diameter: Length, supply: Supply }
 
@@ -35,10 +37,10 @@ pub fn compile(project: Project) -> Schedule {
 }
 
 fn compile_pier(pier: Pier, design: Design, steel: Steel, edit marks: Marks) -> PierSchedule {
-  var schedule = PierSchedule { pier, bars: [], rules_with_merged_zones: [] }
+  var schedule = PierSchedule { pier, bars: [], notes: [] }
   for index, placed in placing.place(design, pier, steel.rounding) {
     rule = design.rules[index].name
-    if placed.has_merged_zones { schedule.rules_with_merged_zones.push(rule) }
+    for squeeze in placed.squeezes { schedule.notes.push(Note { rule, squeeze }) }
     for row in placed.rows {
       outcomes = splicing.splice_row(row, steel)
       for i, outcome in outcomes {

@@ -1,6 +1,6 @@
 // Places the bars that run up a pier. On a tapered face they fan out, so each has its own length.
 import ./axes { Axis, Point }
-import ./bars { Bar, Misfit, Placed, Row, Run, Station, Upright }
+import ./bars { Bar, Misfit, Placed, Row, Run, Squeeze, Station, Upright }
 import ./designs { Rule, Vertical }
 import ./piers { Face, Pier }
 import ./spacing { Position }
@@ -99,11 +99,11 @@ pub fn place(rule: Rule, layout: Vertical, pier: Pier, rounding: Length) -> Plac
   }
 
   cage = Cage(rule, layout, pier)
-  var stations = Map<Face, List<Station>>(), has_merged_zones = false
+  var stations = Map<Face, List<Station>>(), squeezes = Set<Squeeze>()
   for face, chain in layout.chains {
     boundaries = cage.boundaries(face, chain)
     stations[face] = bars.stations(chain, boundaries)
-    if bars.has_merged_zones(chain, boundaries) { has_merged_zones = true }
+    squeezes.add_all(bars.squeezes(chain, boundaries))
   }
 
   share_corners(edit stations, cage)
@@ -124,7 +124,7 @@ pub fn place(rule: Rule, layout: Vertical, pier: Pier, rounding: Length) -> Plac
     rows.push(row)
   }
 
-  Placed { rows, has_merged_zones }
+  Placed { rows, squeezes }
 }
 
 // Where two faces both put a bar in their corner, only the second keeps it, at the thicker size.
