@@ -65,3 +65,8 @@ test "names have to be defined, and only once" {
   expect mistake_in("{text}\ndesign E") == "16: design E has no bars"
   expect mistake_in(figures) == "0: 'pier' is missing"
 }
+
+test "a forbidden zone isn't lost after a comment that ends in a bare carriage return" {
+  design = "# the hinge\r  no-overlaps base to base+2500\n{main_bars}"
+  expect mistake_in(project_text(design)) == "9: there's a control character in this line"
+}
