@@ -12,3 +12,18 @@ test "a line that's out of place is refused, with its number" {
   expect read("a\na").section(["a"]).one("a") fails Mistake { line: 2, .. }
   expect read("a\nb \u{1b}[2J") fails Mistake { line: 2, .. }
 }
+
+test "whatever ends a comment's line, the next one is read or the file is refused" {
+  // These are all the line breaks that Unicode has.
+  ending = each("\n", "\r\n", "\r", "\u{b}", "\u{c}", "\u{85}", "\u{2028}", "\u{2029}")
+  text = "{each("", "stock 1 ")}# a comment{ending}stagger 2"
+  if ending.ends_with("\n") {
+    expect read(text).children().last()?.line == 2
+  } else {
+    expect read(text) fails Mistake { line: 1, .. }
+  }
+}
+
+test "a comment may hold anything else" {
+  expect read("stock 1 # \u{200f}\u{5e9}\t\u{1b}[1m 90°").children()[0].words == ["stock", "1"]
+}
