@@ -65,3 +65,4 @@ SPEC.md is a brief, so these were decided without the owner.
   two overlaps long where that takes no extra piece.
 - Every second bar is divided first, and those between fit around them. Earlier choices aren't
   undone, so in a tight case a bar may be unresolved that could be staggered by moving others.
+- Lines end in LF or CR LF. Any other line break is refused, even in a comment.

@@ -13,7 +13,8 @@ pub fn read(text: Str) -> Block {
   var body = List<Line>()
   for index, whole in text.trim_prefix("\u{feff}").lines() {
     (content, _comment) = whole.cut('#')
-    if content.chars.any(c => c != '\t' and c.is_unsafe_to_print()) {
+    if content.chars.any(c => c != '\t' and c.is_unsafe_to_print())
+        or whole.chars.any(is_line_break) {
       fail Mistake { line: index + 1, message: "there's a control character in this line" }
     }
 
@@ -26,6 +27,9 @@ pub fn read(text: Str) -> Block {
 
   Block { line: none, words: [], body }
 }
+
+// An editor may start a new line at any of these, so a comment can't be allowed to hide one.
+fn is_line_break(c: Char) -> Bool { c is '\n'..='\r' | '\u{85}' | '\u{2028}' | '\u{2029}' }
 
 pub fn Block.mistake(self, message: Str) -> Mistake { Mistake { line: @line, message } }
 
