@@ -59,6 +59,17 @@ test "a link's overlap stays clear of its corners" {
     == ["[160, 4200, 3000, 4152] [848, 3000, 160]", "[160, 4200, 3000, 2852] [2148, 3000, 160]"]
 }
 
+test "overlaps are staggered round the corner that closes a link" {
+  file = project.read(project_text(links, "height 100 base 1000 x 2100 top 1000 x 2100"))
+  row = placing.place(file.designs["D"], file.piers["P1"], 1)[0].rows[0]
+
+  // The first link's overlap ends 630 short of that corner. The second's could only be just past
+  // it.
+  outcomes = splice_row(row, Steel { ..file.steel, stock: 6000, stagger: 3000 })
+  expect outcomes[0].overlaps() == [Overlap { run: 3, span: Span { start: -430, end: 370 } }]
+  expect outcomes[1] == :unresolved(:neighbour)
+}
+
 test "a long link in a forbidden zone is unresolved, and a short one needs no overlap" {
   expect pieces_of("no-overlaps base to top\n{links}", wide).all(pieces => pieces == "no_room")
   expect pieces_of("no-overlaps base to top\n{links}", tall)[0]
