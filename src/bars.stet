@@ -18,6 +18,7 @@ pub data Bar {
   runs: List<Run>,
   forbidden: List<Span>,  // along the steel, where the design allows no overlap
   is_on_boundary: Bool,
+  girth: Int? = none,  // the steel that goes once round the pier, if the bar does
 }
   where forbidden.all(span => span.start <= span.end),
     not runs.is_empty(),

@@ -3,6 +3,7 @@ import ./bars { Bar, Flat, Placed, Row, Run, Station }
 import ./designs { Horizontal, Rule }
 import ./piers { Face, Pier }
 import ./spacing { Position }
+import ./steel { BarSize }
 import ./units { Length, Span }
 
 pub fn place(rule: Rule, layout: Horizontal, pier: Pier, rounding: Length) -> Placed {
@@ -61,7 +62,15 @@ fn bar_at(station: Station, rule: Rule, layout: Horizontal, pier: Pier, rounding
     runs,
     forbidden: if is_forbidden { [Span { start: 0, end: shape.cut_length() }] } else { [] },
     is_on_boundary: station.is_on_boundary,
+    girth: girth(legs, station.size),
   }
+}
+
+// The corner that closes a link counts like the other three.
+fn girth(legs: [Int], size: BarSize) -> Int? {
+  if legs.size < 4 { return none }
+  corner = size.bend(90) else panic("the link's corners have been bent")
+  legs.sum() + 4 * corner.allowance
 }
 
 // Returns how far in from each face its leg lies, in half millimetres. Legs on opposite faces are

@@ -39,6 +39,11 @@ test "legs along faces are rounded down, so they keep their cover, and hooks are
   expect bars_of(links, tapered, 100)[1].shape.legs == [160, 2800, 1800, 2800, 1800, 200]
 }
 
+test "only a link on all four faces goes round the pier, and its hooks don't count" {
+  expect bars_of(links, tapered).map(bar => bar.girth else 0) == [9480, 9180, 8880]
+  expect bars_of(links.replace(" left", ""))[0].girth is none
+}
+
 test "the one bar on a boundary has the thicker diameter" {
   rule = "horizontal h\n cover 50\n faces front\n  from base\n  16 at 200 to base+200\n  32 at 200 to base+400\n  16 at 200 to base+600"
   expect bars_of(rule).map(bar => bar.shape.diameter) == [16, 32, 32, 16]

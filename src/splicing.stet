@@ -91,12 +91,21 @@ spec fn is_sound_row(outcomes: [Outcome], row: Row, steel: Steel) -> Bool {
     }
 }
 
+// Whether a stretch of a bar's steel is staggered from an overlap of the bar beside it. A link's
+// end is beside its start, so the overlap is also there one turn earlier and one turn later.
+spec fn is_clear_of(other: Overlap, bar: Bar, start: Int, end: Int, stagger: Int) -> Bool {
+  (from, to) = (other.start_on(bar) - stagger, other.end_on(bar) + stagger)
+  turn = bar.girth else 0
+  (end <= from or to <= start)
+    and (end <= from - turn or to - turn <= start)
+    and (end <= from + turn or to + turn <= start)
+}
+
 // Whether two bars' overlaps are staggered along the steel of one of them, whatever their legs.
 spec fn are_apart_on(bar: Bar, these: [Overlap], those: [Overlap], stagger: Int) -> Bool {
   every this in these {
     every that in those {
-      this.end_on(bar) + stagger <= that.start_on(bar)
-        or that.end_on(bar) + stagger <= this.start_on(bar)
+      is_clear_of(that, bar, this.start_on(bar), this.end_on(bar), stagger)
     }
   }
 }
@@ -139,8 +148,7 @@ spec fn can_overlap(bar: Bar, start: Int, end: Int) -> Bool {
 spec fn would_stagger(bar: Bar, spans: [Span], others: [Overlap], stagger: Int) -> Bool {
   every i in 1..spans.size {
     every other in others {
-      spans[i - 1].end + stagger <= other.start_on(bar)
-        or other.end_on(bar) + stagger <= spans[i].start
+      is_clear_of(other, bar, spans[i].start, spans[i - 1].end, stagger)
     }
   }
 }
