@@ -60,7 +60,8 @@ SPEC.md is a brief, so these were decided without the owner.
   radius plus the diameter of a corner, or within what that bend's allowance takes off.
 - An allowance is refused if it takes off twice the radius plus twice the diameter, or more.
 - Stagger is measured along vertical bars from their bottoms, and along a face from its middle. On
-  a horizontal bar it goes on round a corner, along the steel of the bar that's divided later.
+  a horizontal bar it goes on round a corner, along the steel of the bar that's divided later. That
+  includes the corner where a link closes.
 - A bar has the fewest pieces, with its overlaps as late as they can be. The last piece is at least
   two overlaps long where that takes no extra piece.
 - Every second bar is divided first, and those between fit around them. Earlier choices aren't

@@ -380,12 +380,13 @@ fn check_link(site: Site, bar: Printed, pieces: Map<Int, Piece>) -> Laid {
 }
 
 // Returns the stretches of this bar that are too near a neighbour's overlaps. Those are lined up by
-// their own leg's origin, and the distance from them goes on round a corner.
+// their own leg's origin, and the distance from them goes on round a corner, even the closing one.
 fn Laid.kept_from(self, other: Laid, stagger: Int) -> List<(Int, Int)> {
-  other.laps().map(((face, from_origin)) => {
+  turn = if @legs.size == 4 { 2 * (@legs[2].origin - @legs[0].origin) } else { 0 }
+  other.laps().flat_map(((face, from_origin)) => {
     leg = @legs.first_where(leg => leg.face == face) else panic("a row's bars have the same legs")
-    start = leg.origin + from_origin
-    (start - stagger, start + overlap_of(other.whole.diameter) + stagger)
+    starts = [-turn, 0, turn].map(shift => leg.origin + from_origin + shift)
+    starts.map(start => (start - stagger, start + overlap_of(other.whole.diameter) + stagger))
   })
 }
 

@@ -292,13 +292,11 @@ fn splice(bar: Bar, beside: [Overlap], steel: Steel) -> Spliced? {
     }
   }
 
-  taken = beside.map(overlap => {
-    datum = bar.runs[overlap.run].datum
-    Span {
-      start: datum + overlap.span.start - steel.stagger,
-      end: datum + overlap.span.end + steel.stagger,
-    }
-  })
+  var taken = too_near(beside, bar, steel.stagger, 0)
+  if bar.girth is some(girth) {
+    taken += too_near(beside, bar, steel.stagger, -girth)
+      + too_near(beside, bar, steel.stagger, girth)
+  }
 
   job = Job {
     length: bar.shape.cut_length(),
@@ -334,6 +332,15 @@ fn splice(bar: Bar, beside: [Overlap], steel: Steel) -> Spliced? {
   }
 
   spliced
+}
+
+// Returns the stretches of a bar that are within the stagger of these overlaps, moved on by
+// `shift`.
+fn too_near(beside: [Overlap], bar: Bar, stagger: Size, shift: Int) -> List<Span> {
+  beside.map(overlap => {
+    datum = bar.runs[overlap.run].datum + shift
+    Span { start: datum + overlap.span.start - stagger, end: datum + overlap.span.end + stagger }
+  })
 }
 
 // Returns all of the steel that isn't in the straight part of a run.
