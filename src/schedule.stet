@@ -1,6 +1,6 @@
 // Compiles a project: places every bar of every pier, cuts it, and marks its pieces.
 import ./bars { Bar, Place, Squeeze }
-import ./designs { Design }
+import ./designs { Design, Rule }
 import ./marks { Marks }
 import ./piers { Face, Pier }
 import ./placing
@@ -46,8 +46,8 @@ fn compile_pier(pier: Pier, design: Design, steel: Steel, edit marks: Marks) -> 
       for i, outcome in outcomes {
         bar = row.bars[i]
         proof splicing.keeps_out_of_zones(outcomes, row, i, design.rules[index], pier, steel)
-        spec is_safe = is_safe_to_make(outcome, bar, design.rules[index], pier, steel.stock)
-        supply = supply_of(bar, outcome, edit marks, proof_only(is_safe))
+        spec limits = (design.rules[index], pier, steel.stock)
+        supply = supply_of(bar, outcome, edit marks, proof_only(limits))
         schedule.bars.push(Entry { rule, place: bar.place, diameter: bar.shape.diameter, supply })
       }
     }
@@ -56,8 +56,13 @@ fn compile_pier(pier: Pier, design: Design, steel: Steel, edit marks: Marks) -> 
   schedule
 }
 
-fn supply_of(bar: Bar, outcome: Outcome, edit marks: Marks, is_safe: ProofOnly<Bool>) -> Supply {
-  proved require is_safe
+fn supply_of(
+  bar: Bar,
+  outcome: Outcome,
+  edit marks: Marks,
+  limits: ProofOnly<(Rule, Pier, Length)>,
+) -> Supply {
+  proved require is_safe_to_make(outcome, bar, limits.0, limits.1, limits.2)
 
   // Each piece is ordered by the mark of its own shape, and earlier marks keep theirs.
   claim (old marks).shapes.is_prefix_of(marks.shapes)
