@@ -6,8 +6,22 @@ SPEC.md is a brief, so these were decided without the owner.
 - **What shape is a pier?** A solid rectangle with four faces, whose width and depth each change
   evenly from base to top. Round and hollow piers, and ties across the section, can't be described.
 - **What does "staggered" ask for?** The overlaps of neighbouring bars of one rule are a clear
-  distance apart, which the project gives. Bars of two rules aren't staggered from each other, and
-  there's no rule about a percentage in one section.
+  distance apart, which the project gives. There's no rule about a percentage in one section.
+- **Should bars of two rules be staggered from each other?** They aren't, and nothing warns of it.
+  Bars that stop short need their own rule, so if they alternate with full-height ones, pairs of
+  neighbours overlap at the same level. The alternative is to stagger all the bars in one layer of a
+  face, which needs a third level of overlaps and would leave more bars unresolved. The end bars of
+  opposite faces aren't staggered across a bare face either, however thin the pier.
+- **Should one vertical rule be joined to the next above it?** It isn't. Bars to `middle` and bars
+  from `middle` meet end to end with no overlap, and starter bars in the same places as the main
+  bars are refused as doubled. The alternative is a way to say that two rules overlap.
+- **Should it look for clashes?** Only doubled bars on boundaries are refused. Two rules may cross
+  or coincide elsewhere, and a hook may stick out of the concrete. Refusing those would also refuse
+  bars that go into a footing or a cap, or that are simply moved aside on site.
+- **How hard should it try before a bar is unresolved?** It doesn't move overlaps that it has placed.
+  With 12000 stock, 1600 overlaps, a stagger of 450 and no overlaps below 8000, every second bar of
+  12500 is unresolved, though overlaps from 10400 and 8350 would do. The alternative is to search
+  the whole row, and accept shorter last pieces.
 - **What if a short pier squeezes a zone out?** The zones around it are merged at the closest of
   their spacings, and each one's diameter is carried on to the first bar past it. Between the
   chain's ends, that may use more steel than was needed, and never less.
