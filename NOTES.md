@@ -18,10 +18,10 @@ SPEC.md is a brief, so these were decided without the owner.
 - **Should it look for clashes?** Only doubled bars on boundaries are refused. Two rules may cross
   or coincide elsewhere, and a hook may stick out of the concrete. Refusing those would also refuse
   bars that go into a footing or a cap, or that are simply moved aside on site.
-- **How hard should it try before a bar is unresolved?** It doesn't move overlaps that it has placed.
-  With 12000 stock, 1600 overlaps, a stagger of 450 and no overlaps below 8000, every second bar of
-  12500 is unresolved, though overlaps from 10400 and 8350 would do. The alternative is to search
-  the whole row, and accept shorter last pieces.
+- **How hard should it try before a bar is unresolved?** It never moves an overlap that it has
+  placed. With 12000 stock, 1600 overlaps, a stagger of 450 and no overlaps below 8000, every second
+  bar of 12500 is unresolved, though overlaps from 10400 and 8350 would do. The alternative is to
+  search the whole row, and accept shorter last pieces.
 - **What if a short pier squeezes a zone out?** The zones around it are merged at the closest of
   their spacings, and each one's diameter is carried on to the first bar past it. Between the
   chain's ends, that may use more steel than was needed, and never less.
@@ -57,7 +57,8 @@ SPEC.md is a brief, so these were decided without the owner.
 - If a bar on one rule's boundary would run into a parallel bar of another rule, the file is refused.
   Put the zones or faces in one rule, or give the rules different covers. Horizontal bars are
   compared at their covers, and again with their legs rounded, so one link inside another may need
-  up to half of `round` between them. Here a vertical bar counts as its rule's thickest.
+  up to half of `round` between them. Here a vertical bar counts as its rule's thickest. So two
+  rules can still share a corner if one's thickest is about six times the other's, and they miss.
 - A rule that doesn't fit a pier is refused, and never skipped: its ends cross, its bars would run
   into each other, or a leg is too short for its bends. Bars go past the base or the top only by a
   distance that's measured from that end.
