@@ -3,34 +3,16 @@
 ## Open questions about the spec
 SPEC.md is a brief, so these were decided without the owner.
 
-- **What shape is a pier?** A solid rectangle with four faces, whose width and depth each change
-  evenly from base to top. Round and hollow piers, and ties across the section, can't be described.
-- **What does "staggered" ask for?** The overlaps of neighbouring bars of one rule are a clear
-  distance apart, which the project gives. There's no rule about a percentage in one section.
 - **Should bars of two rules be staggered from each other?** They aren't, and nothing warns of it.
   Bars that stop short need their own rule, so if they alternate with full-height ones, pairs of
   neighbours overlap at the same level. The alternative is to stagger all the bars in one layer of a
-  face, which needs a third level of overlaps and would leave more bars unresolved. The end bars of
-  opposite faces aren't staggered across a bare face either, however thin the pier.
-- **Should one vertical rule be joined to the next above it?** It isn't. Bars to `middle` and bars
-  from `middle` meet end to end with no overlap, and starter bars in the same places as the main
-  bars are refused as doubled. The alternative is a way to say that two rules overlap.
-- **Should it look for clashes?** Only doubled bars on boundaries are refused. Two rules may cross
-  or coincide elsewhere, and a hook may stick out of the concrete. Refusing those would also refuse
-  bars that go into a footing or a cap, or that are simply moved aside on site.
+  face, which needs a third level of overlaps and would leave more bars unresolved.
+- **Should it look for clashes?** Only doubled bars on boundaries are refused. Parallel bars of two
+  rules may coincide elsewhere.
 - **How hard should it try before a bar is unresolved?** It never moves an overlap that it has
   placed. With 12000 stock, 1600 overlaps, a stagger of 450 and no overlaps below 8000, every second
   bar of 12500 is unresolved, though overlaps from 10400 and 8350 would do. The alternative is to
   search the whole row, and accept shorter last pieces.
-- **What if a short pier squeezes a zone out?** The zones around it are merged at the closest of
-  their spacings, and each one's diameter is carried on to the first bar past it. Between the
-  chain's ends, that may use more steel than was needed, and never less.
-- **What if a zone reaches past the end of its chain?** With `16 at 150 to base+2500` and then
-  `16 at 300 to top-1500`, a pier 2800 high has that rule's bars only up to 1300. The chain's end
-  wins, as it should under a cap, and the pier's heading has a note. But if another rule carries on
-  at a wider spacing, the rest of the zone gets that. The alternative is to refuse the pier.
-- **Do marks run through the project, or start again at each pier?** Through the project, so that a
-  mark is the same bar everywhere on site. Changing one pier can renumber the marks of later ones.
 
 ## Rules that must always hold
 1. No gap between a chain's bars is wider than its zone's spacing, at either end of a tapered face.
@@ -44,6 +26,7 @@ SPEC.md is a brief, so these were decided without the owner.
 7. No bar is thinner than a zone that it's in at any level, or that a gap beside it reaches into.
 
 ## Other rules that a user would notice
+- A pier is a solid rectangle, whose width and depth each change evenly from base to top.
 - A zone has a bar on each boundary, and the fewest equal gaps between them. Spacing is between
   centres: vertically for horizontal bars, and on the level for vertical ones, whose wider end counts.
 - A bar on a boundary or in a corner has the thicker of the two diameters. A shared corner bar is
@@ -53,12 +36,19 @@ SPEC.md is a brief, so these were decided without the owner.
   one is dropped if it passes another, or leaves no such room between them at the chain's closest
   spacing. The pier's heading then has a note. A zone whose boundaries have passed each other asks
   for no diameter.
+- The zones around a dropped boundary are merged at the closest of their spacings, and each one's
+  diameter is carried on to the first bar past it.
+- A chain's end wins over a zone that passes it, and the pier's heading has a note. With `16 at 150
+  to base+2500` and then `16 at 300 to top-1500`, a pier 2800 high has those bars only up to 1300.
 - A chain that ends where it starts is one bar.
 - If a bar on one rule's boundary would run into a parallel bar of another rule, the file is refused.
   Put the zones or faces in one rule, or give the rules different covers. Horizontal bars are
   compared at their covers, and again with their legs rounded, so one link inside another may need
   up to half of `round` between them. Here a vertical bar counts as its rule's thickest. So two
   rules can still share a corner if one's thickest is about six times the other's, and they miss.
+- Stacked rules aren't joined. Bars to `middle` and bars from `middle` meet end to end with no
+  overlap, and starter bars in the same places as the main bars are refused as doubled.
+- Hooks, and bars that cross, aren't checked for clashes. A hook may stick out of the concrete.
 - A rule that doesn't fit a pier is refused, and never skipped: its ends cross, its bars would run
   into each other, or a leg is too short for its bends. Bars go past the base or the top only by a
   distance that's measured from that end.
@@ -74,6 +64,8 @@ SPEC.md is a brief, so these were decided without the owner.
 - An overlap may touch a forbidden zone. It never lies in a hook, in another overlap, or within the
   radius plus the diameter of a corner, or within what that bend's allowance takes off.
 - An allowance is refused if it takes off twice the radius plus twice the diameter, or more.
+- Stagger is a clear distance between overlaps, with no rule about a percentage in one section.
+  Within a rule, it isn't checked across a bare face, however thin the pier.
 - Stagger is measured along vertical bars from their bottoms, and along a face from its middle. On
   a horizontal bar it goes on round a corner, along the steel of the bar that's divided later. That
   includes the corner where a link closes.
@@ -81,4 +73,5 @@ SPEC.md is a brief, so these were decided without the owner.
   two overlaps long where that takes no extra piece.
 - Every second bar is divided first, and those between fit around them. Earlier choices aren't
   undone, so in a tight case a bar may be unresolved that could be staggered by moving others.
+- Marks run through the project, so changing one pier can renumber the marks of later ones.
 - Lines end in LF or CR LF. Any other line break is refused, even in a comment.
