@@ -159,3 +159,34 @@ test "a reader that goes away ends the tool with 141" with scenarios {
     expect process.wait_for_exit(1m) == 141
   })
 }
+
+// Runs the tool on a file that has 12000 stock and a stagger of 450, and then these lines.
+fn run_on(lines: Str, options: Str = "--list bars") -> CommandResult {
+  write_file("in", "stock 12000\nstagger 450\n{lines}\n")
+  run_command("in {options}")
+}
+
+test "a corner isn't given both a 40 and a 6" with scenarios {
+  file = """
+    diameter 6 overlap 300
+    diameter 40 overlap 2000
+    design D
+      vertical main
+        cover 50
+        levels base to top
+        faces front
+          from start
+          40 at 300 to end
+      vertical skin
+        cover 50
+        levels base to top
+        faces right
+          from start
+          6 at 300 to end
+    pier P D height 5000 base 1040 x 1006 top 1040 x 1006
+    """
+  with_tool(() => {
+    expect run_on(file)
+      == refusal("in:12: skin doesn't fit pier P: it doubles a bar of main, at front 970")
+  })
+}
