@@ -3,7 +3,7 @@ import ./project
 import ./samples { project_text, square_pier }
 import ./sites { face_names }
 
-const more_diameters = "diameter 10 overlap 500\ndiameter 40 overlap 2000\n"
+const more_diameters = [1, 6, 10, 40, 100].map(size => "diameter {size} overlap 2000\n").join("")
 
 fn outcome(first: Str, second: Str, size: Str = square_pier, rounding: Length = 1) -> Text {
   file = project.read(more_diameters + project_text("{first}\n{second}", size))
@@ -198,4 +198,44 @@ test "vertical rules that name the same place are refused, unless one is a layer
     result = outcome(a, b, size)
     expect if is_behind { result == "placed" } else { result.contains("it doubles a bar of a") }
   }
+}
+
+// Returns a rule with a bar in the corner where a face starts, and others `reach` from it: on that
+// face, on the one before it, or on both.
+fn round_corner(name: Str, corner: Int, sides: Str, diameter: Int, reach: Int) -> Text {
+  var text = "vertical {name}\n cover 50\n levels base to middle"
+  zone = "{diameter} at 1000 to"
+  if sides != "before" {
+    text.add("\n faces {face_names[corner % 4]}\n  from start\n  {zone} start+{reach}")
+  }
+
+  if sides != "after" {
+    text.add("\n faces {face_names[(corner + 3) % 4]}\n  from end-{reach}\n  {zone} end")
+  }
+
+  text
+}
+
+test "two rules with one cover never share a corner, whatever their diameters and faces" {
+  var rng = random.new(3)
+  for _ in 0..2000 {
+    plans = List.filled_by(2, _ => "{2000 + rng.below(2000)} x {2000 + rng.below(2000)}")
+    size = "height 10000 base {plans[0]} top {plans[1]}"
+    corners = List.filled_by(2, _ => rng.below(4))
+    sides = List.filled_by(2, _ => ["before", "after", "both"][rng.below(3)])
+    sizes = List.filled_by(2, _ => [1, 6, 16, 40, 100][rng.below(5)])
+    bottom = [0, 4999, 5000, 5001][rng.below(4)]
+    a = round_corner("a", corners[0], sides[0], sizes[0], 300)
+    b = round_corner("b", corners[1], sides[1], sizes[1], 600)
+      .replace("base to middle", "base+{bottom} to top")
+
+    result = outcome(a, b, size)
+    is_shared = corners[0] == corners[1] and bottom < 5000
+    expect if is_shared { result.contains("it doubles a bar of a") } else { result == "placed" }
+  }
+}
+
+test "a thin bar with its own cover may stand in the corner beside a thick one" {
+  thin = round_corner("thin", 0, "before", 6, 600).replace("cover 50", "cover 49")
+  expect outcome(round_corner("thick", 0, "after", 40, 300), thin) == "placed"
 }
