@@ -44,8 +44,9 @@ SPEC.md is a brief, so these were decided without the owner.
 - If a bar on one rule's boundary would run into a parallel bar of another rule, the file is refused.
   Put the zones or faces in one rule, or give the rules different covers. Horizontal bars are
   compared at their covers, and again with their legs rounded, so one link inside another may need
-  up to half of `round` between them. Here a vertical bar counts as its rule's thickest. So two
-  rules can still share a corner if one's thickest is about six times the other's, and they miss.
+  up to half of `round` between them. Here a vertical bar counts as its rule's thickest.
+- The file is also refused if two vertical rules with the same cover both put a bar at one corner,
+  and share more than a single level, whatever the diameters.
 - Stacked rules aren't joined. Bars to `middle` and bars from `middle` meet end to end with no
   overlap, and starter bars in the same places as the main bars are refused as doubled.
 - Hooks, and bars that cross, aren't checked for clashes. A hook may stick out of the concrete.

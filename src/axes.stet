@@ -52,11 +52,16 @@ pub fn Axis.level_at(self, distance: Int) -> Int {
   @levels.start + (distance * @rise()).floor_div(@length())
 }
 
+// Whether the two share more than a single level.
+pub fn Axis.is_alongside(self, other: Axis) -> Bool {
+  @levels.start < other.levels.end and other.levels.start < @levels.end
+}
+
 // Whether the two come closer in plan than `half_millimetres`, anywhere that they're side by side.
 pub fn Axis.comes_within(self, other: Axis, half_millimetres: Int) -> Bool {
+  if not @is_alongside(other) { return false }
   low = max(@levels.start, other.levels.start)
   high = min(@levels.end, other.levels.end)
-  if high <= low { return false }
 
   // What separates them changes linearly with the level, so find where it's least.
   (x, y) = @offset_to(other, low)

@@ -59,7 +59,14 @@ pub data Flat { level: Int, cover: Length, insets: Map<Face, Int> }
 
 // `from_edge` is from the left edge of the face to the bar's centre. That's where the rule's
 // thickest bar, whose diameter is `thickest`, would have its cover.
-pub data Upright { face: Face, from_edge: Position, axis: Axis, thickest: Length }
+pub data Upright {
+  face: Face,
+  from_edge: Position,
+  axis: Axis,
+  cover: Length,
+  thickest: Length,
+  corner: Face?,  // if it's a corner bar, the face that starts at that corner
+}
 
 // As in "level 2500", or "front 82", or "front 600/550" for a bar whose bottom and top differ.
 pub fn Place.text(self) -> Text {
@@ -97,8 +104,13 @@ pub fn Bar.runs_into(self, other: Bar) -> Bool {
 
 // Whether bars of two rules take the same place. A thin vertical bar is set in by its rule's
 // thickest, so it takes up as much room as that one, or it could slip past the bar that it doubles.
+// In a corner it could slip past even so, and there it's enough that the covers are the same.
 pub fn Bar.doubles(self, other: Bar) -> Bool {
   (:vertical(this), :vertical(that)) = (@place, other.place) else return @runs_into(other)
+  if this.corner is not none and this.corner == that.corner and this.cover == that.cover {
+    return this.axis.is_alongside(that.axis)
+  }
+
   this.axis.comes_within(that.axis, this.thickest + that.thickest)
 }
 

@@ -51,6 +51,12 @@ fn Cage.boundaries(self, face: Face, chain: Chain) -> List<Position> {
   boundaries
 }
 
+// If a place on a face is a corner, returns the face that starts there.
+fn Cage.corner(self, face: Face, at: Position) -> Face? {
+  if at == Position { bottom: 0, top: 0 } { return face }
+  if at == @width(face) { face.next() } else { none }
+}
+
 fn Cage.axis(self, face: Face, at: Position) -> Axis {
   (width, depth) = (@width(face), @width(face.next()))
   Axis {
@@ -181,7 +187,14 @@ fn bar_at(station: Station, face: Face, rule: Rule, cage: Cage, rounding: Length
   inset = cage.insets[Int(face)]
   from_edge = Position { bottom: inset + station.at.bottom, top: inset + station.at.top }
   Bar {
-    place: :vertical(Upright { face, from_edge, axis, thickest: cage.thickest }),
+    place: :vertical(Upright {
+      face,
+      from_edge,
+      axis,
+      cover: rule.cover,
+      thickest: cage.thickest,
+      corner: cage.corner(face, station.at),
+    }),
     shape,
     overlap: station.size.overlap,
     runs: [Run { face, straight: shape.straight_part(leg), datum }],
