@@ -190,3 +190,39 @@ test "a corner isn't given both a 40 and a 6" with scenarios {
       == refusal("in:12: skin doesn't fit pier P: it doubles a bar of main, at front 970")
   })
 }
+
+test "bars of two rules in one place are both kept, with a note" with scenarios {
+  file = """
+    diameter 16 overlap 800
+    design D
+      horizontal first
+        cover 50
+        faces front
+          from base+100
+          16 at 200 to base+1100
+      horizontal second
+        cover 50
+        faces front
+          from base+200
+          16 at 300 to base+800
+    pier P D height 3000 base 2000 x 1000 top 2000 x 1000
+    """
+  stdout = """
+    Pier P: design D, height 3000, base 2000 x 1000, top 2000 x 1000
+    Note: bars of second run into bars of first.
+
+    Bar list
+    Bar  Rule    Place       Dia  Marks  Overlaps
+      1  first   level 100    16  1
+      2  first   level 300    16  1
+      3  first   level 500    16  1
+      4  first   level 700    16  1
+      5  first   level 900    16  1
+      6  first   level 1100   16  1
+      7  second  level 200    16  1
+      8  second  level 500    16  1
+      9  second  level 800    16  1
+
+    """
+  with_tool(() => { expect run_on(file) == CommandResult { stdout } })
+}
