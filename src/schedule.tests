@@ -1,3 +1,5 @@
+import ./lists
+import ./mixes { random_mix }
 import ./samples { project_text, square_pier }
 
 fn batches_of(text: Str) -> List<List<(Int, Int)>> {
@@ -78,4 +80,55 @@ test "any allowance that leaves a bend some steel is used, and no piece is cut i
       }
     }
   }
+}
+
+// Returns the lines of the first pier's heading that follow its title.
+fn notes_of(text: Str) -> List<Text> {
+  schedule = compile(project.read(text))
+  lists.write(schedule.piers[0], schedule.marks, []).lines()[1..].map(line => "{line}")
+}
+
+test "bars on opposite faces of a thin pier run into each other too" {
+  (depth, is_clash) = each((132, false), (131, true), (101, true), (100, false))
+  design = "{corner_bars("a", "front")}\n{corner_bars("b", "back")}"
+  size = "height 1000 base 2000 x {depth} top 2000 x {depth}"
+  expect notes_of(project_text(design, size)).has("Note: bars of b run into bars of a.") == is_clash
+}
+
+test "leaning bars that touch all the way up don't run into each other" {
+  long = three_bars.replace("vertical v", "vertical a").replace("to end", "to start")
+  for percent in 1..100 {
+    for taper in 1..30 {
+      short = long
+        .replace("vertical a", "vertical b")
+        .replace("start", "start+32")
+        .replace("base to top", "base to base+{100 * percent}")
+      size = "height 10000 base {500 + 100 * taper} x 2000 top 500 x 2000"
+      expect notes_of(project_text("{long}\n{short}", size)) == []
+    }
+  }
+}
+
+test "a random pier has a note for just the pairs of rules whose bars run into each other" {
+  set_time_limit(120s)
+  var clashes = Map<Bool, Int>(), clear = 0
+  for seed in 0..3000 {
+    mix = random_mix(seed)
+    built = mix.build() else continue
+    var expected = List<Text>()
+    for later, these in built.rods {
+      for earlier, those in built.rods[..later] {
+        if these.any(this => those.any(that => mix.clash(this, that))) {
+          expected.push("bars of r{later} run into bars of r{earlier}.")
+          clashes.increment(mix.rules[later].is_vertical)
+        } else {
+          clear += 1
+        }
+      }
+    }
+
+    expect (seed, built.notes.filter(note => note.starts_with("bars of"))) == (seed, expected)
+  }
+
+  expect clashes[true] > 100 and clashes[false] > 30 and clear > 1000
 }

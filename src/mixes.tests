@@ -1,0 +1,238 @@
+// Makes up small piers with several rules, and works out from the description how their bars lie.
+// Only each bar's place on its face is taken from the program.
+import random
+import ./lists
+import ./outline { Mistake }
+import ./project
+import ./schedule { Entry }
+import ./sites { face_names }
+
+// The figures are about a tenth of the usual ones, so that a model can try every millimetre.
+pub const stock = 1200
+
+pub fn overlap_of(diameter: Int) -> Int { 70 + 5 * diameter }
+
+const diameters = [6, 10, 16]
+
+// A vertical rule's chain stops `margins` short of each face's corners, and has two zones.
+pub data Rule {
+  is_vertical: Bool,
+  cover: Int,
+  faces: List<Int>,
+  levels: [Int; 2],
+  margins: [Int; 2],
+  diameters: [Int; 2],
+  spacings: [Int; 2],
+}
+
+// Rule i is named r0, r1 and so on. A face is its position in `face_names`.
+pub data Mix {
+  stagger: Int,
+  round: Int,
+  height: Int,
+  base: [Int; 2],
+  top: [Int; 2],
+  forbidden: [Int; 2],
+  rules: List<Rule>,
+}
+
+fn one_of(edit rng: random.Rng, choices: [Int]) -> Int { choices[rng.below(choices.size)] }
+
+// Round figures make ties: bars that just touch, or are exactly a spacing apart.
+pub fn random_mix(seed: Int) -> Mix {
+  var rng = random.new(u64(seed))
+  height = 1250 + 10 * rng.below(one_of(edit rng, [20, 180]))
+  top = [400 + 20 * rng.below(20), one_of(edit rng, [110, 120, 130, 300, 400, 415])]
+  taper = one_of(edit rng, [0, 0, 100, 500])
+  lowest = one_of(edit rng, [0, 0, rng.below(height)])
+  Mix {
+    stagger: one_of(edit rng, [0, 45, 45, 200]),
+    round: one_of(edit rng, [1, 1, 5, 25]),
+    height,
+    base: [top[0] + rng.below(taper + 1) - taper / 5, top[1] + rng.below(taper / 2 + 1)],
+    top,
+    forbidden: [lowest, lowest + rng.below(900)],
+    rules: List.filled_by(2 + rng.below(3), i => random_rule(edit rng, i, height)),
+  }
+}
+
+fn random_rule(edit rng: random.Rng, index: Int, height: Int) -> Rule {
+  is_vertical = rng.below(3) > 0
+  first_face = rng.below(4)
+  var faces = List.filled_by(one_of(edit rng, [1, 1, 2, 3, 4]), i => (first_face + i) % 4)
+  if is_vertical and faces.size == 3 and rng.below(2) == 0 { _ = faces.remove(1) }
+
+  // Some rules end at the middle of the pier, where others start.
+  levels = [
+    one_of(edit rng, [0, 0, -50, rng.below(200), height / 2]),
+    one_of(edit rng, [height, height, height - rng.below(400), height / 2]),
+  ]
+  Rule {
+    is_vertical,
+    cover: one_of(edit rng, [20, 20, 20, 30, if is_vertical { 20 } else { 35 + rng.below(40) }]),
+    faces,
+    levels: if levels[0] == levels[1] { [0, height] } else { levels },
+    margins: [20 * index + one_of(edit rng, [0, 0, 10]), 20 * index + rng.below(2) * rng.below(20)],
+    diameters: [one_of(edit rng, diameters), one_of(edit rng, diameters)],
+    spacings: [one_of(edit rng, [60, 100, 100, 150]), one_of(edit rng, [60, 100, 100, 300])],
+  }
+}
+
+fn level_text(level: Int) -> Text {
+  if level < 0 { "base{level}" } else { "base+{level}" }
+}
+
+fn Rule.text(self, name: Str) -> Text {
+  (bottom, top) = (level_text(@levels[0]), level_text(@levels[1]))
+  (kind, from, middle, to) = if @is_vertical {
+    ("vertical", "start+{@margins[0]}", "middle+{@margins[0] / 2}", "end-{@margins[1]}")
+  } else {
+    ends = [@levels[0] + @margins[0], @levels[1] - @margins[1]]
+    ("horizontal", level_text(ends[0]), level_text(ends[0] + 250), level_text(ends[1]))
+  }
+
+  var text = " {kind} {name}\n  cover {@cover}\n"
+  if @is_vertical { text.add("  levels {bottom} to {top}\n") }
+  text.add("  faces {@faces.map(face => face_names[face]).join(" ")}\n   from {from}\n")
+  text.add("   {@diameters[0]} at {@spacings[0]} to {middle}\n")
+  text + "   {@diameters[1]} at {@spacings[1]} to {to}\n"
+}
+
+fn Mix.text(self) -> Text {
+  var text = "stock {stock}\nstagger {@stagger}\nround {@round}\n"
+  for diameter in diameters {
+    text.add("diameter {diameter} overlap {overlap_of(diameter)}\n bend 90 radius 4 allowance -9\n")
+  }
+
+  text.add("design D\n no-overlaps base+{@forbidden[0]} to base+{@forbidden[1]}\n")
+  for i, rule in @rules { text.add(rule.text("r{i}")) }
+  text + "pier P D height {@height} base {@base[0]} x {@base[1]} top {@top[0]} x {@top[1]}"
+}
+
+fn Mix.width(self, face: Int, level: Int) -> Int {
+  (@base[face % 2] * (@height - level) + @top[face % 2] * level) / @height
+}
+
+// How far in from a face, on the level, a point is that's `distance` from its surface.
+fn Mix.inset(self, face: Int, distance: Int) -> Int {
+  slope = F64(@base[(face + 1) % 2] - @top[(face + 1) % 2]).atan2(2.0 * F64(@height))
+  (F64(distance) / slope.cos()).round().to_int() else panic("it's small")
+}
+
+// A vertical bar has a face, and its ends in plan, in half millimetres from the pier's axis. A
+// horizontal one has only a level.
+pub data Rod {
+  rule: Rule,
+  diameter: Int,
+  face: Int = 0,
+  ends: [(Int, Int); 2] = [(0, 0); 2],
+  level: Int = 0,
+}
+
+// The bars of each rule, and the notes in the pier's heading.
+pub data Built { rods: List<List<Rod>>, notes: List<Text> }
+
+// Returns none if the file is refused.
+pub fn Mix.build(self) -> Built? {
+  compiled = schedule.compile(project.read(@text())) catch Mistake { message, .. } {
+    expect message.contains("doesn't fit pier P")
+    return none
+  }
+
+  pier = compiled.piers[0]
+  Built {
+    rods: List.filled_by(@rules.size, i => {
+      pier.bars.filter(bar => bar.rule == "r{i}").map(bar => @rod(@rules[i], bar))
+    }),
+    notes: lists.write(pier, compiled.marks, [])
+      .lines()
+      .filter_map(line => { line.strip_prefix("Note: ").map(note => "{note}") }),
+  }
+}
+
+fn Mix.rod(self, rule: Rule, bar: Entry) -> Rod {
+  match bar.place {
+    :horizontal(flat) => Rod { rule, diameter: bar.diameter, level: flat.level }
+    :vertical(upright) => {
+      face = Int(upright.face)
+      ends = [
+        @point(rule, face, upright.from_edge.bottom, rule.levels[0]),
+        @point(rule, face, upright.from_edge.top, rule.levels[1]),
+      ]
+      Rod { rule, diameter: bar.diameter, face, ends }
+    }
+  }
+}
+
+fn Mix.point(self, rule: Rule, face: Int, from_edge: Int, level: Int) -> (Int, Int) {
+  inset = @inset(face, rule.cover + max(rule.diameters[0], rule.diameters[1]) / 2)
+  var point = (2 * from_edge - @width(face, level), 2 * inset - @width(face + 1, level))
+  for _ in 0..face { point = (-point.1, point.0) }
+  point
+}
+
+fn Rod.distance_at(self, other: Rod, level: F64) -> F64 {
+  var x = 0.0, y = 0.0
+  for (rod, sign) in [(@ends, 1.0), (other.ends, -1.0)] {
+    levels = if sign > 0.0 { @rule.levels } else { other.rule.levels }
+    share = (level - F64(levels[0])) / F64(levels[1] - levels[0])
+    x += sign * (F64(rod[0].0) * (1.0 - share) + F64(rod[1].0) * share)
+    y += sign * (F64(rod[0].1) * (1.0 - share) + F64(rod[1].1) * share)
+  }
+
+  (x * x + y * y).sqrt()
+}
+
+// How many millimetres of height two vertical bars share. It's negative if they share no level.
+fn Rod.shared_height(self, other: Rod) -> Int {
+  min(@rule.levels[1], other.rule.levels[1]) - max(@rule.levels[0], other.rule.levels[0])
+}
+
+// Returns the least distance between two vertical bars' centres, in half millimetres.
+fn Rod.least_distance(self, other: Rod) -> F64 {
+  var low = F64(max(@rule.levels[0], other.rule.levels[0])), high = low + F64(@shared_height(other))
+  at_ends = min(@distance_at(other, low), @distance_at(other, high))
+  for _ in 0..50 {
+    (a, b) = ((2.0 * low + high) / 3.0, (low + 2.0 * high) / 3.0)
+    if @distance_at(other, a) < @distance_at(other, b) { high = b } else { low = a }
+  }
+
+  min(at_ends, @distance_at(other, low))
+}
+
+// Distances that differ by less than this are equal, but for the rounding of floats.
+const tie = 1e-8
+
+// Returns twice how far in from a face a horizontal bar's leg is. Once it's made, a leg that's
+// joined to one on the opposite face is held in by the leg between them.
+fn Mix.leg_inset(self, rod: Rod, face: Int, is_made: Bool) -> Int {
+  inset = 2 * @inset(face, rod.rule.cover)
+  if not is_made or not rod.rule.faces.has((face + 2) % 4) { return inset }
+  inset + (@width(face + 1, rod.level) - inset) % @round
+}
+
+fn Mix.legs_clash(self, a: Rod, a_face: Int, b: Rod, b_face: Int, is_made: Bool) -> Bool {
+  (a_in, b_in) = (@leg_inset(a, a_face, is_made), @leg_inset(b, b_face, is_made))
+
+  // How far b's steel starts past a's, going in from a's face.
+  apart = if a_face != b_face {
+    @width(a_face + 1, a.level) + @width(a_face + 1, b.level) - b_in - 2 * b.diameter - a_in
+  } else if is_made {
+    b_in - a_in
+  } else {
+    2 * (b.rule.cover - a.rule.cover)
+  }
+
+  a_face % 2 == b_face % 2 and -2 * b.diameter < apart < 2 * a.diameter
+}
+
+pub fn Mix.clash(self, a: Rod, b: Rod) -> Bool {
+  if a.rule.is_vertical != b.rule.is_vertical { return false }
+  if a.rule.is_vertical {
+    return a.shared_height(b) > 0 and a.least_distance(b) < F64(a.diameter + b.diameter) - tie
+  }
+
+  2 * (a.level - b.level).abs() < a.diameter + b.diameter and a.rule.faces.any(a_face => {
+    b.rule.faces.any(b_face => [false, true].any(made => @legs_clash(a, a_face, b, b_face, made)))
+  })
+}
