@@ -7,8 +7,8 @@ SPEC.md is a brief, so these were decided without the owner.
   Bars that stop short need their own rule, so if they alternate with full-height ones, pairs of
   neighbours overlap at the same level. The alternative is to stagger all the bars in one layer of a
   face, which needs a third level of overlaps and would leave more bars unresolved.
-- **Should it look for clashes?** Only doubled bars on boundaries are refused. Parallel bars of two
-  rules may coincide elsewhere.
+- **Should horizontal bars that meet from opposite faces of a thin pier be refused?** They get the
+  note that they run into each other, even on a zone's boundary, where two on one face are refused.
 - **How hard should it try before a bar is unresolved?** It never moves an overlap that it has
   placed. With 12000 stock, 1600 overlaps, a stagger of 450 and no overlaps below 8000, every second
   bar of 12500 is unresolved, though overlaps from 10400 and 8350 would do. The alternative is to
@@ -24,6 +24,7 @@ SPEC.md is a brief, so these were decided without the owner.
 5. Identical shapes have one mark, even when described backward, and different shapes never do.
 6. The lists order exactly the steel that was placed, cut to its legs plus its bend allowances.
 7. No bar is thinner than a zone that it's in at any level, or that a gap beside it reaches into.
+8. Parallel bars of two rules never take one place without a refusal or a note.
 
 ## Other rules that a user would notice
 - A pier is a solid rectangle, whose width and depth each change evenly from base to top.
@@ -47,6 +48,11 @@ SPEC.md is a brief, so these were decided without the owner.
   up to half of `round` between them. Here a vertical bar counts as its rule's thickest.
 - The file is also refused if two vertical rules with the same cover both put a bar at one corner,
   and share more than a single level, whatever the diameters.
+- Any other parallel bars of two rules that run into each other are both kept, and the heading has a
+  note, once for that pair of rules. Each bar counts at its own diameter, and touching isn't running
+  into. Horizontal bars are compared as above, and meet if both their levels and their depths do.
+- Notes on pairs of rules follow those on zones, in the file's order of the later rule and then of
+  the earlier. No note changes the exit code.
 - Stacked rules aren't joined. Bars to `middle` and bars from `middle` meet end to end with no
   overlap, and starter bars in the same places as the main bars are refused as doubled.
 - Hooks, and bars that cross, aren't checked for clashes. A hook may stick out of the concrete.

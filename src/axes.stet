@@ -57,19 +57,31 @@ pub fn Axis.is_alongside(self, other: Axis) -> Bool {
   @levels.start < other.levels.end and other.levels.start < @levels.end
 }
 
+// Floats are out by far less than this, so a distance that's this near a limit is on it.
+const tie = 1e-8
+
 // Whether the two come closer in plan than `half_millimetres`, anywhere that they're side by side.
 pub fn Axis.comes_within(self, other: Axis, half_millimetres: Int) -> Bool {
-  if not @is_alongside(other) { return false }
-  low = max(@levels.start, other.levels.start)
-  high = min(@levels.end, other.levels.end)
+  @is_alongside(other)
+    and @least_distance(other) is some(distance)
+    and distance < F64(half_millimetres) - tie
+}
 
-  // What separates them changes linearly with the level, so find where it's least.
-  (x, y) = @offset_to(other, low)
-  (top_x, top_y) = @offset_to(other, high)
+// What separates two axes in plan changes linearly with the level, so this finds where it's least.
+fn Axis.least_distance(self, other: Axis) -> F64? {
+  ((x, y), (top_x, top_y)) = try @offsets_to(other)
   (dx, dy) = (top_x - x, top_y - y)
   drift = dx * dx + dy * dy
   share = if drift == 0.0 { 0.0 } else { (-(x * dx + y * dy) / drift).clamp(0.0, 1.0) }
-  (x + share * dx).powi(2) + (y + share * dy).powi(2) < F64(half_millimetres).powi(2)
+  ((x + share * dx).powi(2) + (y + share * dy).powi(2)).sqrt()
+}
+
+// Returns the way to another axis in plan, at the lowest level that both reach and at the highest.
+pub fn Axis.offsets_to(self, other: Axis) -> ((F64, F64), (F64, F64))? {
+  low = max(@levels.start, other.levels.start)
+  high = min(@levels.end, other.levels.end)
+  if high < low { return none }
+  (@offset_to(other, low), @offset_to(other, high))
 }
 
 fn Axis.offset_to(self, other: Axis, level: Int) -> (F64, F64) {

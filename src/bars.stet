@@ -53,9 +53,14 @@ pub spec fn Bar.forbids_zones_of(self, rule: Rule, pier: Pier) -> Bool {
 
 pub type Place = horizontal(Flat) | vertical(Upright)
 
-// `insets` has how far in from each of its faces the bar lies once it's made, in half millimetres.
-// Rounding its legs down can pull it in past its cover.
-pub data Flat { level: Int, cover: Length, insets: Map<Face, Int> }
+pub data Flat { level: Int, cover: Length, legs: Map<Face, Leg> }
+
+// Where the outside of a horizontal bar is on one face, in half millimetres. Rounding the bar's
+// legs down can pull it in past its cover.
+pub data Leg {
+  inset: Int,           // from the face, once the bar is made
+  from_axis: [Int; 2],  // from the pier's axis: at its cover, and once it's made
+}
 
 // `from_edge` is from the left edge of the face to the bar's centre. That's where the rule's
 // thickest bar, whose diameter is `thickest`, would have its cover.
@@ -86,27 +91,38 @@ pub fn Place.text(self) -> Text {
 // Whether two bars run the same way, with their steel in the same place somewhere. Horizontal bars
 // have to be clear of each other both at their covers and as they're made.
 pub fn Bar.runs_into(self, other: Bar) -> Bool {
+  (:vertical(this), :vertical(that)) =
+    (@place, other.place) else return @meets_on_a_face(other) or @meets_across_the_pier(other)
+  this.axis.comes_within(that.axis, @shape.diameter + other.shape.diameter)
+}
+
+// Whether two horizontal bars run into each other along a face that both follow.
+fn Bar.meets_on_a_face(self, other: Bar) -> Bool {
+  (:horizontal(this), :horizontal(that)) = (@place, other.place) else return false
   (thickness, other_thickness) = (@shape.diameter, other.shape.diameter)
-  match (@place, other.place) {
-    (:vertical(this), :vertical(that)) =>
-      this.axis.comes_within(that.axis, thickness + other_thickness)
-    (:horizontal(this), :horizontal(that)) => {
-      2 * (this.level - that.level).abs() < thickness + other_thickness
-        and this.insets.any((face, inset) => {
-          other_inset = that.insets.get(face) else return false
-          -other_thickness < that.cover - this.cover < thickness
-            or -2 * other_thickness < other_inset - inset < 2 * thickness
-        })
-    }
-    else => false
-  }
+  2 * (this.level - that.level).abs() < thickness + other_thickness
+    and this.legs.any((face, leg) => {
+      other_leg = that.legs.get(face) else return false
+      -other_thickness < that.cover - this.cover < thickness
+        or -2 * other_thickness < other_leg.inset - leg.inset < 2 * thickness
+    })
+}
+
+// Whether they do from opposite faces, as they can in a thin pier.
+fn Bar.meets_across_the_pier(self, other: Bar) -> Bool {
+  (:horizontal(this), :horizontal(that)) = (@place, other.place) else return false
+  thicknesses = @shape.diameter + other.shape.diameter
+  2 * (this.level - that.level).abs() < thicknesses and this.legs.any((face, leg) => {
+    opposite = that.legs.get(face.next().next()) else return false
+    [0, 1].any(i => 0 < leg.from_axis[i] + opposite.from_axis[i] < 2 * thicknesses)
+  })
 }
 
 // Whether bars of two rules take the same place. A thin vertical bar is set in by its rule's
 // thickest, so it takes up as much room as that one, or it could slip past the bar that it doubles.
 // In a corner it could slip past even so, and there it's enough that the covers are the same.
 pub fn Bar.doubles(self, other: Bar) -> Bool {
-  (:vertical(this), :vertical(that)) = (@place, other.place) else return @runs_into(other)
+  (:vertical(this), :vertical(that)) = (@place, other.place) else return @meets_on_a_face(other)
   if this.corner is not none and this.corner == that.corner and this.cover == that.cover {
     return this.axis.is_alongside(that.axis)
   }

@@ -1,5 +1,5 @@
 // Places the bars that run round a pier: links, U bars, corner bars and straight bars on one face.
-import ./bars { Bar, Flat, Placed, Row, Run, Station }
+import ./bars { Bar, Flat, Leg, Placed, Row, Run, Station }
 import ./designs { Horizontal, Rule }
 import ./piers { Face, Pier }
 import ./spacing { Position }
@@ -55,7 +55,7 @@ fn bar_at(station: Station, rule: Rule, layout: Horizontal, pier: Pier, rounding
     place: :horizontal(Flat {
       level,
       cover: rule.cover,
-      insets: insets(layout.faces, legs, rule.cover, pier, level),
+      legs: place_legs(layout.faces, legs, rule.cover, pier, level),
     }),
     shape,
     overlap: station.size.overlap,
@@ -73,14 +73,15 @@ fn girth(legs: [Int], size: BarSize) -> Int? {
   legs.sum() + 4 * corner.allowance
 }
 
-// Returns how far in from each face its leg lies, in half millimetres. Legs on opposite faces are
-// as far apart as the leg that joins them is long, and any other leg has its cover.
-fn insets(faces: [Face], legs: [Int], cover: Length, pier: Pier, level: Int) -> Map<Face, Int> {
-  var by_face = Map.of(faces, face => (face, 2 * pier.inset(face, cover)))
-  for i in 2..faces.size {
-    spare = bars.face_width(pier, faces[i - 1], level) - legs[i - 1]
-    by_face[faces[i - 2]] = spare
-    by_face[faces[i]] = spare
+// Legs on opposite faces are as far apart as the leg that joins them is long, and any other leg has
+// its cover.
+fn place_legs(faces: [Face], legs: [Int], cover: Length, pier: Pier, level: Int) -> Map<Face, Leg> {
+  var by_face = Map<Face, Leg>()
+  for i, face in faces {
+    depth = pier.width_at(face.next(), level)
+    at_cover = depth - 2 * pier.inset(face, cover)
+    made = if i + 2 < faces.size { legs[i + 1] } else if i >= 2 { legs[i - 1] } else { at_cover }
+    by_face[face] = Leg { inset: depth - made, from_axis: [at_cover, made] }
   }
 
   by_face

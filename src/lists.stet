@@ -37,9 +37,12 @@ fn heading(schedule: PierSchedule) -> Text {
 }
 
 fn note_text(note: Note) -> Text {
-  match note.squeeze {
-    :merged => "zones of {note.rule} meet or cross here, and were merged at the closest spacing."
-    :cut_short => "a zone of {note.rule} reaches past where its bars end, and has none there."
+  match note {
+    :squeezed(rule, :merged) =>
+      "zones of {rule} meet or cross here, and were merged at the closest spacing."
+    :squeezed(rule, :cut_short) =>
+      "a zone of {rule} reaches past where its bars end, and has none there."
+    :clash(later, earlier) => "bars of {later} run into bars of {earlier}."
   }
 }
 

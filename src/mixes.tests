@@ -88,7 +88,7 @@ fn Rule.text(self, name: Str) -> Text {
     ("vertical", "start+{@margins[0]}", "middle+{@margins[0] / 2}", "end-{@margins[1]}")
   } else {
     ends = [@levels[0] + @margins[0], @levels[1] - @margins[1]]
-    ("horizontal", level_text(ends[0]), level_text(ends[0] + 250), level_text(ends[1]))
+    ("horizontal", level_text(ends[0]), level_text(ends.sum() / 2), level_text(ends[1]))
   }
 
   var text = " {kind} {name}\n  cover {@cover}\n"

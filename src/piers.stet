@@ -32,10 +32,15 @@ pub fn read(line: Block) -> Pier {
 }
 
 // Returns a face's width at a level above the base. Past either end of the pier the taper carries
-// on, as a straight bar does, so the result is none where it has run out or run out of range.
-pub fn Pier.face_width(self, face: Face, level: Int) -> Length? {
+// on, as a straight bar does.
+pub fn Pier.width_at(self, face: Face, level: Int) -> Int {
   growth = @top.across(face) - @base.across(face)
-  Length.of(@base.across(face) + (growth * level).floor_div(@height))
+  @base.across(face) + (growth * level).floor_div(@height)
+}
+
+// The same, but none where the taper has run out or run out of range.
+pub fn Pier.face_width(self, face: Face, level: Int) -> Length? {
+  Length.of(@width_at(face, level))
 }
 
 // Returns how far in from a face, on the level, a point is that's `distance` from its surface.

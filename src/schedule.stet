@@ -1,7 +1,8 @@
 // Compiles a project: places every bar of every pier, cuts it, and marks its pieces.
-import ./bars { Bar, Place, Squeeze }
+import ./bars { Bar, Place, Placed, Squeeze }
 import ./designs { Design, Rule }
 import ./marks { Marks }
+import ./nearby
 import ./piers { Face, Pier }
 import ./placing
 import ./project { Project }
@@ -15,7 +16,7 @@ pub data Schedule { marks: Marks, piers: List<PierSchedule> }
 // A bar's number is its position in `bars`, counting from 1.
 pub data PierSchedule { pier: Pier, bars: List<Entry>, notes: List<Note> }
 
-pub data Note { rule: Text, squeeze: Squeeze }
+pub type Note = squeezed(rule: Text, Squeeze) | clash(later: Text, earlier: Text)
 
 pub data Entry { rule: Text, place: Place, diameter: Length, supply: Supply }
 
@@ -38,9 +39,10 @@ pub fn compile(project: Project) -> Schedule {
 
 fn compile_pier(pier: Pier, design: Design, steel: Steel, edit marks: Marks) -> PierSchedule {
   var schedule = PierSchedule { pier, bars: [], notes: [] }
-  for index, placed in placing.place(design, pier, steel.rounding) {
+  by_rule = placing.place(design, pier, steel.rounding)
+  for index, placed in by_rule {
     rule = design.rules[index].name
-    for squeeze in placed.squeezes { schedule.notes.push(Note { rule, squeeze }) }
+    for squeeze in placed.squeezes { schedule.notes.push(:squeezed(rule, squeeze)) }
     for row in placed.rows {
       outcomes = splicing.splice_row(row, steel)
       for i, outcome in outcomes {
@@ -53,7 +55,21 @@ fn compile_pier(pier: Pier, design: Design, steel: Steel, edit marks: Marks) -> 
     }
   }
 
+  schedule.notes += notes_on_pairs(design, by_rule)
   schedule
+}
+
+fn notes_on_pairs(design: Design, by_rule: [Placed]) -> List<Note> {
+  var notes = List<Note>()
+  for i, later in design.rules {
+    for j, earlier in design.rules[..i] {
+      if nearby.run_into_each_other(by_rule[i], by_rule[j]) {
+        notes.push(:clash(later.name, earlier.name))
+      }
+    }
+  }
+
+  notes
 }
 
 fn supply_of(
