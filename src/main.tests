@@ -226,3 +226,66 @@ test "bars of two rules in one place are both kept, with a note" with scenarios 
     """
   with_tool(() => { expect run_on(file) == CommandResult { stdout } })
 }
+
+const short_of_room = """
+  diameter 32 overlap 1600
+  design D
+    no-overlaps base to base+8000
+    vertical main
+      cover 50
+      levels base to top
+      faces front
+        from start
+        32 at 300 to end
+  pier P D height 12500 base 1032 x 1000 top 1032 x 1000
+  """
+
+test "last pieces are left short if that resolves more bars" with scenarios {
+  stdout = """
+    Pier P: design D, height 12500, base 1032 x 1000, top 1032 x 1000
+
+    Bar list
+    Bar  Rule  Place      Dia  Marks  Overlaps
+      1  main  front 66    32  1+2    1600 from level 10400
+      2  main  front 366   32  3+4    1600 from level 8350
+      3  main  front 666   32  1+2    1600 from level 10400
+      4  main  front 966   32  3+4    1600 from level 8350
+
+    Cutting list
+    Dia    Cut  Pieces  Metres     Kg  Marks
+     32  12000       2  24.000  151.5  1
+     32   9950       2  19.900  125.6  3
+     32   4150       2   8.300   52.4  4
+     32   2100       2   4.200   26.5  2
+     32  total       8  56.400  356.1
+    all  total       8  56.400  356.1
+
+    """
+  with_tool(() => {
+    expect run_on(short_of_room, "--list bars --list cutting") == CommandResult { stdout }
+  })
+}
+
+test "they aren't if it resolves no more" with scenarios {
+  stdout = """
+    Pier P: design D, height 12500, base 1032 x 1000, top 1032 x 1000
+    INCOMPLETE: the cutting and bending lists leave out 2 unresolved bars.
+
+    Bar list
+    Bar  Rule  Place      Dia  Marks       Overlaps
+      1  main  front 66    32  1+2         1600 from level 9300
+      2  main  front 366   32  UNRESOLVED
+      3  main  front 666   32  1+2         1600 from level 9300
+      4  main  front 966   32  UNRESOLVED
+
+    Unresolved bars
+    Bar  Rule  Place      Dia  Reason
+      2  main  front 366   32  no room to stagger its overlaps from those of the bar beside it
+      4  main  front 966   32  no room to stagger its overlaps from those of the bar beside it
+
+    """
+  with_tool(() => {
+    expect run_on(short_of_room.replace("8000", "8400"))
+      == CommandResult { exit_code: 1, stdout, stderr: "barlist: 2 bars are unresolved\n" }
+  })
+}

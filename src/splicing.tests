@@ -92,3 +92,13 @@ test "so are bars of two diameters" {
   expect outcomes_of("{zones}\n{mixed}", "height 18000 base 2000 x 2000 top 2000 x 2000")
     .all(outcome => outcome is :spliced(_))
 }
+
+test "horizontal bars give up long last pieces too, if that resolves them" {
+  file = project.read(project_text(links.replace(" right back left", ""), wide))
+  row = placing.place(file.designs["D"], file.piers["P1"], 1)[0].rows[0]
+
+  // The bars are 4540 long. A last piece of 1600 would leave no room below for the next overlap.
+  outcomes = splice_row(row, Steel { ..file.steel, stock: 4400, stagger: 2200 })
+  expect outcomes.map(outcome => outcome.overlaps().map(overlap => overlap.span.start))
+    == [[1252], [-1748], [1252]]
+}
