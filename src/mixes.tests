@@ -1,7 +1,8 @@
 // Makes up small piers with several rules, and works out from the description how their bars lie.
-// Only each bar's place on its face is taken from the program.
+// Only each bar's place on its face, and its pieces, are taken from the program.
 import random
 import ./lists
+import ./marks { Marks }
 import ./outline { Mistake }
 import ./project
 import ./schedule { Entry }
@@ -23,6 +24,12 @@ pub data Rule {
   margins: [Int; 2],
   diameters: [Int; 2],
   spacings: [Int; 2],
+  has_hook: Bool,
+}
+
+// The steel that's before the bar's first leg along a face.
+pub fn Rule.hook_steel(self) -> Int {
+  if @has_hook { 100 - 9 } else { 0 }
 }
 
 // Rule i is named r0, r1 and so on. A face is its position in `face_names`.
@@ -75,6 +82,7 @@ fn random_rule(edit rng: random.Rng, index: Int, height: Int) -> Rule {
     margins: [20 * index + one_of(edit rng, [0, 0, 10]), 20 * index + rng.below(2) * rng.below(20)],
     diameters: [one_of(edit rng, diameters), one_of(edit rng, diameters)],
     spacings: [one_of(edit rng, [60, 100, 100, 150]), one_of(edit rng, [60, 100, 100, 300])],
+    has_hook: rng.below(4) == 0,
   }
 }
 
@@ -93,6 +101,7 @@ fn Rule.text(self, name: Str) -> Text {
 
   var text = " {kind} {name}\n  cover {@cover}\n"
   if @is_vertical { text.add("  levels {bottom} to {top}\n") }
+  if @has_hook { text.add("  start-hook 90 100 in\n") }
   text.add("  faces {@faces.map(face => face_names[face]).join(" ")}\n   from {from}\n")
   text.add("   {@diameters[0]} at {@spacings[0]} to {middle}\n")
   text + "   {@diameters[1]} at {@spacings[1]} to {to}\n"
@@ -127,7 +136,11 @@ pub data Rod {
   face: Int = 0,
   ends: [(Int, Int); 2] = [(0, 0); 2],
   level: Int = 0,
+  length: Int = 0,
+  laps: List<Int>? = none,  // where its overlaps start, from its bottom, if it's resolved
 }
+
+pub fn Rod.rise(self) -> Int { @rule.levels[1] - @rule.levels[0] }
 
 // The bars of each rule, and the notes in the pier's heading.
 pub data Built { rods: List<List<Rod>>, notes: List<Text> }
@@ -142,7 +155,7 @@ pub fn Mix.build(self) -> Built? {
   pier = compiled.piers[0]
   Built {
     rods: List.filled_by(@rules.size, i => {
-      pier.bars.filter(bar => bar.rule == "r{i}").map(bar => @rod(@rules[i], bar))
+      pier.bars.filter(bar => bar.rule == "r{i}").map(bar => @rod(@rules[i], bar, compiled.marks))
     }),
     notes: lists.write(pier, compiled.marks, [])
       .lines()
@@ -150,7 +163,7 @@ pub fn Mix.build(self) -> Built? {
   }
 }
 
-fn Mix.rod(self, rule: Rule, bar: Entry) -> Rod {
+fn Mix.rod(self, rule: Rule, bar: Entry, marks: Marks) -> Rod {
   match bar.place {
     :horizontal(flat) => Rod { rule, diameter: bar.diameter, level: flat.level }
     :vertical(upright) => {
@@ -159,9 +172,18 @@ fn Mix.rod(self, rule: Rule, bar: Entry) -> Rod {
         @point(rule, face, upright.from_edge.bottom, rule.levels[0]),
         @point(rule, face, upright.from_edge.top, rule.levels[1]),
       ]
-      Rod { rule, diameter: bar.diameter, face, ends }
+      (x, y) = (ends[1].0 - ends[0].0, ends[1].1 - ends[0].1)
+      length = (x * x + y * y + 4 * (rule.levels[1] - rule.levels[0]).pow(2)).isqrt() / 2
+      Rod { rule, diameter: bar.diameter, face, ends, length, laps: laps_of(rule, bar, marks) }
     }
   }
+}
+
+// Lays the pieces that are ordered for a bar one after another.
+fn laps_of(rule: Rule, bar: Entry, marks: Marks) -> List<Int>? {
+  :pieces(numbers, _, _) = bar.supply else return none
+  advances = numbers.map(mark => marks.shapes[mark - 1].cut_length() - overlap_of(bar.diameter))
+  List.filled_by(numbers.size - 1, i => advances[..i + 1].sum() - rule.hook_steel())
 }
 
 fn Mix.point(self, rule: Rule, face: Int, from_edge: Int, level: Int) -> (Int, Int) {

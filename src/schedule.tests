@@ -1,5 +1,6 @@
 import ./lists
 import ./mixes { random_mix }
+import ./model
 import ./samples { project_text, square_pier }
 
 fn batches_of(text: Str) -> List<List<(Int, Int)>> {
@@ -131,4 +132,21 @@ test "a random pier has a note for just the pairs of rules whose bars run into e
   }
 
   expect clashes[true] > 100 and clashes[false] > 30 and clear > 1000
+}
+
+test "the vertical bars of a random pier are divided just as the model does it" {
+  set_time_limit(120s)
+  var uses = Map<Int, Int>()
+  for seed in 0..3000 {
+    mix = random_mix(seed)
+    built = mix.build() else continue
+    for rods in built.rods {
+      if not rods[0].rule.is_vertical { continue }
+      (laps, ways) = model.divide_rule(mix, rods)
+      expect (seed, rods.map(rod => rod.laps)) == (seed, laps)
+      for way in ways { uses.increment(way) }
+    }
+  }
+
+  expect [1, 2].all(way => uses[way] >= 10)
 }
