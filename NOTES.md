@@ -9,10 +9,6 @@ SPEC.md is a brief, so these were decided without the owner.
   face, which needs a third level of overlaps and would leave more bars unresolved.
 - **Should horizontal bars that meet from opposite faces of a thin pier be refused?** They get the
   note that they run into each other, even on a zone's boundary, where two on one face are refused.
-- **How hard should it try before a bar is unresolved?** It never moves an overlap that it has
-  placed. With 12000 stock, 1600 overlaps, a stagger of 450 and no overlaps below 8000, every second
-  bar of 12500 is unresolved, though overlaps from 10400 and 8350 would do. The alternative is to
-  search the whole row, and accept shorter last pieces.
 
 ## Rules that must always hold
 1. No gap between a chain's bars is wider than its zone's spacing, at either end of a tapered face.
@@ -76,9 +72,10 @@ SPEC.md is a brief, so these were decided without the owner.
 - Stagger is measured along vertical bars from their bottoms, and along a face from its middle. On
   a horizontal bar it goes on round a corner, along the steel of the bar that's divided later. That
   includes the corner where a link closes.
-- A bar has the fewest pieces, with its overlaps as late as they can be. The last piece is at least
-  two overlaps long where that takes no extra piece.
-- Every second bar is divided first, and those between fit around them. Earlier choices aren't
-  undone, so in a tight case a bar may be unresolved that could be staggered by moving others.
+- A bar has the fewest pieces, with its overlaps as late as they can be. Every second bar of a row or
+  ring is divided first, and those between fit around them.
+- A row is divided in the first of these ways that leave the fewest of its bars unresolved:
+  1. Each last piece is at least two overlaps long, where that takes no extra piece.
+  2. The same, without preferring long last pieces.
 - Marks run through the project, so changing one pier can renumber the marks of later ones.
 - Lines end in LF or CR LF. Any other line break is refused, even in a comment.

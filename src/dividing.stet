@@ -3,7 +3,13 @@
 import ./units { Length, Span }
 
 // An overlap may touch a blocked span, but may not reach into it or cross it.
-pub data Job { length: Int, stock: Length, overlap: Length, blocked: List<Span> }
+pub data Job {
+  length: Int,
+  stock: Length,
+  overlap: Length,
+  blocked: List<Span>,
+  prefers_long_end: Bool = true,  // the last piece is two overlaps long, where there's a choice
+}
 
 // Whether these pieces make up the bar, with sound overlaps.
 pub spec fn is_sound_division(job: Job, pieces: [Span]) -> Bool {
@@ -129,9 +135,12 @@ fn find_joints(job: Job) -> List<Int>? {
     rounds.push(replace(edit windows, next))
   }
 
-  // Where there's a choice, the last piece isn't left as a stub that's nearly all overlap.
-  var joint = latest(windows, job.length - job.stock, job.length - 2 * job.overlap)
-    else windows[windows.size - 1].last
+  // The latest joint may leave the last piece as a stub that's nearly all overlap.
+  var joint = windows[windows.size - 1].last
+  if job.prefers_long_end {
+    joint = latest(windows, job.length - job.stock, job.length - 2 * job.overlap) else joint
+  }
+
   var joints: List<Int> = [joint]
   for earlier in reverse rounds {
     joint = latest(earlier, joint - reach, joint - job.overlap)

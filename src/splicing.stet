@@ -205,10 +205,40 @@ pub proof fn keeps_out_of_zones(
   claim is_safe_to_make(outcomes[index], row.bars[index], rule, pier, steel.stock)
 }
 
+// The ways to divide a row, best first. Moving an overlap back for a long last piece can take the
+// room that the next bar needs.
+table Way    | prefers_long_ends: Bool {
+  usual      | true
+  short_ends | false
+}
+
+fn unresolved_count(outcomes: [Outcome]) -> Int {
+  outcomes.count(outcome => outcome is :unresolved(_))
+}
+
+// Divides a row in the first of the ways that leave the fewest bars unresolved.
+pub fn splice_row(row: Row, steel: Steel) -> List<Outcome> {
+  claim is_sound_row(result, row, steel)
+  claim staggers_round_corners(result, row, steel)
+  claim every i in 0..row.bars.size { misses_nothing(result, row, steel, i) }
+  claim every way: Way {
+    unresolved_count(result) <= unresolved_count(try_way(way, row, steel))
+  }
+
+  var best = try_way(:usual, row, steel)
+  for way in Way.all[1..] {
+    if unresolved_count(best) == 0 { break }
+    outcomes = try_way(way, row, steel)
+    if unresolved_count(outcomes) < unresolved_count(best) { best = outcomes }
+  }
+
+  best
+}
+
 // Every second bar takes the overlaps that suit it, and then the bars between fit around those on
 // both sides. Going straight along the row would let a bar take the only place that the next can
 // use, when that one leans a little differently or has a longer overlap.
-pub fn splice_row(row: Row, steel: Steel) -> List<Outcome> {
+fn try_way(way: Way, row: Row, steel: Steel) -> List<Outcome> {
   claim is_sound_row(result, row, steel)
   claim staggers_round_corners(result, row, steel)
   claim every i in 0..row.bars.size { misses_nothing(result, row, steel, i) }
@@ -225,14 +255,14 @@ pub fn splice_row(row: Row, steel: Steel) -> List<Outcome> {
         }
       }
 
-      if i % 2 == first { take_turn(edit outcomes, row, i, steel) }
+      if i % 2 == first { take_turn(edit outcomes, row, i, steel, way) }
     }
   }
 
   outcomes
 }
 
-fn take_turn(edit outcomes: [Outcome], row: Row, index: Size, steel: Steel) {
+fn take_turn(edit outcomes: [Outcome], row: Row, index: Size, steel: Steel, way: Way) {
   require index < outcomes.size, outcomes.size == row.bars.size
   proved require outcomes[index] is :unresolved(_)
   proved require is_sound_row(outcomes, row, steel) and staggers_round_corners(outcomes, row, steel)
@@ -258,10 +288,10 @@ fn take_turn(edit outcomes: [Outcome], row: Row, index: Size, steel: Steel) {
     any j, other in outcomes { row.are_beside(index, j) and other.overlaps().has(overlap) }
   }
 
-  outcomes[index] = settle(row.bars[index], beside, steel)
+  outcomes[index] = settle(row.bars[index], beside, steel, way)
 }
 
-fn settle(bar: Bar, beside: [Overlap], steel: Steel) -> Outcome {
+fn settle(bar: Bar, beside: [Overlap], steel: Steel, way: Way) -> Outcome {
   claim if result is :spliced(spliced) {
     is_buildable(spliced, bar, steel.stock)
       and are_staggered(spliced.overlaps, beside, steel.stagger)
@@ -275,11 +305,11 @@ fn settle(bar: Bar, beside: [Overlap], steel: Steel) -> Outcome {
     }
   }
 
-  if splice(bar, beside, steel) is some(spliced) { return :spliced(spliced) }
-  :unresolved(if splice(bar, [], steel) is none { :no_room } else { :neighbour })
+  if splice(bar, beside, steel, way) is some(spliced) { return :spliced(spliced) }
+  :unresolved(if splice(bar, [], steel, way) is none { :no_room } else { :neighbour })
 }
 
-fn splice(bar: Bar, beside: [Overlap], steel: Steel) -> Spliced? {
+fn splice(bar: Bar, beside: [Overlap], steel: Steel, way: Way) -> Spliced? {
   claim if result is some(spliced) {
     is_buildable(spliced, bar, steel.stock)
       and are_staggered(spliced.overlaps, beside, steel.stagger)
@@ -303,6 +333,7 @@ fn splice(bar: Bar, beside: [Overlap], steel: Steel) -> Spliced? {
     stock: steel.stock,
     overlap: bar.overlap,
     blocked: bar.forbidden + taken + bends_and_hooks(bar),
+    prefers_long_end: way.prefers_long_ends,
   }
 
   prove run_forward(job.blocked)
