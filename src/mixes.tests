@@ -225,6 +225,32 @@ fn Rod.least_distance(self, other: Rod) -> F64 {
 // Distances that differ by less than this are equal, but for the rounding of floats.
 const tie = 1e-8
 
+// Whether two bars, which are of different rules, should be staggered.
+pub fn Rod.is_neighbour_of(self, other: Rod) -> Bool {
+  @rule.is_vertical
+    and other.rule.is_vertical
+    and @rule.cover == other.rule.cover
+    and @shared_height(other) >= 0
+    and [@rule.spacings, other.rule.spacings].any(spacings => {
+      @least_distance(other) <= F64(2 * max(spacings[0], spacings[1])) + tie
+    })
+}
+
+// The level of a point that's some way along a bar, times the bar's length.
+fn Rod.scaled_level(self, along: Int) -> Int { @rule.levels[0] * @length + along * @rise() }
+
+// Whether an overlap that starts here would be `stagger` above or below all those of another bar.
+pub fn Rod.is_staggered_at(self, start: Int, other: Rod, stagger: Int) -> Bool {
+  laps = other.laps else return true
+  clear = stagger * @length * other.length
+  (low, high) = (@scaled_level(start), @scaled_level(start + overlap_of(@diameter)))
+  laps.all(lap => {
+    high * other.length + clear <= other.scaled_level(lap) * @length
+      or other.scaled_level(lap + overlap_of(other.diameter)) * @length + clear
+        <= low * other.length
+  })
+}
+
 // Returns twice how far in from a face a horizontal bar's leg is. Once it's made, a leg that's
 // joined to one on the opposite face is held in by the leg between them.
 fn Mix.leg_inset(self, rod: Rod, face: Int, is_made: Bool) -> Int {

@@ -43,28 +43,37 @@ fn divide(mix: Mix, rod: Rod, prefers_long_end: Bool, is_clear: fn(Int) -> Bool)
   starts
 }
 
-fn divide_row(mix: Mix, row: [Rod], prefers_long_ends: Bool) -> List<Laps> {
+fn divide_row(mix: Mix, row: [Rod], earlier: [Rod], prefers_long_ends: Bool) -> List<Laps> {
   var laps = List<Laps>.filled(row.size, none)
   for i in List.filled_by(row.size, i => i).sorted_by(i => i % 2) {
     beside = [i - 1, i + 1]
       .map(j => if row[i].rule.faces.size == 4 { j.floor_mod(row.size) } else { j })
       .filter(j => 0 <= j < row.size)
       .flat_map(j => (laps[j] else []).map(start => (start, start + overlap_of(row[j].diameter))))
-    laps[i] = divide(mix, row[i], prefers_long_ends, start => beside.all(((from, to)) => {
-      start + overlap_of(row[i].diameter) + mix.stagger <= from or to + mix.stagger <= start
-    }))
+    neighbours = earlier.filter(other => row[i].is_neighbour_of(other))
+    laps[i] = divide(mix, row[i], prefers_long_ends, start => {
+      end = start + overlap_of(row[i].diameter)
+      beside.all(((from, to)) => end + mix.stagger <= from or to + mix.stagger <= start)
+        and neighbours.all(other => row[i].is_staggered_at(start, other, mix.stagger))
+    })
   }
 
   laps
 }
 
 // Returns the overlaps of a rule's bars, and which way each of its rows took, counting from 1.
-pub fn divide_rule(mix: Mix, rods: [Rod]) -> (List<Laps>, List<Int>) {
+// `earlier` has the bars of the rules before it.
+pub fn divide_rule(mix: Mix, rods: [Rod], earlier: [Rod]) -> (List<Laps>, List<Int>) {
   faces = rods[0].rule.faces
   is_two_rows = faces.size == 2 and faces[0] % 2 == faces[1] % 2
   var laps = List<Laps>(), taken = List<Int>()
   for row in rods.chunks_by(rod => is_two_rows and rod.face == faces[0]) {
-    ways = [true, false].map(prefers_long_ends => divide_row(mix, row, prefers_long_ends))
+    ways = [
+      divide_row(mix, row, earlier, prefers_long_ends: true),
+      divide_row(mix, row, earlier, prefers_long_ends: false),
+      divide_row(mix, row, [], prefers_long_ends: true),
+      divide_row(mix, row, [], prefers_long_ends: false),
+    ]
     counts = ways.map(way => way.count(each => each is none))
     best = counts.find_where(count => count == counts.min()) else panic("there are ways")
     laps.extend(ways[best])

@@ -1,5 +1,5 @@
 import ./lists
-import ./mixes { random_mix }
+import ./mixes { Rod, random_mix }
 import ./model
 import ./samples { project_text, square_pier }
 
@@ -110,15 +110,27 @@ test "leaning bars that touch all the way up don't run into each other" {
   }
 }
 
-test "a random pier has a note for just the pairs of rules whose bars run into each other" {
+fn is_unstaggered(this: Rod, that: Rod, stagger: Int) -> Bool {
+  this.is_neighbour_of(that)
+    and (this.laps else []).any(start => not this.is_staggered_at(start, that, stagger))
+}
+
+test "a random pier has notes for just the pairs of rules that clash or are unstaggered" {
   set_time_limit(120s)
-  var clashes = Map<Bool, Int>(), clear = 0
+  var clashes = Map<Bool, Int>(), unstaggered = 0, clear = 0
   for seed in 0..3000 {
     mix = random_mix(seed)
     built = mix.build() else continue
-    var expected = List<Text>()
+
+    // The notes on zones come first.
+    var expected = built.notes.filter(note => note.contains("zone"))
     for later, these in built.rods {
       for earlier, those in built.rods[..later] {
+        if these.any(this => those.any(that => is_unstaggered(this, that, mix.stagger))) {
+          expected.push("overlaps of r{later} aren't staggered from those of r{earlier}.")
+          unstaggered += 1
+        }
+
         if these.any(this => those.any(that => mix.clash(this, that))) {
           expected.push("bars of r{later} run into bars of r{earlier}.")
           clashes.increment(mix.rules[later].is_vertical)
@@ -128,10 +140,10 @@ test "a random pier has a note for just the pairs of rules whose bars run into e
       }
     }
 
-    expect (seed, built.notes.filter(note => note.starts_with("bars of"))) == (seed, expected)
+    expect (seed, built.notes) == (seed, expected)
   }
 
-  expect clashes[true] > 100 and clashes[false] > 30 and clear > 1000
+  expect clashes[true] > 100 and clashes[false] > 30 and unstaggered > 50 and clear > 1000
 }
 
 test "the vertical bars of a random pier are divided just as the model does it" {
@@ -140,13 +152,13 @@ test "the vertical bars of a random pier are divided just as the model does it" 
   for seed in 0..3000 {
     mix = random_mix(seed)
     built = mix.build() else continue
-    for rods in built.rods {
+    for i, rods in built.rods {
       if not rods[0].rule.is_vertical { continue }
-      (laps, ways) = model.divide_rule(mix, rods)
+      (laps, ways) = model.divide_rule(mix, rods, built.rods[..i].flat_map(earlier => earlier))
       expect (seed, rods.map(rod => rod.laps)) == (seed, laps)
       for way in ways { uses.increment(way) }
     }
   }
 
-  expect [1, 2].all(way => uses[way] >= 10)
+  expect [1, 2, 3, 4].all(way => uses[way] >= 10)
 }
