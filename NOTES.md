@@ -1,12 +1,6 @@
 # Notes
 
 ## Open questions about the spec
-SPEC.md is a brief, so these were decided without the owner.
-
-- **Should bars of two rules be staggered from each other?** They aren't, and nothing warns of it.
-  Bars that stop short need their own rule, so if they alternate with full-height ones, pairs of
-  neighbours overlap at the same level. The alternative is to stagger all the bars in one layer of a
-  face, which needs a third level of overlaps and would leave more bars unresolved.
 - **Should horizontal bars that meet from opposite faces of a thin pier be refused?** They get the
   note that they run into each other, even on a zone's boundary, where two on one face are refused.
 
@@ -16,11 +10,13 @@ SPEC.md is a brief, so these were decided without the owner.
 2. A boundary between zones never gets two bars, and nor does a corner.
 3. No piece is longer than the stock.
 4. Every overlap has its full length, stays out of forbidden zones and bends, and is staggered from
-   its neighbours'. If that can't be done, the bar is reported as unresolved.
+   its neighbours'. If that can't be done, the bar is reported as unresolved. Only between two rules
+   may neighbours be unstaggered, and then the pier's heading says so.
 5. Identical shapes have one mark, even when described backward, and different shapes never do.
 6. The lists order exactly the steel that was placed, cut to its legs plus its bend allowances.
 7. No bar is thinner than a zone that it's in at any level, or that a gap beside it reaches into.
 8. Parallel bars of two rules never take one place without a refusal or a note.
+9. No row has more unresolved bars than it would with long last pieces and no other rules.
 
 ## Other rules that a user would notice
 - A pier is a solid rectangle, whose width and depth each change evenly from base to top.
@@ -48,7 +44,7 @@ SPEC.md is a brief, so these were decided without the owner.
   note, once for that pair of rules. Each bar counts at its own diameter, and touching isn't running
   into. Horizontal bars are compared as above, and meet if both their levels and their depths do.
 - Notes on pairs of rules follow those on zones, in the file's order of the later rule and then of
-  the earlier. No note changes the exit code.
+  the earlier, with a pair's note on stagger first. No note changes the exit code.
 - Stacked rules aren't joined. Bars to `middle` and bars from `middle` meet end to end with no
   overlap, and starter bars in the same places as the main bars are refused as doubled.
 - Hooks, and bars that cross, aren't checked for clashes. A hook may stick out of the concrete.
@@ -69,13 +65,20 @@ SPEC.md is a brief, so these were decided without the owner.
 - An allowance is refused if it takes off twice the radius plus twice the diameter, or more.
 - Stagger is a clear distance between overlaps, with no rule about a percentage in one section.
   Within a rule, it isn't checked across a bare face, however thin the pier.
-- Stagger is measured along vertical bars from their bottoms, and along a face from its middle. On
-  a horizontal bar it goes on round a corner, along the steel of the bar that's divided later. That
-  includes the corner where a link closes.
+- Within a rule, stagger is measured along vertical bars from their bottoms, and along a face from
+  its middle. On a horizontal bar it goes on round a corner, along the steel of the bar that's
+  divided later. That includes the corner where a link closes.
+- Vertical bars of two rules are neighbours if the rules have the same cover and, at some level that
+  both bars reach, their centres are no farther apart than the widest spacing written in either
+  rule. Faces don't matter. Their stagger is measured by level, with no rounding. The earlier rule
+  keeps its overlaps. The heading has a note for each pair of rules with unstaggered neighbours.
 - A bar has the fewest pieces, with its overlaps as late as they can be. Every second bar of a row or
   ring is divided first, and those between fit around them.
 - A row is divided in the first of these ways that leave the fewest of its bars unresolved:
-  1. Each last piece is at least two overlaps long, where that takes no extra piece.
+  1. Clear of its neighbours in earlier rules, with each last piece at least two overlaps long where
+     that takes no extra piece.
   2. The same, without preferring long last pieces.
+  3. As 1, ignoring other rules.
+  4. As 2, ignoring other rules.
 - Marks run through the project, so changing one pier can renumber the marks of later ones.
 - Lines end in LF or CR LF. Any other line break is refused, even in a comment.

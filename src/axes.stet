@@ -45,6 +45,55 @@ pub fn Axis.stretch_between(self, levels: Span) -> Span {
   }
 }
 
+// Whether a point that's some way along this axis is at least `clear` below one on another.
+pub spec fn Axis.is_below(
+  self,
+  distance: Int,
+  other: Axis,
+  other_distance: Int,
+  clear: Int,
+) -> Bool {
+  opaque
+  @above(distance, -clear) * other.whole_length()
+    <= other.above(other_distance, 0) * @whole_length()
+}
+
+// Returns distances along the axis that take in all that's within `clear`, by level, of a stretch
+// of another axis. That stretch's levels aren't whole numbers, and aren't rounded.
+pub fn Axis.stretch_near(self, other: Axis, stretch: Span, clear: Size) -> Span {
+  claim if stretch.start <= stretch.end { result.start <= result.end }
+  claim every distance: Int {
+    (distance <= result.start) == @is_below(distance, other, stretch.start, clear)
+  }
+
+  claim every distance: Int {
+    (distance >= result.end) == other.is_below(stretch.end, self, distance, clear)
+  }
+
+  // These are heights above this axis's bottom, multiplied by the other's length.
+  (length, other_length) = (@length(), other.length())
+  low = (other.levels.start - @levels.start - clear) * other_length + stretch.start * other.rise()
+  high = (other.levels.start - @levels.start + clear) * other_length + stretch.end * other.rise()
+  divisor = @rise() * other_length
+  prove every distance: Int {
+    @is_below(distance, other, stretch.start, clear) == (distance * divisor <= low * length)
+  }
+
+  prove every distance: Int {
+    other.is_below(stretch.end, self, distance, clear) == (-distance * divisor <= -high * length)
+  }
+
+  Span { start: scale_down(low, length, divisor), end: -scale_down(-high, length, divisor) }
+}
+
+// Returns `value * factor / divisor`, rounded down. The product may not fit in an Int.
+fn scale_down(value: Int, factor: Int, divisor: Int) -> Int {
+  require divisor > 0
+  claim every n: Int { (n <= result) == (n * divisor <= value * factor) }
+
+  Int((i128(value) * factor).floor_div(divisor))
+}
+
 // Returns the level that's a distance along the axis from its bottom, rounded down.
 pub fn Axis.level_at(self, distance: Int) -> Int {
   claim @above(distance, result + 1) < 0 <= @above(distance, result)
@@ -65,6 +114,11 @@ pub fn Axis.comes_within(self, other: Axis, half_millimetres: Int) -> Bool {
   @is_alongside(other)
     and @least_distance(other) is some(distance)
     and distance < F64(half_millimetres) - tie
+}
+
+// Whether the two are no farther apart than that, at some level that both reach.
+pub fn Axis.is_no_farther_than(self, other: Axis, half_millimetres: Int) -> Bool {
+  @least_distance(other) is some(distance) and distance <= F64(half_millimetres) + tie
 }
 
 // What separates two axes in plan changes linearly with the level, so this finds where it's least.

@@ -70,7 +70,8 @@ pub data Upright {
   axis: Axis,
   cover: Length,
   thickest: Length,
-  corner: Face?,  // if it's a corner bar, the face that starts at that corner
+  widest_spacing: Length,  // that's written in its rule
+  corner: Face?,           // if it's a corner bar, the face that starts at that corner
 }
 
 // As in "level 2500", or "front 82", or "front 600/550" for a bar whose bottom and top differ.

@@ -42,6 +42,7 @@ fn note_text(note: Note) -> Text {
       "zones of {rule} meet or cross here, and were merged at the closest spacing."
     :squeezed(rule, :cut_short) =>
       "a zone of {rule} reaches past where its bars end, and has none there."
+    :unstaggered(later, earlier) => "overlaps of {later} aren't staggered from those of {earlier}."
     :clash(later, earlier) => "bars of {later} run into bars of {earlier}."
   }
 }

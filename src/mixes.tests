@@ -48,7 +48,7 @@ fn one_of(edit rng: random.Rng, choices: [Int]) -> Int { choices[rng.below(choic
 // Round figures make ties: bars that just touch, or are exactly a spacing apart.
 pub fn random_mix(seed: Int) -> Mix {
   var rng = random.new(u64(seed))
-  height = 1250 + 10 * rng.below(one_of(edit rng, [20, 180]))
+  height = 1250 + 10 * rng.below(one_of(edit rng, [5, 20, 180]))
   top = [400 + 20 * rng.below(20), one_of(edit rng, [110, 120, 130, 300, 400, 415])]
   taper = one_of(edit rng, [0, 0, 100, 500])
   lowest = one_of(edit rng, [0, 0, rng.below(height)])
@@ -58,14 +58,14 @@ pub fn random_mix(seed: Int) -> Mix {
     height,
     base: [top[0] + rng.below(taper + 1) - taper / 5, top[1] + rng.below(taper / 2 + 1)],
     top,
-    forbidden: [lowest, lowest + rng.below(900)],
-    rules: List.filled_by(2 + rng.below(3), i => random_rule(edit rng, i, height)),
+    forbidden: [lowest, lowest + one_of(edit rng, [rng.below(900), 750 + rng.below(200)])],
+    rules: List.filled_by(2 + rng.below(3), i => random_rule(edit rng, i, height, seed % 4)),
   }
 }
 
-fn random_rule(edit rng: random.Rng, index: Int, height: Int) -> Rule {
+fn random_rule(edit rng: random.Rng, index: Int, height: Int, usual_face: Int) -> Rule {
   is_vertical = rng.below(3) > 0
-  first_face = rng.below(4)
+  first_face = one_of(edit rng, [usual_face, rng.below(4)])
   var faces = List.filled_by(one_of(edit rng, [1, 1, 2, 3, 4]), i => (first_face + i) % 4)
   if is_vertical and faces.size == 3 and rng.below(2) == 0 { _ = faces.remove(1) }
 

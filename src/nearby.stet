@@ -16,6 +16,19 @@ fn thickest(row: Row) -> Int {
   row.bars.map(bar => bar.shape.diameter).max() else panic("a row has a bar")
 }
 
+// Returns the indexes of the pairs of bars, from rows of two rules, whose overlaps should be
+// staggered. A row's bars all have the same cover and widest spacing.
+pub fn neighbours(these: [Bar], those: [Bar]) -> List<(Size, Size)> {
+  (:vertical(first), :vertical(other)) = (these[0].place, those[0].place) else return []
+  if first.cover != other.cover { return [] }
+
+  reach = max(first.widest_spacing, other.widest_spacing)
+  pairs(these, those, reach, (a, b) => {
+    (a.place, b.place) is (:vertical(this), :vertical(that))
+      and this.axis.is_no_farther_than(that.axis, 2 * reach)
+  })
+}
+
 // Returns the indexes of the pairs of bars from two rows that pass a test. It's given only bars
 // that are parallel, and whose centres come within about `reach` along a face, or up the pier.
 fn pairs(

@@ -8,6 +8,7 @@ import ./placing
 import ./project { Project }
 import ./shapes { Shape, is_same_bar }
 import ./splicing { Obstacle, Outcome, Overlap, is_safe_to_make }
+import ./staggering { Divided }
 import ./steel { Steel }
 import ./units { Length }
 
@@ -16,7 +17,10 @@ pub data Schedule { marks: Marks, piers: List<PierSchedule> }
 // A bar's number is its position in `bars`, counting from 1.
 pub data PierSchedule { pier: Pier, bars: List<Entry>, notes: List<Note> }
 
-pub type Note = squeezed(rule: Text, Squeeze) | clash(later: Text, earlier: Text)
+pub type Note =
+  | squeezed(rule: Text, Squeeze)
+  | unstaggered(later: Text, earlier: Text)
+  | clash(later: Text, earlier: Text)
 
 pub data Entry { rule: Text, place: Place, diameter: Length, supply: Supply }
 
@@ -40,11 +44,13 @@ pub fn compile(project: Project) -> Schedule {
 fn compile_pier(pier: Pier, design: Design, steel: Steel, edit marks: Marks) -> PierSchedule {
   var schedule = PierSchedule { pier, bars: [], notes: [] }
   by_rule = placing.place(design, pier, steel.rounding)
+  var divided = List<List<Divided>>()
   for index, placed in by_rule {
     rule = design.rules[index].name
     for squeeze in placed.squeezes { schedule.notes.push(:squeezed(rule, squeeze)) }
+    var rows = List<Divided>()
     for row in placed.rows {
-      outcomes = splicing.splice_row(row, steel)
+      outcomes = splicing.splice_row(row, staggering.taken(row.bars, divided, steel.stagger), steel)
       for i, outcome in outcomes {
         bar = row.bars[i]
         proof splicing.keeps_out_of_zones(outcomes, row, i, design.rules[index], pier, steel)
@@ -52,17 +58,30 @@ fn compile_pier(pier: Pier, design: Design, steel: Steel, edit marks: Marks) -> 
         supply = supply_of(bar, outcome, edit marks, proof_only(limits))
         schedule.bars.push(Entry { rule, place: bar.place, diameter: bar.shape.diameter, supply })
       }
+
+      rows.push(Divided { bars: row.bars, overlaps: outcomes.map(outcome => outcome.overlaps()) })
     }
+
+    divided.push(rows)
   }
 
-  schedule.notes += notes_on_pairs(design, by_rule)
+  schedule.notes += notes_on_pairs(design, by_rule, divided, steel.stagger)
   schedule
 }
 
-fn notes_on_pairs(design: Design, by_rule: [Placed]) -> List<Note> {
+fn notes_on_pairs(
+  design: Design,
+  by_rule: [Placed],
+  divided: [List<Divided>],
+  stagger: Size,
+) -> List<Note> {
   var notes = List<Note>()
   for i, later in design.rules {
     for j, earlier in design.rules[..i] {
+      if not staggering.are_staggered(divided[i], divided[j], stagger) {
+        notes.push(:unstaggered(later.name, earlier.name))
+      }
+
       if nearby.run_into_each_other(by_rule[i], by_rule[j]) {
         notes.push(:clash(later.name, earlier.name))
       }

@@ -49,14 +49,44 @@ test "each pier follows its own design" {
   expect batches_of(text) == [[(1, 3)], [(1, 4)], [(1, 3)]]
 }
 
-test "overlaps are staggered within a rule, and not from another rule's" {
-  left = three_bars.replace("to end", "to start+100")
-  right = left
-    .replace("vertical v", "vertical w")
-    .replace("from start", "from start+200")
-    .replace("to start+100", "to start+300")
-  pier = compile(project.read(project_text("{left}\n{right}", tall))).piers[0]
-  expect pier.bars.map(bar => bar.supply)[..2] == pier.bars.map(bar => bar.supply)[2..]
+// Returns a rule with just one bar.
+fn lone_bar(name: Str, face: Str, place: Str, levels: Str = "base to top") -> Text {
+  "vertical {name}\n cover 84\n levels {levels}\n faces {face}\n  from {place}\n  32 at 100 to {place}"
+}
+
+// Returns the level of each bar's first overlap.
+fn first_overlaps(text: Str) -> List<Joint> {
+  compile(project.read(text)).piers[0].bars.filter_map(bar => {
+    if bar.supply is :pieces(_, _, joints) { joints[0] } else { none }
+  })
+}
+
+test "bars of two rules are neighbours up to the widest spacing in either, on any faces" {
+  (face, place, depth, level) = each(
+    ("front", "end-800", 2000, 8500),
+    ("front", "end-801", 2000, 10_500),
+    ("right", "start+400", 2000, 8500),
+    ("right", "start+401", 2000, 10_500),
+    ("back", "start+300", 700, 8500),
+    ("back", "start+300", 701, 10_500),
+  )
+  var rules = [lone_bar("a", "front", "end-300"), lone_bar("b", face, place)]
+  wider = each(0, 1)
+  rules[wider] = rules[wider].replace("at 100", "at 500")
+  text = project_text(rules.join("\n"), "height 20000 base 2000 x {depth} top 2000 x {depth}")
+  expect first_overlaps(text) == [:level(10_500), :level(level)]
+}
+
+test "stacked bars are neighbours if they share even one level" {
+  // The upper bar's overlap has to be at its foot, about 100 above the lower one's.
+  (top, is_noted) = each((12_099, false), (12_100, true))
+  design = [
+    "no-overlaps base to base+10500\nno-overlaps base+13601 to top",
+    lone_bar("a", "front", "start", "base to base+{top}"),
+    lone_bar("b", "front", "start", "base+12100 to base+24101"),
+  ].join("\n")
+  notes = notes_of(project_text(design, tall.replace("20000", "25000")))
+  expect notes.has("Note: overlaps of b aren't staggered from those of a.") == is_noted
 }
 
 test "a bend of 135 degrees may take three diameters off, with a radius of two" {
@@ -118,7 +148,7 @@ fn is_unstaggered(this: Rod, that: Rod, stagger: Int) -> Bool {
 test "a random pier has notes for just the pairs of rules that clash or are unstaggered" {
   set_time_limit(120s)
   var clashes = Map<Bool, Int>(), unstaggered = 0, clear = 0
-  for seed in 0..3000 {
+  for seed in 0..8000 {
     mix = random_mix(seed)
     built = mix.build() else continue
 
@@ -149,7 +179,7 @@ test "a random pier has notes for just the pairs of rules that clash or are unst
 test "the vertical bars of a random pier are divided just as the model does it" {
   set_time_limit(120s)
   var uses = Map<Int, Int>()
-  for seed in 0..3000 {
+  for seed in 0..8000 {
     mix = random_mix(seed)
     built = mix.build() else continue
     for i, rods in built.rods {

@@ -153,19 +153,42 @@ spec fn would_stagger(bar: Bar, spans: [Span], others: [Overlap], stagger: Int) 
   }
 }
 
+spec fn keeps_out_of(spans: [Span], start: Int, end: Int) -> Bool {
+  every span in spans { end <= span.start or span.end <= start }
+}
+
+// Whether the overlaps between these stretches would be out of all that other rules have taken.
+spec fn would_avoid(spans: [Span], taken: [Span]) -> Bool {
+  every i in 1..spans.size { keeps_out_of(taken, spans[i].start, spans[i - 1].end) }
+}
+
+spec fn avoids(overlaps: [Overlap], bar: Bar, taken: [Span]) -> Bool {
+  every overlap in overlaps {
+    keeps_out_of(taken, overlap.start_on(bar), overlap.end_on(bar))
+  }
+}
+
 spec fn Outcome.has_at_most(self, pieces: Int) -> Bool {
   self is :spliced(spliced) and spliced.pieces.size <= pieces
 }
 
 // Whether a bar is spliced, in the fewest pieces, if there's any way to fit it beside the overlaps
-// that its neighbours have.
-spec fn misses_nothing(outcomes: [Outcome], row: Row, steel: Steel, index: Int) -> Bool {
+// that its neighbours have, and out of the stretches that other rules have taken.
+spec fn misses_nothing(
+  outcomes: [Outcome],
+  row: Row,
+  taken: [Span],
+  steel: Steel,
+  index: Int,
+) -> Bool {
   opaque
   (some(bar), some(outcome)) = (row.bars.get(index), outcomes.get(index)) else return false
   every spans: List<Span> {
-    if can_be_cut(bar, spans, steel.stock) and every j, other in outcomes {
-      if row.are_beside(index, j) { would_stagger(bar, spans, other.overlaps(), steel.stagger) }
-    } {
+    if can_be_cut(bar, spans, steel.stock)
+        and would_avoid(spans, taken)
+        and every j, other in outcomes {
+          if row.are_beside(index, j) { would_stagger(bar, spans, other.overlaps(), steel.stagger) }
+        } {
       outcome.has_at_most(spans.size)
     }
   }
@@ -205,43 +228,66 @@ pub proof fn keeps_out_of_zones(
   claim is_safe_to_make(outcomes[index], row.bars[index], rule, pier, steel.stock)
 }
 
-// The ways to divide a row, best first. Moving an overlap back for a long last piece can take the
-// room that the next bar needs.
-table Way    | prefers_long_ends: Bool {
-  usual      | true
-  short_ends | false
+// Whether each bar keeps out of its stretches in `taken`, and misses no division that does.
+spec fn fits_around(outcomes: [Outcome], row: Row, taken: [List<Span>], steel: Steel) -> Bool {
+  outcomes.size == row.bars.size and taken.size == row.bars.size and every i, bar in row.bars {
+    avoids(outcomes[i].overlaps(), bar, taken[i])
+      and misses_nothing(outcomes, row, taken[i], steel, i)
+  }
 }
 
 fn unresolved_count(outcomes: [Outcome]) -> Int {
   outcomes.count(outcome => outcome is :unresolved(_))
 }
 
-// Divides a row in the first of the ways that leave the fewest bars unresolved.
-pub fn splice_row(row: Row, steel: Steel) -> List<Outcome> {
+// Divides a row in the first of four ways that leave the fewest bars unresolved. `taken` has the
+// stretches of each bar that are too near the overlaps of earlier rules.
+pub fn splice_row(row: Row, taken: [List<Span>], steel: Steel) -> List<Outcome> {
+  require taken.size == row.bars.size
+  proved require every spans in taken { run_forward(spans) }
   claim is_sound_row(result, row, steel)
   claim staggers_round_corners(result, row, steel)
-  claim every i in 0..row.bars.size { misses_nothing(result, row, steel, i) }
-  claim every way: Way {
-    unresolved_count(result) <= unresolved_count(try_way(way, row, steel))
+
+  // Other rules never cost a bar, and they're ignored only if that saves one.
+  claim unresolved_count(result) <= unresolved_count(splice_around(row, nothing_taken(row), steel))
+  claim fits_around(result, row, taken, steel)
+    or (fits_around(result, row, nothing_taken(row), steel)
+      and unresolved_count(result) < unresolved_count(splice_around(row, taken, steel)))
+
+  staggered = splice_around(row, taken, steel)
+  if unresolved_count(staggered) == 0 or taken == nothing_taken(row) { return staggered }
+  alone = splice_around(row, nothing_taken(row), steel)
+  if unresolved_count(alone) < unresolved_count(staggered) { alone } else { staggered }
+}
+
+fn nothing_taken(row: Row) -> List<List<Span>> { List.filled(row.bars.size, List<Span>()) }
+
+// Moving an overlap back for a long last piece can take the room that the next bar needs.
+fn splice_around(row: Row, taken: [List<Span>], steel: Steel) -> List<Outcome> {
+  require taken.size == row.bars.size
+  proved require every spans in taken { run_forward(spans) }
+  claim is_sound_row(result, row, steel)
+  claim staggers_round_corners(result, row, steel)
+  claim fits_around(result, row, taken, steel)
+  claim every long_ends: Bool {
+    unresolved_count(result) <= unresolved_count(try_way(row, taken, steel, long_ends))
   }
 
-  var best = try_way(:usual, row, steel)
-  for way in Way.all[1..] {
-    if unresolved_count(best) == 0 { break }
-    outcomes = try_way(way, row, steel)
-    if unresolved_count(outcomes) < unresolved_count(best) { best = outcomes }
-  }
-
-  best
+  long = try_way(row, taken, steel, long_ends: true)
+  if unresolved_count(long) == 0 { return long }
+  short = try_way(row, taken, steel, long_ends: false)
+  if unresolved_count(short) < unresolved_count(long) { short } else { long }
 }
 
 // Every second bar takes the overlaps that suit it, and then the bars between fit around those on
 // both sides. Going straight along the row would let a bar take the only place that the next can
 // use, when that one leans a little differently or has a longer overlap.
-fn try_way(way: Way, row: Row, steel: Steel) -> List<Outcome> {
+fn try_way(row: Row, taken: [List<Span>], steel: Steel, long_ends: Bool) -> List<Outcome> {
+  require taken.size == row.bars.size
+  proved require every spans in taken { run_forward(spans) }
   claim is_sound_row(result, row, steel)
   claim staggers_round_corners(result, row, steel)
-  claim every i in 0..row.bars.size { misses_nothing(result, row, steel, i) }
+  claim fits_around(result, row, taken, steel)
 
   // A bar that hasn't had its turn has no overlaps for others to avoid.
   var outcomes = List.filled(row.bars.size, Outcome.unresolved(:no_room))
@@ -249,30 +295,39 @@ fn try_way(way: Way, row: Row, steel: Steel) -> List<Outcome> {
     for i in 0..row.bars.size {
       invariant every k, outcome in outcomes {
         if k % 2 < first or (k % 2 == first and k < i) {
-          misses_nothing(outcomes, row, steel, k)
+          avoids(outcome.overlaps(), row.bars[k], taken[k])
+            and misses_nothing(outcomes, row, taken[k], steel, k)
         } else {
           outcome is :unresolved(_)
         }
       }
 
-      if i % 2 == first { take_turn(edit outcomes, row, i, steel, way) }
+      if i % 2 == first { take_turn(edit outcomes, row, i, taken, steel, long_ends) }
     }
   }
 
   outcomes
 }
 
-fn take_turn(edit outcomes: [Outcome], row: Row, index: Size, steel: Steel, way: Way) {
-  require index < outcomes.size, outcomes.size == row.bars.size
-  proved require outcomes[index] is :unresolved(_)
+fn take_turn(
+  edit outcomes: [Outcome],
+  row: Row,
+  index: Size,
+  taken: [List<Span>],
+  steel: Steel,
+  long_ends: Bool,
+) {
+  require index < outcomes.size, outcomes.size == row.bars.size, taken.size == row.bars.size
+  proved require outcomes[index] is :unresolved(_) and run_forward(taken[index])
   proved require is_sound_row(outcomes, row, steel) and staggers_round_corners(outcomes, row, steel)
   claim is_sound_row(outcomes, row, steel) and staggers_round_corners(outcomes, row, steel)
-  claim misses_nothing(outcomes, row, steel, index)
+  claim avoids(outcomes[index].overlaps(), row.bars[index], taken[index])
+  claim misses_nothing(outcomes, row, taken[index], steel, index)
   claim every k in 0..outcomes.size {
     if k != index {
       outcomes[k] == (old outcomes)[k]
-        and if misses_nothing(old outcomes, row, steel, k) {
-          misses_nothing(outcomes, row, steel, k)
+        and if misses_nothing(old outcomes, row, taken[k], steel, k) {
+          misses_nothing(outcomes, row, taken[k], steel, k)
         }
     }
   }
@@ -288,43 +343,51 @@ fn take_turn(edit outcomes: [Outcome], row: Row, index: Size, steel: Steel, way:
     any j, other in outcomes { row.are_beside(index, j) and other.overlaps().has(overlap) }
   }
 
-  outcomes[index] = settle(row.bars[index], beside, steel, way)
+  outcomes[index] = settle(row.bars[index], beside, taken[index], steel, long_ends)
 }
 
-fn settle(bar: Bar, beside: [Overlap], steel: Steel, way: Way) -> Outcome {
+fn settle(bar: Bar, beside: [Overlap], taken: [Span], steel: Steel, long_ends: Bool) -> Outcome {
+  proved require run_forward(taken)
   claim if result is :spliced(spliced) {
     is_buildable(spliced, bar, steel.stock)
       and are_staggered(spliced.overlaps, beside, steel.stagger)
       and are_apart_on(bar, spliced.overlaps, beside, steel.stagger)
+      and avoids(spliced.overlaps, bar, taken)
   }
 
   claim every spans: List<Span> {
     if can_be_cut(bar, spans, steel.stock) {
       result != :unresolved(:no_room)
-        and if would_stagger(bar, spans, beside, steel.stagger) { result.has_at_most(spans.size) }
+        and if would_stagger(bar, spans, beside, steel.stagger) and would_avoid(spans, taken) {
+          result.has_at_most(spans.size)
+        }
     }
   }
 
-  if splice(bar, beside, steel, way) is some(spliced) { return :spliced(spliced) }
-  :unresolved(if splice(bar, [], steel, way) is none { :no_room } else { :neighbour })
+  if splice(bar, beside, taken, steel, long_ends) is some(spliced) { return :spliced(spliced) }
+  :unresolved(if splice(bar, [], [], steel, long_ends) is none { :no_room } else { :neighbour })
 }
 
-fn splice(bar: Bar, beside: [Overlap], steel: Steel, way: Way) -> Spliced? {
+fn splice(bar: Bar, beside: [Overlap], taken: [Span], steel: Steel, long_ends: Bool) -> Spliced? {
+  proved require run_forward(taken)
   claim if result is some(spliced) {
     is_buildable(spliced, bar, steel.stock)
       and are_staggered(spliced.overlaps, beside, steel.stagger)
       and are_apart_on(bar, spliced.overlaps, beside, steel.stagger)
+      and avoids(spliced.overlaps, bar, taken)
   }
 
   claim every spans: List<Span> {
-    if can_be_cut(bar, spans, steel.stock) and would_stagger(bar, spans, beside, steel.stagger) {
+    if can_be_cut(bar, spans, steel.stock)
+        and would_stagger(bar, spans, beside, steel.stagger)
+        and would_avoid(spans, taken) {
       result is some(spliced) and spliced.pieces.size <= spans.size
     }
   }
 
-  var taken = too_near(beside, bar, steel.stagger, 0)
+  var crowded = too_near(beside, bar, steel.stagger, 0)
   if bar.girth is some(girth) {
-    taken += too_near(beside, bar, steel.stagger, -girth)
+    crowded += too_near(beside, bar, steel.stagger, -girth)
       + too_near(beside, bar, steel.stagger, girth)
   }
 
@@ -332,13 +395,15 @@ fn splice(bar: Bar, beside: [Overlap], steel: Steel, way: Way) -> Spliced? {
     length: bar.shape.cut_length(),
     stock: steel.stock,
     overlap: bar.overlap,
-    blocked: bar.forbidden + taken + bends_and_hooks(bar),
-    prefers_long_end: way.prefers_long_ends,
+    blocked: bar.forbidden + crowded + taken + bends_and_hooks(bar),
+    prefers_long_end: long_ends,
   }
 
   prove run_forward(job.blocked)
   prove every other: List<Span> {
-    if can_be_cut(bar, other, steel.stock) and would_stagger(bar, other, beside, steel.stagger) {
+    if can_be_cut(bar, other, steel.stock)
+        and would_stagger(bar, other, beside, steel.stagger)
+        and would_avoid(other, taken) {
       is_sound_division(job, other)
     }
   }

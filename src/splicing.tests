@@ -7,7 +7,8 @@ const wide = "height 200 base 4300 x 3100 top 4300 x 3100"
 
 fn outcomes_of(design: Str, size: Str) -> List<Outcome> {
   file = project.read(project_text(design, size))
-  splice_row(placing.place(file.designs["D"], file.piers["P1"], 1)[0].rows[0], file.steel)
+  row = placing.place(file.designs["D"], file.piers["P1"], 1)[0].rows[0]
+  splice_row(row, nothing_taken(row), file.steel)
 }
 
 // Describes each bar by the legs of its pieces.
@@ -65,7 +66,7 @@ test "overlaps are staggered round the corner that closes a link" {
 
   // The first link's overlap ends 630 short of that corner. The second's could only be just past
   // it.
-  outcomes = splice_row(row, Steel { ..file.steel, stock: 6000, stagger: 3000 })
+  outcomes = splice_row(row, nothing_taken(row), Steel { ..file.steel, stock: 6000, stagger: 3000 })
   expect outcomes[0].overlaps() == [Overlap { run: 3, span: Span { start: -430, end: 370 } }]
   expect outcomes[1] == :unresolved(:neighbour)
 }
@@ -98,7 +99,7 @@ test "horizontal bars give up long last pieces too, if that resolves them" {
   row = placing.place(file.designs["D"], file.piers["P1"], 1)[0].rows[0]
 
   // The bars are 4540 long. A last piece of 1600 would leave no room below for the next overlap.
-  outcomes = splice_row(row, Steel { ..file.steel, stock: 4400, stagger: 2200 })
+  outcomes = splice_row(row, nothing_taken(row), Steel { ..file.steel, stock: 4400, stagger: 2200 })
   expect outcomes.map(outcome => outcome.overlaps().map(overlap => overlap.span.start))
     == [[1252], [-1748], [1252]]
 }

@@ -8,7 +8,14 @@ import ./units { Length, Span }
 import ./zones { Chain }
 
 // The box whose edges are a rule's four corner bars. Zones across a face are measured in it.
-data Cage { pier: Pier, levels: Span, thickest: Length, insets: List<Int>, widths: List<Position> }
+data Cage {
+  pier: Pier,
+  levels: Span,
+  thickest: Length,
+  widest_spacing: Length,
+  insets: List<Int>,
+  widths: List<Position>,
+}
 
 fn Cage.new(rule: Rule, layout: Vertical, pier: Pier) -> Cage {
   levels = Span {
@@ -31,7 +38,9 @@ fn Cage.new(rule: Rule, layout: Vertical, pier: Pier) -> Cage {
     fail Misfit { reason: "its cover leaves no room for its bars" }
   }
 
-  Cage { pier, levels, thickest, insets, widths }
+  widest_spacing =
+    layout.chains.values().flat_map(chain => chain.spacings()).max() else panic("a rule has a zone")
+  Cage { pier, levels, thickest, widest_spacing, insets, widths }
 }
 
 fn Cage.width(self, face: Face) -> Position { @widths[Int(face)] }
@@ -193,6 +202,7 @@ fn bar_at(station: Station, face: Face, rule: Rule, cage: Cage, rounding: Length
       axis,
       cover: rule.cover,
       thickest: cage.thickest,
+      widest_spacing: cage.widest_spacing,
       corner: cage.corner(face, station.at),
     }),
     shape,
