@@ -53,3 +53,20 @@ check_lists 500
 } > largest
 "$PROGRAM" largest > out
 check_lists 1
+
+# Each of the second rule's 26,000 bars has neighbours in the first, and room to be staggered.
+{
+  design
+  cat <<'END'
+  vertical short
+    cover 66
+    levels base to top-3000
+    faces front right back left
+      from start+75
+      32 at 150 to end-75
+END
+  echo "pier P D height 1000000 base 1000000 x 1000000 top 1000000 x 1000000"
+} > two-rules
+"$PROGRAM" two-rules > out
+check_lists 1
+[ "$(grep -c '^Note' out)" = 0 ]
