@@ -72,8 +72,8 @@
   both bars reach, their centres are no farther apart than the widest spacing written in either
   rule. Faces don't matter. Their stagger is measured by level, with no rounding. The earlier rule
   keeps its overlaps. The heading has a note for each pair of rules with unstaggered neighbours.
-- A bar has the fewest pieces, with its overlaps as late as they can be. Every second bar of a row or
-  ring is divided first, and those between fit around them.
+- A bar has the fewest pieces, with its overlaps as late as they can be. Every second bar of a row
+  or ring is divided first, and those between fit around them.
 - A row is divided in the first of these ways that leave the fewest of its bars unresolved:
   1. Clear of its neighbours in earlier rules, with each last piece at least two overlaps long where
      that takes no extra piece.

@@ -75,6 +75,8 @@ pub fn Axis.stretch_near(self, other: Axis, stretch: Span, clear: Size) -> Span 
   low = (other.levels.start - @levels.start - clear) * other_length + stretch.start * other.rise()
   high = (other.levels.start - @levels.start + clear) * other_length + stretch.end * other.rise()
   divisor = @rise() * other_length
+
+  // So each end of the stretch is a bound on `distance * divisor`.
   prove every distance: Int {
     @is_below(distance, other, stretch.start, clear) == (distance * divisor <= low * length)
   }

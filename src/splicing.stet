@@ -411,6 +411,7 @@ fn splice(bar: Bar, beside: [Overlap], taken: [Span], steel: Steel, long_ends: B
   spans = try divide(job)
   var spliced = Spliced { pieces: [bar.shape.part(spans[0].start, spans[0].end)], overlaps: [] }
   for i in 1..spans.size {
+    // So far, the pieces and overlaps are just those of the first i spans.
     invariant every overlap in spliced.overlaps { is_sound(overlap, bar) }
     invariant spliced.pieces.sum(piece => developed_length(piece))
       == spans[i - 1].end + (i - 1) * bar.overlap
