@@ -1,8 +1,9 @@
 # Notes
 
 ## Open questions about the spec
-- **Should horizontal bars that meet from opposite faces of a thin pier be refused?** They get the
-  note that they run into each other, even on a zone's boundary, where two on one face are refused.
+- **Should a hook, or a horizontal bar's own thickness, count against the projection?** Neither does.
+  The limit is on a vertical piece's straight leg, so an end hook of under 90 degrees can rise past
+  it. So can a horizontal bar across a joint, if the projection is less than its diameter.
 
 ## Rules that must always hold
 1. No gap between a chain's bars is wider than its zone's spacing, at either end of a tapered face.
@@ -17,6 +18,9 @@
 7. No bar is thinner than a zone that it's in at any level, or that a gap beside it reaches into.
 8. Parallel bars of two rules never take one place without a refusal or a note.
 9. No row has more unresolved bars than it would with long last pieces and no other rules.
+10. No vertical piece's straight leg rises more than the projection above its pour, and no vertical
+    overlap crosses a joint. If that can't be done, the bar is reported as unresolved.
+11. Every piece is in exactly one pour, so a pier's deliveries add up to its whole order.
 
 ## Other rules that a user would notice
 - A pier is a solid rectangle, whose width and depth each change evenly from base to top.
@@ -43,6 +47,7 @@
 - Any other parallel bars of two rules that run into each other are both kept, and the heading has a
   note, once for that pair of rules. Each bar counts at its own diameter, and touching isn't running
   into. Horizontal bars are compared as above, and meet if both their levels and their depths do.
+- Horizontal bars that meet from opposite faces get that note, and aren't refused, even on a boundary.
 - Notes on pairs of rules follow those on zones, in the file's order of the later rule and then of
   the earlier, with a pair's note on stagger first. No note changes the exit code.
 - Stacked rules aren't joined. Bars to `middle` and bars from `middle` meet end to end with no
@@ -80,5 +85,15 @@
   2. The same, without preferring long last pieces.
   3. As 1, ignoring other rules.
   4. As 2, ignoring other rules.
+- A joint is a forbidden zone of no height for vertical bars, so it's widened to multiples of `round`.
+  The level that a piece may reach is rounded down along the bar in the same way. A bar shorter than
+  the stock may have to be divided. Horizontal bars are divided without regard to pours.
+- A piece is in the pour that holds its lowest point, or the one above if that's on a joint. That's
+  the bottom of a vertical piece's straight leg, or a horizontal bar's underside.
+- An unresolved bar's reason is about the bar alone, if it can be: first that it has no room even
+  without pours, then that it has none with them. Only otherwise is its neighbour blamed.
+- Two places in a `joints` line are a repeated joint if they're at one level, however they're written.
+- `--pour` takes a name just as the pour list prints it, so `01` isn't pour 1. It's refused if it's
+  given twice, or if a pier to be printed has no pours.
 - Marks run through the project, so changing one pier can renumber the marks of later ones.
 - Lines end in LF or CR LF. Any other line break is refused, even in a comment.
