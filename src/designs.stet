@@ -1,11 +1,12 @@
 // A design: the rules for the bars of any pier, whatever its height and taper.
 import ./outline { Block, Section }
 import ./piers { Face, Pier }
+import ./pours { Pouring, read_pouring }
 import ./steel { Steel }
 import ./units { Length, Span }
 import ./zones { Chain, Offset, read_chain, read_offset }
 
-pub data Design { name: Text, rules: List<Rule> }
+pub data Design { name: Text, rules: List<Rule>, pouring: Pouring? }
 
 pub data Rule {
   name: Text,
@@ -54,7 +55,7 @@ fn Hooks.swapped(self) -> Hooks { Hooks { start: @end, end: @start } }
 
 pub fn read(block: Block, steel: Steel) -> Design {
   [_, name] = block.words else fail block.expected("design NAME")
-  section = block.section(["no-overlaps", "horizontal", "vertical"])
+  section = block.section(["no-overlaps", "pours", "horizontal", "vertical"])
   no_overlaps = read_no_overlaps(section)
 
   var rules = List<Rule>(), names = Set<Text>()
@@ -69,7 +70,7 @@ pub fn read(block: Block, steel: Steel) -> Design {
   }
 
   if rules.is_empty() { fail block.mistake("design {name} has no bars") }
-  Design { name, rules }
+  Design { name, rules, pouring: read_pouring(section.optional("pours")) }
 }
 
 // A rule that's written backward is turned round here, so it gives exactly the same pieces.

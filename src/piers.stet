@@ -1,5 +1,6 @@
 // The concrete: a rectangular pier whose faces taper evenly about its vertical axis.
 import ./outline { Block }
+import ./pours { Pours }
 import ./units { Length }
 
 // The faces in order, anticlockwise from above. Seen from outside, each starts at its left edge.
@@ -16,11 +17,19 @@ fn Plan.across(self, face: Face) -> Length {
   if face is :front | :back { @width } else { @depth }
 }
 
-pub data Pier { name: Text, design: Text, height: Length, base: Plan, top: Plan }
+pub data Pier {
+  name: Text,
+  design: Text,
+  height: Length,
+  base: Plan,
+  top: Plan,
+  pours: Pours? = none,
+}
 
+// Reads the pier's own line. Its pours depend on its design too.
 pub fn read(line: Block) -> Pier {
   [_, name, design, "height", height, "base", width, "x", depth, "top", top_width, "x", top_depth] =
-    line.leaf()
+    line.words
       else fail line.expected("pier NAME DESIGN height HEIGHT base WIDTH x DEPTH top WIDTH x DEPTH")
   Pier {
     name,

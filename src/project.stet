@@ -2,6 +2,7 @@
 import ./designs { Design }
 import ./outline
 import ./piers { Pier }
+import ./pours
 import ./steel { Steel }
 
 pub data Project { steel: Steel, designs: Map<Text, Design>, piers: Map<Text, Pier> }
@@ -19,9 +20,12 @@ pub fn read(text: Str) -> Project {
   }
 
   for line in file.one_or_more("pier") {
-    pier = piers.read(line)
+    var pier = piers.read(line)
     if project.piers.has(pier.name) { fail line.mistake("pier {pier.name} is given twice") }
-    if not project.designs.has(pier.design) { fail line.mistake("there's no design {pier.design}") }
+    design =
+      project.designs.get(pier.design) else fail line.mistake("there's no design {pier.design}")
+    pier.pours =
+      pours.read(design.pouring, line.section(["joints"]).optional("joints"), pier.height)
     project.piers[pier.name] = pier
   }
 

@@ -1,0 +1,53 @@
+// The pours that a pier is concreted in, and the joints between them.
+import ./outline { Block }
+import ./units { Length }
+import ./zones { read_offset }
+
+// What a design says. `projection` is how far a piece may rise above the top of its pour.
+pub data Pouring { height: Length, projection: Length }
+
+// The levels of a pier's joints, going up from its base to its top. Pour i ends at joint i, so pour
+// 0 is the footing, and the one after the last joint is the cap.
+pub data Pours { joints: List<Int>, projection: Length } where joints.is_sorted()
+
+pub fn read_pouring(given: Block?) -> Pouring? {
+  line = try given
+  [_, height, "projection", projection] =
+    line.leaf() else fail line.expected("pours MILLIMETRES projection MILLIMETRES")
+  Pouring { height: line.length(height), projection: line.length(projection) }
+}
+
+// Returns the pours of a pier of this height, given its design's line and its own.
+pub fn read(given: Pouring?, own_joints: Block?, height: Length) -> Pours? {
+  pouring = given else {
+    line = try own_joints
+    fail line.mistake("joints need a 'pours' line in the pier's design")
+  }
+
+  between = if own_joints is some(line) {
+    read_joints(line, height)
+  } else {
+    List.filled_by((height - 1) / pouring.height, i => (i + 1) * pouring.height)
+  }
+
+  Pours { joints: [0] + between + [height], projection: pouring.projection }
+}
+
+fn read_joints(line: Block, height: Length) -> List<Int> {
+  var levels = Set<Int>()
+  for word in line.leaf()[1..] {
+    level = read_offset(line, word, :up).along(height)
+    if not (0 < level < height) {
+      fail line.mistake("'{word}' is level {level}, which isn't between the base and the top")
+    }
+
+    if levels.has(level) {
+      fail line.mistake("the joint at level {level} is given twice")
+    }
+
+    levels.add(level)
+  }
+
+  if levels.is_empty() { fail line.expected("joints PLACE...") }
+  levels.keys().sorted()
+}
