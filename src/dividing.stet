@@ -2,13 +2,38 @@
 // start, as if it were straightened out.
 import ./units { Length, Span }
 
-// An overlap may touch a blocked span, but may not reach into it or cross it.
+// A piece that starts before one place may end no later than another.
+pub data Ceiling { before: Int, end: Int }
+
+// An overlap may touch a blocked span, but may not reach into it or cross it. The ceilings are in
+// rising order, and each one's `before` is the end of a blocked span.
 pub data Job {
   length: Int,
   stock: Length,
   overlap: Length,
   blocked: List<Span>,
+  ceilings: List<Ceiling> = [],
   prefers_long_end: Bool = true,  // the last piece is two overlaps long, where there's a choice
+}
+
+pub spec fn is_under(ceilings: [Ceiling], start: Int, end: Int) -> Bool {
+  every ceiling in ceilings { ceiling.before <= start or end <= ceiling.end }
+}
+
+// Returns how far a piece that starts here may reach. One that starts earlier reaches no farther.
+fn Job.farthest_end(self, start: Int) -> Int {
+  claim every piece: Span {
+    if piece.start <= start
+        and piece.end - piece.start <= @stock
+        and is_under(@ceilings, piece.start, piece.end) {
+      piece.end <= result
+    }
+  }
+
+  by_stock = start + @stock
+  lowest = @ceilings.get(@ceilings.partition_point(ceiling => ceiling.before <= start))
+    else return by_stock
+  min(by_stock, lowest.end)
 }
 
 // Whether these pieces make up the bar, with sound overlaps.
@@ -18,6 +43,7 @@ pub spec fn is_sound_division(job: Job, pieces: [Span]) -> Bool {
     and pieces[pieces.size - 1].end == job.length
     and (every piece in pieces { 0 <= piece.start < piece.end <= job.length })
     and (every piece in pieces { piece.end - piece.start <= job.stock })
+    and (every piece in pieces { is_under(job.ceilings, piece.start, piece.end) })
     and (every i in 1..pieces.size { is_sound_joint(job, pieces[i - 1], pieces[i]) })
     // One overlap never runs into the next, which would stack three bars.
     and (every i in 2..pieces.size { pieces[i - 2].end <= pieces[i].start })
@@ -38,7 +64,9 @@ pub spec fn run_forward(spans: [Span]) -> Bool {
 pub fn divide(job: Job) -> List<Span>? {
   require job.length >= 1
   claim if result is some(pieces) { is_sound_division(job, pieces) }
-  claim if job.length <= job.stock { result is some(pieces) and pieces.size == 1 }
+  claim if job.length <= job.stock and is_under(job.ceilings, 0, job.length) {
+    result is some(pieces) and pieces.size == 1
+  }
 
   // It gives up only if there's no sound division, and none has fewer pieces.
   claim every other: List<Span> {
@@ -46,8 +74,6 @@ pub fn divide(job: Job) -> List<Span>? {
       result is some(pieces) and pieces.size <= other.size
     }
   }
-
-  if job.length <= job.stock { return [Span { start: 0, end: job.length }] }
 
   var pieces = List<Span>(), start = 0
   for joint in try find_joints(job) {
@@ -72,6 +98,10 @@ fn check(job: Job, pieces: [Span]) -> Bool {
   for i, piece in pieces {
     if not (0 <= piece.start < piece.end <= job.length) { return false }
     if piece.end - piece.start > job.stock { return false }
+    if job.ceilings.any(ceiling => piece.start < ceiling.before and ceiling.end < piece.end) {
+      return false
+    }
+
     if i >= 2 and pieces[i - 2].end > piece.start { return false }
     if i == 0 { continue }
 
@@ -110,17 +140,18 @@ spec fn is_free(job: Job, joint: Int) -> Bool {
 // works out every place that the first joint can be, then the second and so on, until one is close
 // enough to the bar's end. Then it chooses among them, from the last joint back to the first.
 fn find_joints(job: Job) -> List<Int>? {
-  require job.length > job.stock
   claim every pieces: List<Span> {
     if run_forward(job.blocked) and is_sound_division(job, pieces) {
       result is some(joints) and joints.size < pieces.size
     }
   }
 
+  if job.length <= job.farthest_end(0) { return [] }
+
   free = free_windows(job)
-  reach = job.stock - job.overlap
-  var rounds = List<List<Window>>(), windows = common([Window { first: 1, last: reach }], free)
-  while (try windows.last()).last < job.length - job.stock {
+  var rounds = List<List<Window>>()
+  var windows = common([Window { first: 1, last: job.farthest_end(0) - job.overlap }], free)
+  while job.farthest_end((try windows.last()).last) < job.length {
     invariant if run_forward(job.blocked) { are_in_order(windows) and are_open(windows) }
 
     // Any sound division has another joint, and it's in these windows.
@@ -130,20 +161,18 @@ fn find_joints(job: Job) -> List<Int>? {
       }
     }
 
-    next = common(one_piece_on(windows, job.overlap, reach), free)
+    next = common(one_piece_on(windows, job), free)
 
     rounds.push(replace(edit windows, next))
   }
 
   // The latest joint may leave the last piece as a stub that's nearly all overlap.
   var joint = windows[windows.size - 1].last
-  if job.prefers_long_end {
-    joint = latest(windows, job.length - job.stock, job.length - 2 * job.overlap) else joint
-  }
+  if job.prefers_long_end { joint = latest_start(job, windows, job.length) else joint }
 
   var joints: List<Int> = [joint]
   for earlier in reverse rounds {
-    joint = latest(earlier, joint - reach, joint - job.overlap)
+    joint = latest_start(job, earlier, joint + job.overlap)
       else panic("each joint was reached from the round before")
     joints.push(joint)
   }
@@ -178,12 +207,15 @@ fn free_windows(job: Job) -> List<Window> {
   windows
 }
 
-// Returns the joints that are from `nearest` to `farthest` past one of these, in order.
-fn one_piece_on(windows: [Window], nearest: Int, farthest: Int) -> List<Window> {
-  claim if are_in_order(windows) and are_open(windows) {
-    are_in_order(result) and every window in windows {
+// Returns the joints that can come next after one of these, in order. Each window is under one
+// ceiling, since it can't cross a blocked span.
+fn one_piece_on(windows: [Window], job: Job) -> List<Window> {
+  claim if are_in_order(windows) { are_in_order(result) }
+  claim if are_in_order(windows) {
+    every window in windows {
       every joint: Int {
-        if nearest <= farthest and window.first + nearest <= joint <= window.last + farthest {
+        if 2 * job.overlap <= job.stock
+            and window.first + job.overlap <= joint <= job.farthest_end(window.last) - job.overlap {
           covers(result, joint)
         }
       }
@@ -191,21 +223,17 @@ fn one_piece_on(windows: [Window], nearest: Int, farthest: Int) -> List<Window> 
   }
 
   var moved = List<Window>()
-  if farthest < nearest { return moved }
+  if job.stock < 2 * job.overlap { return moved }
 
-  for at, window in windows {
-    invariant if are_in_order(windows) and are_open(windows) {
-      are_in_order(moved)
-        and are_open(moved)
-        and (at == 0) == (moved.size == 0)
-        and (at == 0
-          or (moved[moved.size - 1].last == windows[at - 1].last + farthest
-            and moved[moved.size - 1].first <= windows[at - 1].first + nearest))
+  for window in windows {
+    next = Window {
+      first: window.first + job.overlap,
+      last: job.farthest_end(window.last) - job.overlap,
     }
 
-    next = Window { first: window.first + nearest, last: window.last + farthest }
+    if next.last < next.first { continue }
     if not moved.is_empty() and next.first <= moved[moved.size - 1].last {
-      moved[moved.size - 1].last = next.last
+      moved[moved.size - 1].last = max(moved[moved.size - 1].last, next.last)
     } else {
       moved.push(next)
     }
@@ -240,9 +268,11 @@ fn common(these: [Window], those: [Window]) -> List<Window> {
   both
 }
 
-// Returns the last joint in these windows that's from `low` to `high`.
-fn latest(windows: [Window], low: Int, high: Int) -> Int? {
+// Returns the last joint in these windows from which a piece, at least two overlaps long, can reach
+// to `end`.
+fn latest_start(job: Job, windows: [Window], end: Int) -> Int? {
+  high = end - 2 * job.overlap
   window = try windows.last_where(window => window.first <= high)
   joint = min(window.last, high)
-  if joint >= low { joint } else { none }
+  if end <= job.farthest_end(joint) { joint } else { none }
 }

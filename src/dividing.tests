@@ -36,19 +36,47 @@ test "there's no division if an overlap would be a millimetre short" {
   expect divide(usual_job(20_000, [(0, 10_000), (10_999, 20_000)])) is none
 }
 
+// Each ceiling is a line that's blocked, and where a piece that starts before it has to end.
+fn Job.under(self, ceilings: [(Int, Int)]) -> Job {
+  Job {
+    ..self,
+    blocked: @blocked + ceilings.map(((line, _)) => Span { start: line, end: line }),
+    ceilings: ceilings.map(((before, end)) => Ceiling { before, end }),
+  }
+}
+
+test "a bar that's shorter than the stock is divided if it would pass its ceiling" {
+  expect divide(usual_job(8000).under([(3000, 8000)])) == spans([(0, 8000)])
+  expect divide(usual_job(8000).under([(3000, 7999)])) == spans([(0, 7000), (6000, 8000)])
+}
+
+test "a piece that starts on a ceiling's line isn't under it" {
+  expect divide(usual_job(9000).under([(3000, 4000)])) == spans([(0, 4000), (3000, 9000)])
+  expect divide(usual_job(9000).under([(3000, 3999)])) is none
+}
+
+test "the last piece is a stub if a longer one would start under a ceiling" {
+  expect divide(usual_job(4500).under([(3000, 4000)])) == spans([(0, 4000), (3000, 4500)])
+}
+
+fn can_span(job: Job, start: Int, end: Int) -> Bool {
+  end - start <= job.stock
+    and job.ceilings.all(ceiling => start >= ceiling.before or end <= ceiling.end)
+}
+
 // Tries every place for the next overlap, given the fewest pieces that finish the bar from each
 // later place.
 fn fewest_pieces(job: Job) -> Int? {
   var from = List<Int?>.filled(job.length, none)
   for start in reverse 0..job.length {
-    if job.length - start <= job.stock {
+    if can_span(job, start, job.length) {
       from[start] = 1
       continue
     }
 
     for joint in start + 1..job.length {
       end = joint + job.overlap
-      if end - start > job.stock or end >= job.length { continue }
+      if not can_span(job, start, end) or end >= job.length { continue }
       if start > 0 and joint < start + job.overlap { continue }
       if job.blocked.any(span => span.start < end and joint < span.end) { continue }
       rest = from[joint] else continue
@@ -84,4 +112,34 @@ test "so does a bar with many blocked spans" (
   blocked = gaps.map(((start, size)) => Span { start, end: start + size - 1 })
   job = Job { length: 6 + extra, stock: overlap + 2 * reach, overlap, blocked }
   expect divide(job).map(pieces => pieces.size) == fewest_pieces(job)
+}
+
+test "so does a bar under ceilings" (
+  extra: Spot,
+  reach: Small,
+  overlap: Small,
+  gaps: List<(Spot, Small)>,
+  lines: List<Spot>,
+  projection: Small,
+) {
+  blocked = gaps.first_items(2).map(((start, size)) => Span { start, end: start + size - 1 })
+  job = Job { length: 6 + extra, stock: overlap + 2 * reach, overlap, blocked }.under(
+    lines.sorted().map(line => (line, line + overlap + projection - 2))
+  )
+  expect divide(job).map(pieces => pieces.size) == fewest_pieces(job)
+}
+
+test "so does every small bar under evenly spaced ceilings" {
+  for length in 1..=24 {
+    for (stock, overlap) in [(9, 1), (9, 2), (9, 3), (5, 3), (30, 2)] {
+      for step in 1..=8 {
+        for projection in 1..=8 {
+          job = Job { length, stock, overlap, blocked: spans([(10, 12)]) }.under(
+            List.filled_by(length / step, i => ((i + 1) * step, (i + 1) * step + projection))
+          )
+          expect divide(job).map(pieces => pieces.size) == fewest_pieces(job)
+        }
+      }
+    }
+  }
 }
