@@ -1,7 +1,9 @@
 // A bar in its place in a pier, before it's divided, and what both kinds of bar have in common.
 import ./axes { Axis }
 import ./designs { Hook, Hooks, Rule }
+import ./dividing { Ceiling, is_under }
 import ./piers { Face, Pier }
+import ./pours { Pours }
 import ./shapes { Bend, Shape, developed_length }
 import ./spacing { Position }
 import ./steel { BarSize }
@@ -19,6 +21,7 @@ pub data Bar {
   forbidden: List<Span>,  // along the steel, where the design allows no overlap
   is_on_boundary: Bool,
   girth: Int? = none,  // the steel that goes once round the pier, if the bar does
+  pour_limits: PourLimits = PourLimits {},
 }
   where forbidden.all(span => span.start <= span.end),
     not runs.is_empty(),
@@ -26,6 +29,10 @@ pub data Bar {
     every j in 0..runs.size {
       every i in 0..j { runs[i].straight.end <= runs[j].straight.start }
     }
+
+// What a pier's pours ask of a vertical bar, along its steel. No overlap may cross one of `joints`.
+pub data PourLimits { joints: List<Span> = [], ceilings: List<Ceiling> = [] }
+  where joints.all(span => span.start <= span.end)
 
 // Whether a stretch of a bar's steel is all below one level or all above another.
 pub spec fn Bar.is_outside(self, start: Int, end: Int, lowest: Int, highest: Int) -> Bool {
@@ -51,6 +58,41 @@ pub spec fn Bar.forbids_zones_of(self, rule: Rule, pier: Pier) -> Bool {
   }
 }
 
+// Whether a stretch of a vertical bar's steel is all on one side of each joint.
+pub spec fn Bar.crosses_no_joint(self, start: Int, end: Int, pours: Pours) -> Bool {
+  @place is :horizontal(_) or every joint in pours.joints { @is_outside(start, end, joint, joint) }
+}
+
+// Whether a piece of a vertical bar has its straight leg no more than the projection above any
+// joint that the leg starts below. The lowest of those is the top of its pour.
+pub spec fn Bar.is_within_projection(self, start: Int, end: Int, pours: Pours) -> Bool {
+  :vertical(upright) = @place else return true
+  run = @runs.first() else return false
+  (bottom, top) = (max(start - run.datum, 0), min(end - run.datum, upright.leg))
+  every joint in pours.joints {
+    upright.axis.above(bottom, joint) >= 0 or upright.axis.above(top, joint + pours.projection) <= 0
+  }
+}
+
+// Whether overlaps and pieces that keep to `pour_limits` are sure to suit the pier's pours.
+pub spec fn Bar.has_limits_of(self, pier: Pier) -> Bool {
+  pours = pier.pours else return true
+  every stretch: Span {
+    (if stretch.start < stretch.end
+        and (any run in @runs {
+          run.straight.start <= stretch.start and stretch.end <= run.straight.end
+        })
+        and every span in @pour_limits.joints {
+          stretch.end <= span.start or span.end <= stretch.start
+        } {
+      @crosses_no_joint(stretch.start, stretch.end, pours)
+    })
+      and if is_under(@pour_limits.ceilings, stretch.start, stretch.end) {
+        @is_within_projection(stretch.start, stretch.end, pours)
+      }
+  }
+}
+
 pub type Place = horizontal(Flat) | vertical(Upright)
 
 pub data Flat { level: Int, cover: Length, legs: Map<Face, Leg> }
@@ -68,6 +110,7 @@ pub data Upright {
   face: Face,
   from_edge: Position,
   axis: Axis,
+  leg: Int,  // the length of its straight leg, from the axis's bottom
   cover: Length,
   thickest: Length,
   widest_spacing: Length,  // that's written in its rule
@@ -164,6 +207,12 @@ pub type Squeeze = merged | cut_short
 pub spec fn Placed.forbids_zones_of(self, rule: Rule, pier: Pier) -> Bool {
   every row in @rows {
     every bar in row.bars { bar.forbids_zones_of(rule, pier) }
+  }
+}
+
+pub spec fn Placed.has_limits_of(self, pier: Pier) -> Bool {
+  every row in @rows {
+    every bar in row.bars { bar.has_limits_of(pier) }
   }
 }
 

@@ -7,7 +7,9 @@ import ./steel { BarSize }
 import ./units { Length, Span }
 
 pub fn place(rule: Rule, layout: Horizontal, pier: Pier, rounding: Length) -> Placed {
-  claim if succeeds { result.forbids_zones_of(rule, pier) }
+  claim if succeeds {
+    result.forbids_zones_of(rule, pier) and result.has_limits_of(pier)
+  }
 
   offsets = layout.chain.boundaries
   for end in [offsets[0], offsets[offsets.size - 1]] { _ = bars.level_in(pier, end) }
@@ -24,7 +26,10 @@ pub fn place(rule: Rule, layout: Horizontal, pier: Pier, rounding: Length) -> Pl
 }
 
 fn bar_at(station: Station, rule: Rule, layout: Horizontal, pier: Pier, rounding: Length) -> Bar {
-  claim if succeeds { result.forbids_zones_of(rule, pier) }
+  claim if succeeds {
+    result.forbids_zones_of(rule, pier) and result.has_limits_of(pier)
+  }
+
   claim if succeeds {
     result.shape.diameter == station.size.diameter and result.overlap == station.size.overlap
   }

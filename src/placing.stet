@@ -25,6 +25,10 @@ pub fn place(design: Design, pier: Pier, rounding: Length) -> List<Placed> {
       and every i, rule in design.rules { result[i].forbids_zones_of(rule, pier) }
   }
 
+  claim if succeeds {
+    every placed in result { placed.has_limits_of(pier) }
+  }
+
   // No bar on a boundary of one rule doubles a bar of another.
   claim if succeeds {
     every i, these in result {

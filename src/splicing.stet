@@ -1,7 +1,7 @@
 // Cuts placed bars into pieces, and staggers their overlaps.
-import ./bars { Bar, Row }
+import ./bars { Bar, PourLimits, Row }
 import ./designs { Rule }
-import ./dividing { Job, divide, is_sound_division, run_forward }
+import ./dividing { Job, divide, is_sound_division, is_under, run_forward }
 import ./piers { Pier }
 import ./shapes { Shape, developed_length, is_part }
 import ./steel { Steel }
@@ -17,6 +17,7 @@ pub type Outcome = spliced(Spliced) | unresolved(Obstacle)
 
 pub table Obstacle | text: Str {
   no_room          | "no room for its overlaps, clear of forbidden zones and bends, within the stock length"
+  pours            | "no room for its overlaps between the joints, within the projection"
   neighbour        | "no room to stagger its overlaps from those of the bar beside it"
 }
 
@@ -34,13 +35,15 @@ spec fn are_staggered(these: [Overlap], those: [Overlap], stagger: Int) -> Bool 
   }
 }
 
-// Whether an overlap has its full length, and is on a straight leg and out of forbidden zones.
+// Whether an overlap has its full length, and is on a straight leg and out of forbidden zones and
+// the joints between pours.
 spec fn is_sound(overlap: Overlap, bar: Bar) -> Bool {
   run = bar.runs.get(overlap.run) else return false
   (start, end) = (run.datum + overlap.span.start, run.datum + overlap.span.end)
   end - start == bar.overlap
     and run.straight.start <= start
     and end <= run.straight.end
+    and keeps_out_of(bar.pour_limits.joints, start, end)
     and every zone in bar.forbidden { end <= zone.start or zone.end <= start }
 }
 
@@ -49,17 +52,19 @@ spec fn Overlap.start_on(self, bar: Bar) -> Int { (bar.runs.get(@run)?.datum els
 
 spec fn Overlap.end_on(self, bar: Bar) -> Int { (bar.runs.get(@run)?.datum else 0) + @span.end }
 
+// How far along a bar's steel one of its pieces starts.
+pub spec fn Spliced.start_of(self, piece: Int, bar: Bar) -> Int {
+  if @overlaps.get(piece - 1) is some(before) { before.start_on(bar) } else { 0 }
+}
+
+spec fn Spliced.end_of(self, piece: Int, bar: Bar) -> Int {
+  if @overlaps.get(piece) is some(after) { after.end_on(bar) } else { developed_length(bar.shape) }
+}
+
 // Whether the pieces are the parts of the bar that run from each overlap to the next.
 spec fn makes_up(spliced: Spliced, bar: Bar) -> Bool {
   every i, piece in spliced.pieces {
-    start = if spliced.overlaps.get(i - 1) is some(before) { before.start_on(bar) } else { 0 }
-    end = if spliced.overlaps.get(i) is some(after) {
-      after.end_on(bar)
-    } else {
-      developed_length(bar.shape)
-    }
-
-    is_part(piece, bar.shape, start, end)
+    is_part(piece, bar.shape, spliced.start_of(i, bar), spliced.end_of(i, bar))
   }
 }
 
@@ -71,6 +76,9 @@ spec fn is_buildable(spliced: Spliced, bar: Bar, stock: Length) -> Bool {
       spliced.overlaps[i - 1].end_on(bar) <= spliced.overlaps[i].start_on(bar)
     })
     and makes_up(spliced, bar)
+    and (every i in 0..spliced.pieces.size {
+      is_under(bar.pour_limits.ceilings, spliced.start_of(i, bar), spliced.end_of(i, bar))
+    })
     // The pieces have all the steel of the bar and of its overlaps, and no more.
     and spliced.pieces.sum(piece => developed_length(piece))
       == developed_length(bar.shape) + spliced.overlaps.size * bar.overlap
@@ -130,6 +138,7 @@ spec fn can_be_cut(bar: Bar, spans: [Span], stock: Length) -> Bool {
     and (every span in spans {
       0 <= span.start < span.end <= min(length, span.start + stock)
     })
+    and (every span in spans { is_under(bar.pour_limits.ceilings, span.start, span.end) })
     and (every i in 1..spans.size {
       spans[i - 1].start < spans[i].start
         and spans[i - 1].end < spans[i].end
@@ -141,6 +150,7 @@ spec fn can_be_cut(bar: Bar, spans: [Span], stock: Length) -> Bool {
 spec fn can_overlap(bar: Bar, start: Int, end: Int) -> Bool {
   end - start == bar.overlap
     and (any run in bar.runs { run.straight.start <= start and end <= run.straight.end })
+    and keeps_out_of(bar.pour_limits.joints, start, end)
     and every zone in bar.forbidden { end <= zone.start or zone.end <= start }
 }
 
@@ -194,7 +204,19 @@ spec fn misses_nothing(
   }
 }
 
-// Whether a bar is unresolved, or buildable with its overlaps out of its rule's forbidden zones.
+// Whether no overlap crosses a joint, and no piece rises more than the projection above its pour.
+spec fn suits_pours(spliced: Spliced, bar: Bar, pier: Pier) -> Bool {
+  pours = pier.pours else return true
+  (every overlap in spliced.overlaps {
+    bar.crosses_no_joint(overlap.start_on(bar), overlap.end_on(bar), pours)
+  })
+    and every i in 0..spliced.pieces.size {
+      bar.is_within_projection(spliced.start_of(i, bar), spliced.end_of(i, bar), pours)
+    }
+}
+
+// Whether a bar is unresolved, or is buildable, suits the pier's pours, and has its overlaps out of
+// its rule's forbidden zones.
 pub spec fn is_safe_to_make(
   outcome: Outcome,
   bar: Bar,
@@ -203,16 +225,18 @@ pub spec fn is_safe_to_make(
   stock: Length,
 ) -> Bool {
   :spliced(spliced) = outcome else return true
-  is_buildable(spliced, bar, stock) and every overlap in spliced.overlaps {
-    every band in rule.no_overlaps {
-      bar.is_outside(
-        overlap.start_on(bar),
-        overlap.end_on(bar),
-        band.lowest(pier),
-        band.highest(pier),
-      )
+  is_buildable(spliced, bar, stock)
+    and suits_pours(spliced, bar, pier)
+    and every overlap in spliced.overlaps {
+      every band in rule.no_overlaps {
+        bar.is_outside(
+          overlap.start_on(bar),
+          overlap.end_on(bar),
+          band.lowest(pier),
+          band.highest(pier),
+        )
+      }
     }
-  }
 }
 
 pub proof fn keeps_out_of_zones(
@@ -224,7 +248,7 @@ pub proof fn keeps_out_of_zones(
   steel: Steel,
 ) {
   require is_sound_row(outcomes, row, steel), 0 <= index < row.bars.size
-  require row.bars[index].forbids_zones_of(rule, pier)
+  require row.bars[index].forbids_zones_of(rule, pier) and row.bars[index].has_limits_of(pier)
   claim is_safe_to_make(outcomes[index], row.bars[index], rule, pier, steel.stock)
 }
 
@@ -358,15 +382,28 @@ fn settle(bar: Bar, beside: [Overlap], taken: [Span], steel: Steel, long_ends: B
   claim every spans: List<Span> {
     if can_be_cut(bar, spans, steel.stock) {
       result != :unresolved(:no_room)
+        and result != :unresolved(:pours)
         and if would_stagger(bar, spans, beside, steel.stagger) and would_avoid(spans, taken) {
           result.has_at_most(spans.size)
         }
     }
   }
 
+  claim every spans: List<Span> {
+    if can_be_cut(without_pours(bar), spans, steel.stock) { result != :unresolved(:no_room) }
+  }
+
   if splice(bar, beside, taken, steel, long_ends) is some(spliced) { return :spliced(spliced) }
-  :unresolved(if splice(bar, [], [], steel, long_ends) is none { :no_room } else { :neighbour })
+  if splice(bar, [], [], steel, long_ends) is not none { return :unresolved(:neighbour) }
+  if bar.pour_limits != PourLimits {}
+      and splice(without_pours(bar), [], [], steel, long_ends) is not none {
+    return :unresolved(:pours)
+  }
+
+  :unresolved(:no_room)
 }
+
+fn without_pours(bar: Bar) -> Bar { Bar { ..bar, pour_limits: PourLimits {} } }
 
 fn splice(bar: Bar, beside: [Overlap], taken: [Span], steel: Steel, long_ends: Bool) -> Spliced? {
   proved require run_forward(taken)
@@ -395,7 +432,8 @@ fn splice(bar: Bar, beside: [Overlap], taken: [Span], steel: Steel, long_ends: B
     length: bar.shape.cut_length(),
     stock: steel.stock,
     overlap: bar.overlap,
-    blocked: bar.forbidden + crowded + taken + bends_and_hooks(bar),
+    blocked: bar.forbidden + bar.pour_limits.joints + crowded + taken + bends_and_hooks(bar),
+    ceilings: bar.pour_limits.ceilings,
     prefers_long_end: long_ends,
   }
 

@@ -103,3 +103,53 @@ test "horizontal bars give up long last pieces too, if that resolves them" {
   expect outcomes.map(outcome => outcome.overlaps().map(overlap => overlap.span.start))
     == [[1252], [-1748], [1252]]
 }
+
+const one_bar = three_bars.replace("to end", "to start")
+
+fn pier_of_height(height: Int) -> Text { tall.replace("20000", "{height}") }
+
+test "an overlap may touch a joint from either side, but not cross it" {
+  (pour, pieces) = each(
+    (10_500, "[12000] [9500]"),
+    (10_501, "[10501] [10999]"),
+    (11_999, "[11999] [9501]"),
+    (12_000, "[12000] [9500]"),
+  )
+  expect pieces_of("pours {pour} projection 12000\n{one_bar}", tall) == [pieces]
+}
+
+test "a bar shorter than the stock is divided if it would rise past the projection" {
+  design = "pours 3000 projection 5000\n{one_bar}"
+  expect pieces_of(design, pier_of_height(8000)) == ["[8000]"]
+  expect pieces_of(design, pier_of_height(8001)) == ["[6000] [3501]"]
+}
+
+test "hooks count neither for a piece's pour nor against the projection" {
+  design = "pours 3000 projection 5000\n{one_bar}\n start-hook 90 600 out\n end-hook 90 500 in"
+  expect pieces_of(design, pier_of_height(8000)) == ["[600, 8000, 500]"]
+  expect pieces_of(design, pier_of_height(8001)) == ["[600, 6000] [3501, 500]"]
+}
+
+test "a piece in the footing is limited from the base, and one in the cap isn't limited" {
+  (levels, pieces) = each(
+    ("base-500 to base+1500", "[2000]"),
+    ("base-500 to base+1501", "[2000] [1501]"),
+    ("top to top+9000", "[9000]"),
+    ("top-1 to top+9000", "[1501] [9000]"),
+  )
+  design = "pours 3000 projection 1500\n{one_bar.replace("base to top", levels)}"
+  expect pieces_of(design, tall) == [pieces]
+}
+
+test "the pours are blamed only for a bar that could be made without them, and not with them" {
+  expect pieces_of("pours 4500 projection 1499\n{three_bars}", tall) == ["pours"; 3]
+  expect pieces_of("pours 1499 projection 9000\n{three_bars}", tall) == ["pours"; 3]
+  expect pieces_of("pours 1499 projection 9000\nno-overlaps base to top\n{three_bars}", tall)
+    == ["no_room"; 3]
+  expect pieces_of("pours 4500 projection 1500\n{three_bars}", pier_of_height(9000))
+    == ["[6000] [4500]", "neighbour", "[6000] [4500]"]
+}
+
+test "horizontal bars are divided as they are without pours" {
+  expect pieces_of("pours 100 projection 1\n{links}", wide) == pieces_of(links, wide)
+}

@@ -1,8 +1,10 @@
 // Places the bars that run up a pier. On a tapered face they fan out, so each has its own length.
 import ./axes { Axis, Point }
-import ./bars { Bar, Misfit, Placed, Row, Run, Squeeze, Station, Upright }
+import ./bars { Bar, Misfit, Placed, PourLimits, Row, Run, Squeeze, Station, Upright }
 import ./designs { Rule, Vertical }
+import ./dividing { Ceiling }
 import ./piers { Face, Pier }
+import ./pours { Pours }
 import ./spacing { Position }
 import ./units { Length, Span }
 import ./zones { Chain }
@@ -99,7 +101,10 @@ spec fn rises_between(bar: Bar, bottom: Int, top: Int, rule: Rule) -> Bool {
 }
 
 pub fn place(rule: Rule, layout: Vertical, pier: Pier, rounding: Length) -> Placed {
-  claim if succeeds { result.forbids_zones_of(rule, pier) }
+  claim if succeeds {
+    result.forbids_zones_of(rule, pier) and result.has_limits_of(pier)
+  }
+
   claim if succeeds {
     every row in result.rows {
       every bar in row.bars {
@@ -171,6 +176,7 @@ fn adjoining(faces: [Face]) -> List<List<Face>> {
 
 fn bar_at(station: Station, face: Face, rule: Rule, cage: Cage, rounding: Length) -> Bar {
   claim if succeeds { result.forbids_zones_of(rule, cage.pier) }
+  claim if succeeds { result.has_limits_of(cage.pier) }
   claim if succeeds {
     rises_between(result, cage.levels.start, cage.levels.end, rule)
   }
@@ -180,18 +186,11 @@ fn bar_at(station: Station, face: Face, rule: Rule, cage: Cage, rounding: Length
   }
 
   axis = cage.axis(face, station.at)
-  shape = bars.bend_bar(station.size, [bars.round_down(axis.length(), rounding)], rule.hooks)
+  length = bars.round_down(axis.length(), rounding)
+  shape = bars.bend_bar(station.size, [length], rule.hooks)
   leg = bars.first_face_leg(rule.hooks)
   datum = shape.leg_start(leg)
-
-  // Widening the zones to round figures gives bars that lean almost alike the same pieces.
-  forbidden = rule.forbidden_levels(cage.pier).map(levels => {
-    along = axis.stretch_between(levels)
-    Span {
-      start: datum + bars.round_down(along.start, rounding),
-      end: datum + along.end.round_up(rounding),
-    }
-  })
+  forbidden = rule.forbidden_levels(cage.pier).map(levels => widened(levels, axis, datum, rounding))
 
   inset = cage.insets[Int(face)]
   from_edge = Position { bottom: inset + station.at.bottom, top: inset + station.at.top }
@@ -200,6 +199,7 @@ fn bar_at(station: Station, face: Face, rule: Rule, cage: Cage, rounding: Length
       face,
       from_edge,
       axis,
+      leg: length,
       cover: rule.cover,
       thickest: cage.thickest,
       widest_spacing: cage.widest_spacing,
@@ -210,5 +210,37 @@ fn bar_at(station: Station, face: Face, rule: Rule, cage: Cage, rounding: Length
     runs: [Run { face, straight: shape.straight_part(leg), datum }],
     forbidden,
     is_on_boundary: station.is_on_boundary,
+    pour_limits: if cage.pier.pours is some(pours) {
+      pour_limits(pours, axis, datum, length, rounding)
+    } else {
+      PourLimits {}
+    },
   }
+}
+
+// Returns the stretch of a bar's steel that takes in these levels. Widening it to round figures
+// gives bars that lean almost alike the same pieces.
+fn widened(levels: Span, axis: Axis, datum: Int, rounding: Length) -> Span {
+  along = axis.stretch_between(levels)
+  Span {
+    start: datum + bars.round_down(along.start, rounding),
+    end: datum + along.end.round_up(rounding),
+  }
+}
+
+// The bar's straight leg starts at `datum`, and is `leg` long. Hooks don't count, so a joint at the
+// leg's bottom is below the first piece, and a ceiling at its top doesn't limit the last.
+fn pour_limits(pours: Pours, axis: Axis, datum: Int, leg: Int, rounding: Length) -> PourLimits {
+  var joints = List<Span>(), ceilings = List<Ceiling>()
+  for level in pours.joints {
+    if not (axis.levels.start < level < axis.levels.end) { continue }
+
+    joint = widened(Span { start: level, end: level }, axis, datum, rounding)
+    joints.push(joint)
+    highest = level + pours.projection
+    end = widened(Span { start: highest, end: highest }, axis, datum, rounding).start
+    if end < datum + leg { ceilings.push(Ceiling { before: joint.end, end }) }
+  }
+
+  PourLimits { joints, ceilings }
 }

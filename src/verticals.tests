@@ -111,3 +111,17 @@ test "bars go past an end only by a distance that's measured from that end" {
   expect misfit(faces("front"), levels: "base to middle+5001")
     == "it reaches level 10001, outside the pier"
 }
+
+test "a joint is widened along a leaning bar, and the level above it is rounded down" {
+  rule = faces("front") + " start-hook 90 600 out\npours 1500 projection 1010"
+  bar = rows_of(rule, "height 4000 base 8000 x 2000 top 2000 x 2000", rounding: 50)[0].bars[0]
+
+  // The bar is 5000 long, so the joints are at 1875 and 3750, and the first limit is at 3137.5.
+  expect bar.pour_limits == PourLimits {
+    joints: [
+      Span { start: 510 + 1850, end: 510 + 1900 },
+      Span { start: 510 + 3750, end: 510 + 3750 },
+    ],
+    ceilings: [Ceiling { before: 510 + 1900, end: 510 + 3100 }],
+  }
+}
