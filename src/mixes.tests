@@ -6,7 +6,7 @@ import ./marks { Marks }
 import ./outline { Mistake }
 import ./project
 import ./schedule { Entry }
-import ./sites { face_names }
+import ./sites { Pouring, face_names, random_pouring }
 
 // The figures are about a tenth of the usual ones, so that a model can try every millimetre.
 pub const stock = 1200
@@ -41,6 +41,7 @@ pub data Mix {
   top: [Int; 2],
   forbidden: [Int; 2],
   rules: List<Rule>,
+  pours: Pouring? = none,
 }
 
 fn one_of(edit rng: random.Rng, choices: [Int]) -> Int { choices[rng.below(choices.size)] }
@@ -60,6 +61,17 @@ pub fn random_mix(seed: Int) -> Mix {
     top,
     forbidden: [lowest, lowest + one_of(edit rng, [rng.below(900), 750 + rng.below(200)])],
     rules: List.filled_by(2 + rng.below(3), i => random_rule(edit rng, i, height, seed % 4)),
+  }
+}
+
+// A third of these forbid little, so that it's the pours that are in the way.
+pub fn poured_mix(seed: Int) -> Mix {
+  var rng = random.new(u64(seed) + 1_000_000)
+  mix = random_mix(seed)
+  Mix {
+    ..mix,
+    forbidden: if seed % 3 == 0 { [0, rng.below(250)] } else { mix.forbidden },
+    pours: random_pouring(edit rng, mix.height, unit: 10),
   }
 }
 
@@ -115,7 +127,8 @@ fn Mix.text(self) -> Text {
 
   text.add("design D\n no-overlaps base+{@forbidden[0]} to base+{@forbidden[1]}\n")
   for i, rule in @rules { text.add(rule.text("r{i}")) }
-  text + "pier P D height {@height} base {@base[0]} x {@base[1]} top {@top[0]} x {@top[1]}"
+  pier = "pier P D height {@height} base {@base[0]} x {@base[1]} top {@top[0]} x {@top[1]}"
+  text + if @pours is some(pours) { pours.around(pier) } else { pier }
 }
 
 fn Mix.width(self, face: Int, level: Int) -> Int {
@@ -138,6 +151,7 @@ pub data Rod {
   level: Int = 0,
   length: Int = 0,
   laps: List<Int>? = none,  // where its overlaps start, from its bottom, if it's resolved
+  reason: Text = "",        // why it isn't
 }
 
 pub fn Rod.rise(self) -> Int { @rule.levels[1] - @rule.levels[0] }
@@ -174,7 +188,16 @@ fn Mix.rod(self, rule: Rule, bar: Entry, marks: Marks) -> Rod {
       ]
       (x, y) = (ends[1].0 - ends[0].0, ends[1].1 - ends[0].1)
       length = (x * x + y * y + 4 * (rule.levels[1] - rule.levels[0]).pow(2)).isqrt() / 2
-      Rod { rule, diameter: bar.diameter, face, ends, length, laps: laps_of(rule, bar, marks) }
+      reason = if bar.supply is :unresolved(obstacle) { obstacle.name } else { "" }
+      Rod {
+        rule,
+        diameter: bar.diameter,
+        face,
+        ends,
+        length,
+        laps: laps_of(rule, bar, marks),
+        reason,
+      }
     }
   }
 }

@@ -1,5 +1,5 @@
 import ./lists
-import ./mixes { Rod, random_mix }
+import ./mixes { Mix, Rod, poured_mix, random_mix }
 import ./model
 import ./samples { project_text, square_pier }
 
@@ -176,19 +176,34 @@ test "a random pier has notes for just the pairs of rules that clash or are unst
   expect clashes[true] > 100 and clashes[false] > 30 and unstaggered > 50 and clear > 1000
 }
 
-test "the vertical bars of a random pier are divided just as the model does it" {
-  set_time_limit(120s)
-  var uses = Map<Int, Int>()
-  for seed in 0..8000 {
-    mix = random_mix(seed)
-    built = mix.build() else continue
-    for i, rods in built.rods {
-      if not rods[0].rule.is_vertical { continue }
-      (laps, ways) = model.divide_rule(mix, rods, built.rods[..i].flat_map(earlier => earlier))
-      expect (seed, rods.map(rod => rod.laps)) == (seed, laps)
-      for way in ways { uses.increment(way) }
+// Counts how often each way is taken, and each reason given.
+fn compare_with_model(seed: Int, mix: Mix, edit uses: Map<Text, Int>) {
+  built = mix.build() else return
+  for i, rods in built.rods {
+    if not rods[0].rule.is_vertical { continue }
+    (laps, ways) = model.divide_rule(mix, rods, built.rods[..i].flat_map(earlier => earlier))
+    expect (seed, rods.map(rod => rod.laps)) == (seed, laps)
+    for way in ways { uses.increment("way {way}") }
+    for rod in rods.filter(rod => rod.laps is none) {
+      expect (seed, rod.reason) == (seed, model.reason(mix, rod))
+      uses.increment(rod.reason)
     }
   }
+}
 
-  expect [1, 2, 3, 4].all(way => uses[way] >= 10)
+test "the vertical bars of a random pier are divided just as the model does it" {
+  set_time_limit(120s)
+  var uses = Map<Text, Int>()
+  for seed in 0..8000 { compare_with_model(seed, random_mix(seed), edit uses) }
+
+  expect [1, 2, 3, 4].all(way => uses["way {way}"] >= 10)
+}
+
+test "so are those of a random pier with pours" {
+  set_time_limit(120s)
+  var uses = Map<Text, Int>()
+  for seed in 0..8000 { compare_with_model(seed, poured_mix(seed), edit uses) }
+
+  expect [1, 2, 3, 4].all(way => uses["way {way}"] >= 5)
+  expect ["no_room", "pours", "neighbour"].all(reason => uses[reason] >= 100)
 }

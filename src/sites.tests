@@ -43,6 +43,38 @@ pub data Rule {
   is_backward: Bool = false,
 }
 
+// `own_joints` are the levels in the pier's own line, if it has one.
+pub data Pouring { step: Int, projection: Int, own_joints: List<Int> }
+
+// Returns the levels of the joints in a pier of this height, going up.
+pub fn Pouring.joints(self, height: Int) -> List<Int> {
+  var joints = @own_joints + [0, height]
+  for level in @step..height by @step {
+    if @own_joints.is_empty() { joints.push(level) }
+  }
+
+  joints.sorted()
+}
+
+// Puts the design's last line before a pier's line, and the pier's own joints after it.
+pub fn Pouring.around(self, pier: Str) -> Text {
+  text = " pours {@step} projection {@projection}\n{pier}"
+  if @own_joints.is_empty() { return text }
+  "{text}\n joints {@own_joints.map(level => "base+{level}").join(" ")}"
+}
+
+// An overlap is about 10 units long, and the stock up to 120. Round figures make ties.
+pub fn random_pouring(edit rng: random.Rng, height: Int, unit: Int) -> Pouring {
+  grain = one_of(edit rng, [1, unit, 5 * unit])
+  own_joints =
+    List.filled_by(one_of(edit rng, [0, 0, 1, 6]), _ => rng.below(height).round_up(grain))
+  Pouring {
+    step: (10 * unit + rng.below(one_of(edit rng, [50, 150]) * unit)).round_up(grain),
+    projection: (8 * unit + rng.below(one_of(edit rng, [30, 100, 150]) * unit)).round_up(grain),
+    own_joints: Set.of(own_joints.filter(level => 0 < level < height)).keys(),
+  }
+}
+
 // A face is its position in `face_names`.
 pub data Site {
   stock: Int = 12_000,
