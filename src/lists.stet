@@ -2,10 +2,11 @@
 import math { pi }
 import unicode { Align }
 import ./marks { Marks }
-import ./schedule { Batch, Joint, Note, PierSchedule }
+import ./pours { Pours }
+import ./schedule { Batch, Joint, Note, PierSchedule, tally }
 import ./shapes { Shape }
 
-pub type Kind = bars | cutting | bending
+pub type Kind = bars | cutting | bending | pours
 
 // The notes and the unresolved bars are given whichever lists were asked for.
 pub fn write(schedule: PierSchedule, marks: Marks, kinds: [Kind]) -> Text {
@@ -14,6 +15,10 @@ pub fn write(schedule: PierSchedule, marks: Marks, kinds: [Kind]) -> Text {
   if kinds.has(:bars) { sections.push(bar_list(schedule)) }
   if kinds.has(:cutting) { sections.push(cutting_list(batches)) }
   if kinds.has(:bending) { sections.push(bending_list(batches)) }
+  if kinds.has(:pours) and schedule.pier.pours is some(pours) {
+    sections.push(pour_list(schedule, pours, marks))
+  }
+
   if schedule.unresolved_count() > 0 { sections.push(unresolved_list(schedule)) }
   sections.join("\n")
 }
@@ -63,6 +68,10 @@ fn bar_list(schedule: PierSchedule) -> Text {
       :unresolved(_) => row.push("UNRESOLVED")
       :pieces(marks, overlap, joints) => {
         row.push(marks.map(mark => "{mark}").join("+"))
+        if schedule.pier.pours is some(pours) {
+          row.push(List.filled_by(marks.size, i => pours.name(bar.pour_of(i, pours))).join("+"))
+        }
+
         if not joints.is_empty() {
           row.push("{overlap} from {joints.map(joint => joint_text(joint)).join(", ")}")
         }
@@ -72,7 +81,10 @@ fn bar_list(schedule: PierSchedule) -> Text {
     rows.push(row)
   }
 
-  titled_table("Bar list", ["Bar>", "Rule", "Place", "Dia>", "Marks", "Overlaps"], rows)
+  var columns: List<Str> = ["Bar>", "Rule", "Place", "Dia>", "Marks"]
+  if schedule.pier.pours is not none { columns.push("Pours") }
+  columns.push("Overlaps")
+  titled_table("Bar list", columns, rows)
 }
 
 fn joint_text(joint: Joint) -> Text {
@@ -106,17 +118,21 @@ const steel_kg_per_cubic_mm = 7.85e-6
 
 fn totals(diameter: Str, cut: Str, batches: [Batch]) -> List<Text> {
   length = batches.sum(batch => batch.count * batch.shape.cut_length())
-  volume = batches.sum(batch => {
-    pi / 4.0 * F64(batch.shape.diameter).powi(2) * F64(batch.count * batch.shape.cut_length())
-  })
-
   [
     diameter,
     cut,
     "{batches.sum(batch => batch.count)}",
     "{length / 1000}.{(length % 1000).zero_pad(3)}",
-    (volume * steel_kg_per_cubic_mm).to_fixed(1),
+    kilograms(batches),
   ]
+}
+
+fn kilograms(batches: [Batch]) -> Text {
+  volume = batches.sum(batch => {
+    pi / 4.0 * F64(batch.shape.diameter).powi(2) * F64(batch.count * batch.shape.cut_length())
+  })
+
+  (volume * steel_kg_per_cubic_mm).to_fixed(1)
 }
 
 fn bending_list(batches: [Batch]) -> Text {
@@ -156,6 +172,28 @@ fn legs_and_bends(shape: Shape) -> Text {
   }
 
   text
+}
+
+fn pour_list(schedule: PierSchedule, pours: Pours, marks: Marks) -> Text {
+  var rows = List<List<Text>>()
+  for pour, pieces in schedule.deliveries(pours) {
+    batches = tally(pieces, marks)
+    rows.push([
+      pours.name(pour),
+      level_text(pours.joints.get(pour - 1)),
+      level_text(pours.joints.get(pour)),
+      "{pieces.size}",
+      kilograms(batches),
+      batches.map(batch => "{batch.mark}").join(" "),
+    ])
+  }
+
+  titled_table("Pour list", ["Pour", "From>", "To>", "Pieces>", "Kg>", "Marks"], rows)
+}
+
+// The footing and the cap each have an open end.
+fn level_text(joint: Int?) -> Text {
+  if joint is some(level) { "{level}" } else { "-" }
 }
 
 fn unresolved_list(schedule: PierSchedule) -> Text {

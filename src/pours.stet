@@ -10,6 +10,20 @@ pub data Pouring { height: Length, projection: Length }
 // 0 is the footing, and the one after the last joint is the cap.
 pub data Pours { joints: List<Int>, projection: Length } where joints.is_sorted()
 
+pub fn Pours.count(self) -> Int { @joints.size + 1 }
+
+// Returns the pour that holds a level, or the one above if the level is a joint's.
+pub fn Pours.holding(self, level: Int) -> Size {
+  claim result < @count()
+  claim every i, joint in @joints { (i < result) == (joint <= level) }
+
+  @joints.partition_point(joint => joint <= level)
+}
+
+pub fn Pours.name(self, pour: Size) -> Text {
+  if pour == 0 { "footing" } else if pour == @joints.size { "cap" } else { "{pour}" }
+}
+
 pub fn read_pouring(given: Block?) -> Pouring? {
   line = try given
   [_, height, "projection", projection] =

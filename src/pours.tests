@@ -52,3 +52,9 @@ test "a joint has to be strictly between the base and the top" {
   expect mistake_in(usual, "joints middle {place}")
     == "16: '{place}' is level {level}, which isn't between the base and the top"
 }
+
+test "a level on a joint is in the pour above" {
+  pours = Pours { joints: [0, 3000, 5000], projection: 1 }
+  expect [-1, 0, 2999, 3000, 4999, 5000].map(level => pours.name(pours.holding(level)))
+    == ["footing", "1", "1", "2", "2", "cap"]
+}
