@@ -8,27 +8,39 @@ import ./shapes { Shape }
 
 pub type Kind = bars | cutting | bending | pours
 
-// The notes and the unresolved bars are given whichever lists were asked for.
-pub fn write(schedule: PierSchedule, marks: Marks, kinds: [Kind]) -> Text {
-  batches = schedule.batches(marks)
-  var sections: List<Text> = [heading(schedule)]
-  if kinds.has(:bars) { sections.push(bar_list(schedule)) }
+// The notes and the unresolved bars are given whichever lists were asked for. `only` is one of the
+// pier's pours, whose delivery is then all that's listed.
+pub fn write(schedule: PierSchedule, marks: Marks, kinds: [Kind], only: Size? = none) -> Text {
+  require only is none or schedule.pier.pours is not none
+
+  batches = if (only, schedule.pier.pours) is (some(pour), some(pours)) {
+    tally(schedule.deliveries(pours)[pour], marks)
+  } else {
+    schedule.batches(marks)
+  }
+
+  var sections: List<Text> = [heading(schedule, only)]
+  if kinds.has(:bars) { sections.push(bar_list(schedule, only)) }
   if kinds.has(:cutting) { sections.push(cutting_list(batches)) }
   if kinds.has(:bending) { sections.push(bending_list(batches)) }
   if kinds.has(:pours) and schedule.pier.pours is some(pours) {
-    sections.push(pour_list(schedule, pours, marks))
+    sections.push(pour_list(schedule, pours, marks, only))
   }
 
   if schedule.unresolved_count() > 0 { sections.push(unresolved_list(schedule)) }
   sections.join("\n")
 }
 
-fn heading(schedule: PierSchedule) -> Text {
+fn heading(schedule: PierSchedule, only: Size?) -> Text {
   pier = schedule.pier
   var text = "Pier {pier.name}: design {pier.design}, height {pier.height}"
   text.add(
     ", base {pier.base.width} x {pier.base.depth}, top {pier.top.width} x {pier.top.depth}\n"
   )
+  if (only, pier.pours) is (some(pour), some(pours)) {
+    text.add("Only for pour {pours.name(pour)}.\n")
+  }
+
   for note in schedule.notes { text.add("Note: {note_text(note)}\n") }
 
   unresolved = schedule.unresolved_count()
@@ -60,7 +72,7 @@ fn titled_table(title: Str, columns: [Str], rows: [List<Text>]) -> Text {
   "{title}\n{unicode.format_table(all, alignments)}"
 }
 
-fn bar_list(schedule: PierSchedule) -> Text {
+fn bar_list(schedule: PierSchedule, only: Size?) -> Text {
   var rows = List<List<Text>>()
   for index, bar in schedule.bars {
     var row: List<Text> = ["{index + 1}", bar.rule, bar.place.text(), "{bar.diameter}"]
@@ -69,6 +81,7 @@ fn bar_list(schedule: PierSchedule) -> Text {
       :pieces(marks, overlap, joints) => {
         row.push(marks.map(mark => "{mark}").join("+"))
         if schedule.pier.pours is some(pours) {
+          if only is some(pour) and not bar.has_piece_in(pour, pours) { continue }
           row.push(List.filled_by(marks.size, i => pours.name(bar.pour_of(i, pours))).join("+"))
         }
 
@@ -174,9 +187,11 @@ fn legs_and_bends(shape: Shape) -> Text {
   text
 }
 
-fn pour_list(schedule: PierSchedule, pours: Pours, marks: Marks) -> Text {
+fn pour_list(schedule: PierSchedule, pours: Pours, marks: Marks, only: Size?) -> Text {
   var rows = List<List<Text>>()
   for pour, pieces in schedule.deliveries(pours) {
+    if only is not none and only != pour { continue }
+
     batches = tally(pieces, marks)
     rows.push([
       pours.name(pour),

@@ -7,6 +7,7 @@ import io
 import system
 import ./lists
 import ./outline { Mistake }
+import ./piers { Pier }
 import ./project
 import ./schedule { PierSchedule }
 
@@ -15,9 +16,12 @@ data Options {
   file: cli.File,
   piers: List<Text> = [],        // print only this pier
   kinds: List<lists.Kind> = [],  // print only this list
+  pour: Text?,                   // print only this pour's delivery
 }
 
-Options is cli.Cli { file as "FILE", piers as "--pier NAME", kinds as "--list" }
+Options is cli.Cli {
+  file as "FILE", piers as "--pier NAME", kinds as "--list", pour as "--pour NAME"
+}
 
 type Failure = bad_input(Text) | lost_output(Text)
 
@@ -32,11 +36,12 @@ fn run(options: Options) -> Int {
   }
 
   chosen = choose_piers(compiled.piers, options.piers)
+  deliveries = chosen.map(pier => choose_pour(pier.pier, options.pour))
   kinds: [lists.Kind] = if options.kinds.is_empty() { lists.Kind.all } else { options.kinds }
   io.with_stdout(add => {
     for index, pier in chosen {
       if index > 0 { add("\n\n") }
-      add(lists.write(pier, compiled.marks, kinds))
+      add(lists.write(pier, compiled.marks, kinds, deliveries[index]))
     }
   }) catch e {
     fail Failure.lost_output("the output is incomplete: {e.text()}")
@@ -55,13 +60,19 @@ fn choose_piers(all: [PierSchedule], names: [Text]) -> List<PierSchedule> {
   all.filter(each => names.is_empty() or names.has(each.pier.name))
 }
 
+fn choose_pour(pier: Pier, given: Text?) -> Size? {
+  name = try given
+  pour = pier.pours?.find(name) else fail Failure.bad_input("pier {pier.name} has no pour {name}")
+  pour
+}
+
 // Prints the message on standard error, with any control characters escaped, and returns the code.
 fn report(exit_code: u8, message: Str) -> u8 {
   io.report(exit_code, "barlist: {system.unquoted_line(message)}")
 }
 
 fn main() -> u8 {
-  options = cli.read<Options>("barlist") catch e { return cli.report(e) }
+  options = cli.read<Options>("barlist", reject_repeats: true) catch e { return cli.report(e) }
   unresolved = run(options) catch failure {
     return match failure {
       :bad_input(message) => report(2, message)

@@ -24,6 +24,14 @@ pub fn Pours.name(self, pour: Size) -> Text {
   if pour == 0 { "footing" } else if pour == @joints.size { "cap" } else { "{pour}" }
 }
 
+pub fn Pours.find(self, name: Str) -> Size? {
+  for pour in 0..@count() {
+    if @name(pour) == name { return pour }
+  }
+
+  none
+}
+
 pub fn read_pouring(given: Block?) -> Pouring? {
   line = try given
   [_, height, "projection", projection] =

@@ -163,6 +163,15 @@ pub fn Entry.pour_of(self, piece: Size, pours: Pours) -> Size {
   })
 }
 
+pub fn Entry.has_piece_in(self, pour: Size, pours: Pours) -> Bool {
+  :pieces(numbers, _, _) = @supply else return false
+  for piece in 0..numbers.size {
+    if @pour_of(piece, pours) == pour { return true }
+  }
+
+  false
+}
+
 // Returns the mark of each piece that's fixed in each pour, going up.
 pub fn PierSchedule.deliveries(self, pours: Pours) -> List<List<Int>> {
   claim result.size == pours.count()
