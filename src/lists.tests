@@ -1,10 +1,11 @@
 // Compiles random piers, and inspects the printed lists as someone on site would. The geometry here
 // is worked out again from the description, and uses none of the program's.
 import ./project
-import ./schedule
+import ./schedule { Schedule }
 import ./shapes { Bend }
 import ./sites {
-  Chain, Rule, Site, Spot, allowance_of, face_names, overlap_of, radius_of, usual_site, varied_site,
+  Chain, Rule, Site, Spot, allowance_of, face_names, overlap_of, poured_site, radius_of, usual_site,
+  varied_site,
 }
 
 fn Site.width(self, face: Int, level: Int) -> Int {
@@ -16,6 +17,19 @@ fn Site.forbidden_to(self, rule: Rule) -> List<(Int, Int)> {
   (@forbidden + rule.forbidden).map(((from, to)) => {
     (min(from.on(@height), to.on(@height)), max(from.on(@height), to.on(@height)))
   })
+}
+
+fn Site.joints(self) -> List<Int> { @pours?.joints(@height) else [] }
+
+// Returns the name of the pour that a point is in, and how high a piece that starts there may rise.
+fn Site.pour_at(self, level: F64) -> (Text, Int?) {
+  for i, joint in @joints() {
+    if level < F64(joint) {
+      return (if i == 0 { "footing" } else { "{i}" }, @pours.map(pours => joint + pours.projection))
+    }
+  }
+
+  ("cap", none)
 }
 
 // How far in from the ends of a face a point is that's `distance` from the faces beside it.
@@ -92,14 +106,15 @@ data Printed {
   diameter: Int,
   marks: List<Int>,         // none if it's unresolved
   laps: List<(Int?, Int)>,  // a level, or a face and a distance from its middle
+  pours: List<Text>,
 }
 
-fn read_bar(row: [Text]) -> Printed {
+fn read_bar(row: [Text], has_pours: Bool) -> Printed {
   [where, at] = row[2].words().list() else panic("a place has two words")
   ends = at.split('/').map(word => number(word))
   diameter = number(row[3])
   var laps = List<(Int?, Int)>()
-  if row.get(5) is some(cell) {
+  if row.get(if has_pours { 6 } else { 5 }) is some(cell) {
     starts = cell.strip_prefix("{overlap_of(diameter)} from ") else panic("wrong overlap: {cell}")
     for start in starts.split_text(", ") {
       [kind, value] = start.words().list() else panic("a start has two words")
@@ -114,6 +129,11 @@ fn read_bar(row: [Text]) -> Printed {
     diameter,
     marks: if row[4] == "UNRESOLVED" { [] } else { row[4].split('+').map(word => number(word)) },
     laps,
+    pours: if has_pours and row.get(5) is some(cell) {
+      cell.split('+').map(name => "{name}")
+    } else {
+      []
+    },
   }
 }
 
@@ -314,6 +334,12 @@ data Laid {
   forbidden: List<(Int, Int)>,  // along the steel, widened as NOTES.md says
   is_unresolved: Bool,
   starts: List<Int>,
+  ceilings: List<(Int, Int)> = [],  // a piece that starts before the first may reach the second
+}
+
+// Whether the stock and the projection allow a piece between these places along the steel.
+fn Laid.can_span(self, start: Int, end: Int, stock: Int) -> Bool {
+  end - start <= stock and @ceilings.all(((joint, highest)) => start >= joint or end <= highest)
 }
 
 // Returns the leg that has all of an overlap in its straight part.
@@ -340,19 +366,37 @@ fn check_vertical(site: Site, bar: Printed, pieces: Map<Int, Piece>) -> Laid {
 
   whole = with_hooks(site.main, bar.diameter, [length - length % site.round])
   legs = face_legs(whole, site.main, [none])
-  forbidden = site.forbidden_to(site.main).map(((low, high)) => {
+  zones = site.forbidden_to(site.main) + site.joints().map(joint => (joint, joint))
+  forbidden = zones.map(((low, high)) => {
     from = ((low - bottom) * length).floor_div(rise * site.round)
     to = ((high - bottom) * length).ceil_div(rise * site.round)
     (legs[0].origin + from * site.round, legs[0].origin + to * site.round)
   })
 
+  ceilings = site.joints().filter(joint => joint > bottom).filter_map(joint => {
+    highest = try site.pour_at(F64(joint - 1)).1
+    reach = (highest - bottom) * length / (rise * site.round) * site.round
+    if reach >= length - length % site.round { return none }
+    (legs[0].origin + ((joint - bottom) * length).ceil_div(rise), legs[0].origin + reach)
+  })
+
   starts = lay_out(bar, whole, pieces)
-  laid = Laid { whole, legs, forbidden, is_unresolved: bar.marks.is_empty(), starts }
+  laid = Laid { whole, legs, forbidden, is_unresolved: bar.marks.is_empty(), starts, ceilings }
   for i, (_, start) in laid.laps() {
     low = F64(bottom) + F64(start * rise) / F64(length)
     high = F64(bottom) + F64((start + overlap_of(bar.diameter)) * rise) / F64(length)
     expect F64(bar.laps[i].1) == low.floor()
-    expect site.forbidden_to(site.main).all(zone => high <= F64(zone.0) or F64(zone.1) <= low)
+    expect zones.all(zone => high <= F64(zone.0) or F64(zone.1) <= low)
+  }
+
+  // Each piece's straight leg starts in the pour that it's listed in, and stops within its limit.
+  bottoms = [0] + laid.laps().map(lap => lap.1)
+  tops =
+    bottoms[1..].map(start => start + overlap_of(bar.diameter)) + [length - length % site.round]
+  for i, name in bar.pours {
+    (pour, highest) = site.pour_at(F64(bottom) + F64(bottoms[i] * rise) / F64(length))
+    expect name == pour
+    if highest is some(level) { expect tops[i] * rise <= (level - bottom) * length }
   }
 
   laid
@@ -376,6 +420,7 @@ fn check_link(site: Site, bar: Printed, pieces: Map<Int, Piece>) -> Laid {
   starts = lay_out(bar, whole, pieces)
   laid = Laid { whole, legs, forbidden, is_unresolved: bar.marks.is_empty(), starts }
   expect laid.laps() == bar.laps
+  expect bar.pours.all(name => name == site.pour_at(F64(bar.bottom) - F64(bar.diameter) / 2.0).0)
   laid
 }
 
@@ -412,14 +457,14 @@ fn pieces_on_a_grid(bar: Laid, taken: [(Int, Int)], stock: Int) -> Int? {
   for start in 250..length by 250 {
     if not bar.allows(start, taken) { continue }
     before = reached.first_where(((from, _)) => {
-      (from == 0 or from + overlap <= start) and start + overlap - from <= stock
+      (from == 0 or from + overlap <= start) and bar.can_span(from, start + overlap, stock)
     }) else continue
 
     count = before.1 + 1
     reached.push((start, count))
   }
 
-  reached.filter(((from, _)) => length - from <= stock).map(((_, count)) => count).min()
+  reached.filter(((from, _)) => bar.can_span(from, length, stock)).map(((_, count)) => count).min()
 }
 
 // Checks that each overlap is allowed, and that nothing else has got in this bar's way.
@@ -439,9 +484,11 @@ fn check_overlaps(site: Site, bar: Laid, neighbours: [Laid]) {
     expect bar.allows(start, [])
     expect i == 0 or bar.starts[i - 1] + overlap <= start
 
+    expect bar.can_span(bar.starts.get(i - 1) else 0, start + overlap, site.stock)
+
     // It couldn't be a millimetre later.
     expect not bar.allows(start + 1, taken)
-      or start + overlap - (bar.starts.get(i - 1) else 0) == site.stock
+      or not bar.can_span(bar.starts.get(i - 1) else 0, start + overlap + 1, site.stock)
       or start + overlap == (bar.starts.get(i + 1) else length - overlap)
   }
 }
@@ -540,15 +587,55 @@ fn check_bare_zones(site: Site, output: Str) {
   })
 }
 
+// Each pour has its row and its delivery, with just the pieces that the bar list puts in it.
+fn check_pours(site: Site, compiled: Schedule, output: Str, bars: [Printed]) {
+  (joints, pieces) = (site.joints(), read_pieces(output))
+  expect bars.all(bar => bar.pours.size == bar.marks.size)
+
+  rows = rows_of(output, "Pour list")
+  levels: List<Text> = ["-"] + joints.map(joint => "{joint}") + ["-"]
+  expect rows.size == joints.size + 1
+  expect rows.sum(row => number(row[3])) == pieces.values().sum(piece => piece.count)
+  for pour, row in rows {
+    name = site.pour_at(F64(joints.get(pour - 1) else -1)).0
+    expect row[..3] == [name, levels[pour], levels[pour + 1]]
+
+    var counts = Map<Int, Int>()
+    for bar in bars {
+      for i, mark in bar.marks {
+        if bar.pours[i] == name { counts.increment(mark) }
+      }
+    }
+
+    marks = counts.keys().sorted()
+    expect (row.get(5) else "") == marks.map(mark => "{mark}").join(" ")
+
+    // Printing every delivery would be slow, so this takes every third.
+    if (pour + site.height) % 3 != 0 { continue }
+    delivery = write(compiled.piers[0], compiled.marks, Kind.all, only: pour)
+    delivered = Map.of(marks, mark => (mark, Piece { ..pieces[mark], count: counts[mark] }))
+    expect read_pieces(delivery) == delivered
+    check_cutting_list(delivery, delivered)
+    expect rows_of(delivery, "Cutting list").last().map(all => (all[2], all[4])) == (row[3], row[4])
+    expect rows_of(delivery, "Pour list") == [row]
+    expect rows_of(delivery, "Unresolved bars") == rows_of(output, "Unresolved bars")
+    expect rows_of(delivery, "Bar list") == rows_of(output, "Bar list").filter(each => {
+      bar = bars[number(each[0]) - 1]
+      bar.marks.is_empty() or bar.pours.has(name)
+    })
+  }
+}
+
 fn check_site(site: Site) -> List<Printed> {
   compiled = schedule.compile(project.read(site.text()))
   output = write(compiled.piers[0], compiled.marks, Kind.all)
-  bars = rows_of(output, "Bar list").map(row => read_bar(row))
+  bars = rows_of(output, "Bar list").map(row => read_bar(row, site.pours is not none))
   pieces = read_pieces(output)
   check_pieces(bars, pieces, site.stock)
   check_cutting_list(output, pieces)
   check_numbers(output)
   check_bare_zones(site, output)
+  if site.pours is not none { check_pours(site, compiled, output, bars) }
 
   links = bars.filter(bar => bar.face is none)
   check_links(site, links, pieces, output.contains("Note: zones of links"))
@@ -576,6 +663,16 @@ test "so do those of random designs" {
   expect bars.count(bar => bar.face is none and bar.laps.size >= 1) > 1000
   expect bars.count(bar => bar.face is not none and bar.laps.size >= 3) > 1000
   expect 100 < bars.count(bar => bar.marks.is_empty()) < bars.size / 4
+}
+
+test "so do those of random designs with pours" {
+  set_time_limit(120s)
+  var bars = List<Printed>()
+  for seed in 0..400 { bars.append(check_site(poured_site(seed))) }
+
+  expect bars.count(bar => bar.face is none and bar.laps.size >= 1) > 1000
+  expect bars.count(bar => bar.face is not none and bar.laps.size >= 3) > 1000
+  expect ["footing", "cap"].all(name => bars.count(bar => bar.pours.has(name)) > 100)
 }
 
 test "no bar is unresolved when nothing is forbidden" (seed: u16) {

@@ -90,6 +90,7 @@ pub data Site {
   links: Rule,
   link_faces: List<Int>,
   up: Chain,
+  pours: Pouring? = none,
 }
 
 fn from_start(distance: Int) -> Spot { Spot { halves: 0, distance } }
@@ -169,6 +170,12 @@ pub fn varied_site(seed: Int) -> Site {
     link_faces,
     up: varied_chain(edit rng, lowest, highest, 3000),
   }
+}
+
+pub fn poured_site(seed: Int) -> Site {
+  var rng = random.new(u64(seed) + 2_000_000)
+  site = varied_site(seed)
+  Site { ..site, pours: random_pouring(edit rng, site.height, unit: 100) }
 }
 
 fn varied_rule(edit rng: random.Rng, height: Int, sides: [Int], may_be_backward: Bool) -> Rule {
@@ -277,5 +284,6 @@ pub fn Site.text(self) -> Text {
   faces = if @links.is_backward { @link_faces.reversed() } else { @link_faces }
   text.add(" horizontal links\n{@links.text()}")
   text.add("  faces {faces.map(face => face_names[face]).join(" ")}\n{@up.text(upward)}")
-  text + "pier P D height {@height} base {@base[0]} x {@base[1]} top {@top[0]} x {@top[1]}"
+  pier = "pier P D height {@height} base {@base[0]} x {@base[1]} top {@top[0]} x {@top[1]}"
+  text + if @pours is some(pours) { pours.around(pier) } else { pier }
 }
