@@ -242,27 +242,42 @@ fn one_piece_on(windows: [Window], job: Job) -> List<Window> {
   moved
 }
 
+// Both lists are in order, so one pass finds all that they share.
 fn common(these: [Window], those: [Window]) -> List<Window> {
   claim are_open(result)
-  claim if are_in_order(these) and are_in_order(those) { are_in_order(result) }
-  claim every joint: Int {
-    if covers(these, joint) and covers(those, joint) { covers(result, joint) }
+  claim if are_in_order(these) and are_in_order(those) {
+    are_in_order(result) and every joint: Int {
+      if covers(these, joint) and covers(those, joint) { covers(result, joint) }
+    }
   }
 
-  var both = List<Window>()
-  for i, this in these {
-    for j, that in those {
-      invariant if are_in_order(these) and are_in_order(those) {
-        are_in_order(both) and every window in both {
-          (every k in i + 1..these.size { window.last < these[k].first })
-            and (window.last < this.first
-              or every k in j..those.size { window.last < those[k].first })
+  var both = List<Window>(), i = 0, j = 0
+  while i < these.size and j < those.size {
+    invariant if are_in_order(these) and are_in_order(those) {
+      are_in_order(both) and every window in both {
+        (every k in i..these.size { window.last < these[k].first })
+          or every k in j..those.size { window.last < those[k].first }
+      }
+    }
+
+    invariant if are_in_order(these) and are_in_order(those) {
+      every a, this in these {
+        every b, that in those {
+          every joint: Int {
+            if (a < i or b < j)
+                and this.first <= joint <= this.last
+                and that.first <= joint <= that.last {
+              covers(both, joint)
+            }
+          }
         }
       }
-
-      window = Window { first: max(this.first, that.first), last: min(this.last, that.last) }
-      if window.first <= window.last { both.push(window) }
     }
+
+    (this, that) = (these[i], those[j])
+    window = Window { first: max(this.first, that.first), last: min(this.last, that.last) }
+    if window.first <= window.last { both.push(window) }
+    if this.last < that.last { i += 1 } else { j += 1 }
   }
 
   both
