@@ -9,7 +9,7 @@ pub data Axis { levels: Span, bottom: Point, top: Point } where levels.start < l
 fn Axis.rise(self) -> Int { @levels.end - @levels.start }
 
 // `length` is proved to return this, so it never returns if the square is out of range.
-spec fn Axis.whole_length(self) -> Int {
+pub spec fn Axis.whole_length(self) -> Int {
   opaque
   (x, y, z) = (@top.x - @bottom.x, @top.y - @bottom.y, 2 * (@levels.end - @levels.start))
   square = x * x + y * y + z * z

@@ -210,9 +210,8 @@ fn free_windows(job: Job) -> List<Window> {
 // Returns the joints that can come next after one of these, in order. Each window is under one
 // ceiling, since it can't cross a blocked span.
 fn one_piece_on(windows: [Window], job: Job) -> List<Window> {
-  claim if are_in_order(windows) { are_in_order(result) }
-  claim if are_in_order(windows) {
-    every window in windows {
+  claim if are_in_order(windows) and are_open(windows) {
+    are_in_order(result) and every window in windows {
       every joint: Int {
         if 2 * job.overlap <= job.stock
             and window.first + job.overlap <= joint <= job.farthest_end(window.last) - job.overlap {
@@ -225,7 +224,14 @@ fn one_piece_on(windows: [Window], job: Job) -> List<Window> {
   var moved = List<Window>()
   if job.stock < 2 * job.overlap { return moved }
 
-  for window in windows {
+  for at, window in windows {
+    invariant if are_in_order(windows) and are_open(windows) {
+      are_in_order(moved)
+        and are_open(moved)
+        and (moved.size == 0
+          or (at > 0 and moved[moved.size - 1].first <= windows[at - 1].first + job.overlap))
+    }
+
     next = Window {
       first: window.first + job.overlap,
       last: job.farthest_end(window.last) - job.overlap,

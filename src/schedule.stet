@@ -207,7 +207,16 @@ pub fn PierSchedule.batches(self, marks: Marks) -> List<Batch> {
     every i in 0..j { result[i].mark != result[j].mark }
   }
 
-  tally(@bars.flat_map(bar => bar.marks()), marks)
+  var pieces = List<Int>()
+  for at, bar in @bars {
+    invariant every mark: Int {
+      pieces.count(each => each == mark) == @bars[..at].sum(each => each.pieces_marked(mark))
+    }
+
+    pieces += bar.marks()
+  }
+
+  tally(pieces, marks)
 }
 
 // Returns what to make for pieces with these marks, in order of mark.

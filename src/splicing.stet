@@ -53,7 +53,7 @@ spec fn Overlap.start_on(self, bar: Bar) -> Int { (bar.runs.get(@run)?.datum els
 spec fn Overlap.end_on(self, bar: Bar) -> Int { (bar.runs.get(@run)?.datum else 0) + @span.end }
 
 // How far along a bar's steel one of its pieces starts.
-pub spec fn Spliced.start_of(self, piece: Int, bar: Bar) -> Int {
+spec fn Spliced.start_of(self, piece: Int, bar: Bar) -> Int {
   if @overlaps.get(piece - 1) is some(before) { before.start_on(bar) } else { 0 }
 }
 

@@ -2,7 +2,7 @@
 import ./axes { Axis, Point }
 import ./bars { Bar, Misfit, Placed, PourLimits, Row, Run, Squeeze, Station, Upright }
 import ./designs { Rule, Vertical }
-import ./dividing { Ceiling }
+import ./dividing { Ceiling, is_under }
 import ./piers { Face, Pier }
 import ./pours { Pours }
 import ./spacing { Position }
@@ -221,6 +221,14 @@ fn bar_at(station: Station, face: Face, rule: Rule, cage: Cage, rounding: Length
 // Returns the stretch of a bar's steel that takes in these levels. Widening it to round figures
 // gives bars that lean almost alike the same pieces.
 fn widened(levels: Span, axis: Axis, datum: Int, rounding: Length) -> Span {
+  claim every at: Int {
+    if at <= result.start { axis.above(at - datum, levels.start) <= 0 }
+  }
+
+  claim every at: Int {
+    if at >= result.end { axis.above(at - datum, levels.end) >= 0 }
+  }
+
   along = axis.stretch_between(levels)
   Span {
     start: datum + bars.round_down(along.start, rounding),
@@ -228,11 +236,50 @@ fn widened(levels: Span, axis: Axis, datum: Int, rounding: Length) -> Span {
   }
 }
 
+// Whether a stretch of the leg that's out of these spans is all on one side of a level.
+spec fn keeps_off(spans: [Span], axis: Axis, datum: Int, leg: Int, level: Int) -> Bool {
+  every stretch: Span {
+    if datum <= stretch.start < stretch.end <= datum + leg
+        and every span in spans { stretch.end <= span.start or span.end <= stretch.start } {
+      axis.above(stretch.end - datum, level) <= 0 or axis.above(stretch.start - datum, level) >= 0
+    }
+  }
+}
+
+// Whether a piece that's under these ceilings, and starts below a level, has its straight leg no
+// more than the projection above that level.
+spec fn keeps_down(
+  ceilings: [Ceiling],
+  axis: Axis,
+  datum: Int,
+  leg: Int,
+  level: Int,
+  projection: Int,
+) -> Bool {
+  every piece: Span {
+    if is_under(ceilings, piece.start, piece.end) {
+      axis.above(max(piece.start - datum, 0), level) >= 0
+        or axis.above(min(piece.end - datum, leg), level + projection) <= 0
+    }
+  }
+}
+
 // The bar's straight leg starts at `datum`, and is `leg` long. Hooks don't count, so a joint at the
 // leg's bottom is below the first piece, and a ceiling at its top doesn't limit the last.
 fn pour_limits(pours: Pours, axis: Axis, datum: Int, leg: Int, rounding: Length) -> PourLimits {
+  proved require 0 <= leg <= axis.whole_length()
+  claim every level in pours.joints {
+    keeps_off(result.joints, axis, datum, leg, level)
+      and keeps_down(result.ceilings, axis, datum, leg, level, pours.projection)
+  }
+
   var joints = List<Span>(), ceilings = List<Ceiling>()
-  for level in pours.joints {
+  for at, level in pours.joints {
+    invariant every done in pours.joints[..at] {
+      keeps_off(joints, axis, datum, leg, done)
+        and keeps_down(ceilings, axis, datum, leg, done, pours.projection)
+    }
+
     if not (axis.levels.start < level < axis.levels.end) { continue }
 
     joint = widened(Span { start: level, end: level }, axis, datum, rounding)
