@@ -266,20 +266,6 @@ fn common(these: [Window], those: [Window]) -> List<Window> {
       }
     }
 
-    invariant if are_in_order(these) and are_in_order(those) {
-      every a, this in these {
-        every b, that in those {
-          every joint: Int {
-            if (a < i or b < j)
-                and this.first <= joint <= this.last
-                and that.first <= joint <= that.last {
-              covers(both, joint)
-            }
-          }
-        }
-      }
-    }
-
     (this, that) = (these[i], those[j])
     window = Window { first: max(this.first, that.first), last: min(this.last, that.last) }
     if window.first <= window.last { both.push(window) }

@@ -462,6 +462,8 @@ fn splice(bar: Bar, beside: [Overlap], taken: [Span], steel: Steel, long_ends: B
       is_part(piece, bar.shape, spans[k].start, spans[k].end)
     }
 
+    // The joints were among what was blocked. Saying so keeps the proof quick.
+    prove keeps_out_of(bar.pour_limits.joints, spans[i].start, spans[i - 1].end)
     spliced.overlaps.push(overlap_at(bar, spans[i].start, spans[i - 1].end))
     spliced.pieces.push(bar.shape.part(spans[i].start, spans[i].end))
   }
