@@ -70,3 +70,26 @@ END
 "$PROGRAM" two-rules > out
 check_lists 1
 [ "$(grep -c '^Note' out)" = 0 ]
+
+# The largest pier in 223 pours. With the footing and the cap, they have all of its pieces.
+{
+  design
+  echo "  pours 4500 projection 6500"
+  echo "pier P D height 1000000 base 1000000 x 1000000 top 1000000 x 1000000"
+} > poured
+"$PROGRAM" poured > out
+check_lists 1
+awk '/^all +total/ { ordered = $3 } inside { rows += 1; delivered += $4 } /^Pour +From/ { inside = 1 }
+     END { exit !(rows == 225 && delivered == ordered) }' out
+
+# The most pours that a pier can have. They leave no room for a vertical overlap.
+{
+  design
+  echo "  pours 1 projection 1000000"
+  echo "pier P D height 1000000 base 400 x 400 top 400 x 400"
+} > thinnest
+code=0
+"$PROGRAM" thinnest --pour 1000000 > out 2> err || code=$?
+[ "$code" = 1 ]
+[ "$(grep -c 'between the joints' out)" = 8 ]
+grep -Eq '^1000000 +999999 +1000000 +0 +0.0$' out
