@@ -1,9 +1,13 @@
 # Notes
 
 ## Open questions about the spec
-- **Should a hook, or a horizontal bar's own thickness, count against the projection?** Neither does.
-  The limit is on a vertical piece's straight leg, so an end hook of under 90 degrees can rise past
-  it. So can a horizontal bar across a joint, if the projection is less than its diameter.
+- **Is an extra bar the right answer when moving one clear of a joint leaves too wide a gap?** The
+  ticket doesn't mention gaps, but its moves often break rule 1: with `pours 4500` and `clear 40`,
+  the link at 13500 in the sample's P3 moves to 13548, which is 346 above the one below, in a zone of
+  300. So a bar is added in that gap, with no note, and later bars' numbers go up by one. If no bar
+  fits there, the file is refused. Respacing the zone could save the steel, but would move clear bars.
+- **Where should a bar go that's already past the base or the top, and isn't clear?** It moves to the
+  nearest clear level between them, and never farther into the footing or the cap.
 
 ## Rules that must always hold
 1. No gap between a chain's bars is wider than its zone's spacing, at either end of a tapered face.
@@ -21,11 +25,14 @@
 10. No vertical piece's straight leg rises more than the projection above its pour, and no vertical
     overlap crosses a joint. If that can't be done, the bar is reported as unresolved.
 11. Every piece is in exactly one pour, so a pier's deliveries add up to its whole order.
+12. With a clearance, no horizontal bar is nearer than that to a joint between the base and the top.
+    Without one, no bar is moved or added.
 
 ## Other rules that a user would notice
 - A pier is a solid rectangle, whose width and depth each change evenly from base to top.
-- A zone has a bar on each boundary, and the fewest equal gaps between them. Spacing is between
-  centres: vertically for horizontal bars, and on the level for vertical ones, whose wider end counts.
+- A zone has a bar on each boundary, and the fewest equal gaps between them, before any are moved
+  clear of joints. Spacing is between centres: vertically for horizontal bars, and on the level for
+  vertical ones, whose wider end counts.
 - A bar on a boundary or in a corner has the thicker of the two diameters. A shared corner bar is
   listed with the face that starts there.
 - A zone has room if its narrower end holds the bars that its wider end needs, and at least two
@@ -88,6 +95,19 @@
 - A joint is a forbidden zone of no height for vertical bars, so it's widened to multiples of `round`.
   The level that a piece may reach is rounded down along the bar in the same way. A bar shorter than
   the stock may have to be divided. Horizontal bars are divided without regard to pours.
+- Only a vertical piece's straight leg counts against the projection. A hook or a horizontal bar may
+  rise past it.
+- A boundary moves with its bar, so rules 1 and 7 are about the zones as they lie after the moves.
+  Merged zones keep their closest spacing. The notes on zones are about them as they're written.
+- If the moves leave a gap that breaks rule 1 or 7, a bar is added at the clear level nearest its
+  middle, or the higher of two, and so on for the gaps that this leaves. It has the thickest diameter
+  of the zones that the gap reaches into, and isn't on a boundary.
+- A rule doesn't fit if such a gap has no clear level that's the chain's thickest diameter from both
+  its bars. That's always so if a zone's spacing is less than twice the clearance plus the diameter,
+  and it has bars on both sides of a joint. Nor does it fit if a moved bar would pass the next, come
+  nearer to it than that diameter, or land in a zone of thicker bars.
+- Bars of two rules are compared at the levels that they move to. Two that double one boundary are
+  refused even if they move apart.
 - A piece is in the pour that holds its lowest point, or the one above if that's on a joint. That's
   the bottom of a vertical piece's straight leg, or a horizontal bar's underside.
 - An unresolved bar's reason is about the bar alone, if it can be: first that it has no room even
