@@ -3,12 +3,14 @@ import ./outline { Block }
 import ./units { Length }
 import ./zones { read_offset }
 
-// What a design says. `projection` is how far a piece may rise above the top of its pour.
-pub data Pouring { height: Length, projection: Length }
+// What a design says. `projection` is how far a piece may rise above the top of its pour, and
+// `clearance` is how far horizontal bars keep from the joints between the base and the top.
+pub data Pouring { height: Length, projection: Length, clearance: Length? }
 
 // The levels of a pier's joints, going up from its base to its top. Pour i ends at joint i, so pour
 // 0 is the footing, and the one after the last joint is the cap.
-pub data Pours { joints: List<Int>, projection: Length } where joints.is_sorted()
+pub data Pours { joints: List<Int>, projection: Length, clearance: Length? = none }
+  where joints.is_sorted()
 
 pub fn Pours.count(self) -> Int { @joints.size + 1 }
 
@@ -34,9 +36,18 @@ pub fn Pours.find(self, name: Str) -> Size? {
 
 pub fn read_pouring(given: Block?) -> Pouring? {
   line = try given
-  [_, height, "projection", projection] =
-    line.leaf() else fail line.expected("pours MILLIMETRES projection MILLIMETRES")
-  Pouring { height: line.length(height), projection: line.length(projection) }
+  form = "pours MILLIMETRES projection MILLIMETRES [clear MILLIMETRES]"
+  words = line.leaf()
+  [_, height, "projection", projection, ..] = words else fail line.expected(form)
+  Pouring {
+    height: line.length(height),
+    projection: line.length(projection),
+    clearance: match words[4..] {
+      [] => none
+      ["clear", clearance] => line.length(clearance)
+      else => fail line.expected(form)
+    },
+  }
 }
 
 // Returns the pours of a pier of this height, given its design's line and its own.
@@ -52,7 +63,11 @@ pub fn read(given: Pouring?, own_joints: Block?, height: Length) -> Pours? {
     List.filled_by((height - 1) / pouring.height, i => (i + 1) * pouring.height)
   }
 
-  Pours { joints: [0] + between + [height], projection: pouring.projection }
+  Pours {
+    joints: [0] + between + [height],
+    projection: pouring.projection,
+    clearance: pouring.clearance,
+  }
 }
 
 fn read_joints(line: Block, height: Length) -> List<Int> {

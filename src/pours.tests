@@ -30,10 +30,26 @@ test "a pier's own joints replace those between its base and top, in any order" 
 }
 
 test "a design has at most one line of pours, with both numbers at least 1" {
-  expect mistake_in("pours 3000") == "9: expected: pours MILLIMETRES projection MILLIMETRES"
+  expect mistake_in("pours 3000")
+    == "9: expected: pours MILLIMETRES projection MILLIMETRES [clear MILLIMETRES]"
   expect mistake_in(each("pours 0 projection 1", "pours 1 projection 0"))
     == "9: '0' should be a whole number from 1 to 1000000"
   expect mistake_in("{usual}\n{usual}") == "10: 'pours' is given twice"
+}
+
+test "the line may end with a clearance, which holds for a pier's own joints too" {
+  expect pours_of("{usual} clear 1", 9000)?.clearance == 1
+  expect pours_of("{usual} clear 40", 9000, "joints middle")
+    == Pours { joints: [0, 4500, 9000], projection: 5000, clearance: 40 }
+}
+
+test "a wrong clearance is refused by its line's number" {
+  word = each("0", "-40", "4.5", "1000001", "x")
+  expect mistake_in("{usual} clear {word}")
+    == "9: '{word}' should be a whole number from 1 to 1000000"
+  for ending in ["clear", "40", "clearance 40", "clear 40 40", "clear 40 clear 40"] {
+    expect mistake_in("{usual} {ending}").starts_with("9: expected: pours")
+  }
 }
 
 test "a wrong line of joints is refused by its number" {
