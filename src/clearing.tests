@@ -1,0 +1,43 @@
+import ./piers { Plan }
+import ./pours { Pours }
+
+fn pier_with(joints: [Int], clearance: Length? = 40, height: Length = 4000) -> Pier {
+  plan = Plan { width: 2000, depth: 2000 }
+  pours = Pours { joints: [0] + joints + [height], projection: 6500, clearance }
+  Pier { name: "P", design: "D", height, base: plan, top: plan, pours }
+}
+
+test "a bar moves to the nearest clear level, or the higher of two" {
+  expect [1951, 1952, 1953, 1999, 2000, 2047, 2048, 2049].map(
+    level => clear_level(pier_with([2000]), 16, level)
+  ) == [1951, 1952, 1952, 1952, 2048, 2048, 2048, 2049]
+}
+
+test "half a millimetre of an odd diameter counts" {
+  expect [1947, 1948, 2052].map(level => clear_level(pier_with([2000]), 25, level))
+    == [1947, 1947, 2053]
+}
+
+test "a bar goes between two joints only if it's clear of both" {
+  expect clear_level(pier_with([2000, 2096]), 16, 2010) == 2048
+  expect clear_level(pier_with([2000, 2095]), 16, 2010) == 1952
+}
+
+test "the base and the top don't count, and nor do joints with no clearance" {
+  level = each(-1, 0, 1, 3999, 4000, 4001)
+  expect clear_level(pier_with([2000]), 16, level) == level
+  expect clear_level(pier_with([2000], clearance: none), 16, 2000) == 2000
+}
+
+test "a bar may move as far as the base or the top, and no farther" {
+  expect clear_level(pier_with([48]), 16, 40) == 0
+  expect clear_level(pier_with([47]), 16, 40) == 95
+  expect clear_level(pier_with([3952]), 16, 3960) == 4000
+  expect clear_level(pier_with([3953]), 16, 3960) == 3905
+  expect clear_level(pier_with([500], 500, 1000), 16, 500) fails Misfit { .. }
+}
+
+test "a bar in the footing or the cap stays if it's clear, and otherwise moves into the pier" {
+  expect [-38, -37, 4037, 4038].map(level => clear_level(pier_with([10, 3990]), 16, level))
+    == [-38, 58, 3942, 4038]
+}
