@@ -1,7 +1,10 @@
 // Moves horizontal bars clear of the joints between a pier's base and top.
-import ./bars { Misfit }
+import ./bars { Misfit, Station }
 import ./piers { Pier }
+import ./spacing { Position }
+import ./steel { BarSize }
 import ./units { Length }
+import ./zones { Chain }
 
 // Whether all of a bar's thickness is at least the pier's clearance from those joints.
 pub spec fn keeps_clearance(pier: Pier, diameter: Int, level: Int) -> Bool {
@@ -68,4 +71,90 @@ fn clear_level(pier: Pier, diameter: Length, level: Int) -> Int {
   if is_clear(pier, diameter, level) { return level }
   nearest_clear(pier, diameter, level, 0, pier.height)
     else fail Misfit { reason: "its bar at level {level} has no level that's clear of the joints" }
+}
+
+fn level_of(bar: Station) -> Int { bar.at.bottom }
+
+// A zone where it lies once the bars have moved. It's upside down if its boundaries have crossed.
+data Layer { bottom: Int, top: Int, spacing: Length, size: BarSize }
+
+fn Layer.is_reached(self, below: Station, above: Station) -> Bool {
+  level_of(below) < @top and @bottom < level_of(above)
+}
+
+fn Layer.allows_bar(self, bar: Station) -> Bool {
+  not (@bottom <= level_of(bar) <= @top) or bar.size.diameter >= @size.diameter
+}
+
+fn Layer.allows_gap(self, below: Station, above: Station) -> Bool {
+  if not @is_reached(below, above) { return true }
+  level_of(above) - level_of(below) <= @spacing
+    and (@top < @bottom or min(below.size.diameter, above.size.diameter) >= @size.diameter)
+}
+
+// Returns a chain's bars, going up, once they're clear of the joints. `placed` is where its zones
+// put them, and `boundaries` is where its boundaries fall.
+pub fn keep_clear(
+  placed: [Station],
+  chain: Chain,
+  boundaries: [Position],
+  pier: Pier,
+) -> List<Station> {
+  require boundaries.size == chain.zones.size + 1
+
+  if pier.pours?.clearance is none { return placed }
+  moved = move_bars(placed, chain.thickest(), pier)
+  layers = layers_of(chain, boundaries, placed, moved)
+  for i, bar in moved {
+    if not layers.all(layer => layer.allows_bar(bar)) {
+      fail Misfit {
+        reason: "a bar that's moved clear of the joints, to level {level_of(bar)}, is too thin for its zone",
+      }
+    }
+
+    if i > 0 and not layers.all(layer => layer.allows_gap(moved[i - 1], bar)) {
+      fail Misfit {
+        reason: "it needs a bar between levels {level_of(moved[i - 1])} and {level_of(bar)}",
+      }
+    }
+  }
+
+  moved
+}
+
+fn move_bars(placed: [Station], thickness: Length, pier: Pier) -> List<Station> {
+  var moved = List<Station>()
+  for bar in placed {
+    level = clear_level(pier, bar.size.diameter, level_of(bar))
+    if moved.last() is some(below) and level - level_of(below) < thickness {
+      fail Misfit {
+        reason: "moving its bars clear of the joints crowds two of them, at levels {level_of(below)} and {level}",
+      }
+    }
+
+    moved.push(Station { ..bar, at: Position { bottom: level, top: level } })
+  }
+
+  moved
+}
+
+// A boundary moves with the bar that's on it.
+fn layers_of(
+  chain: Chain,
+  boundaries: [Position],
+  placed: [Station],
+  moved: [Station],
+) -> List<Layer> {
+  levels = boundaries.map(boundary => {
+    bar = placed.find_where(bar => bar.at == boundary) else return boundary.bottom
+    level_of(moved[bar])
+  })
+
+  spacings = spacing.merged_spacings(boundaries, chain.spacings(), chain.thickest())
+  List.filled_by(chain.zones.size, i => Layer {
+    bottom: levels[i],
+    top: levels[i + 1],
+    spacing: spacings[i],
+    size: chain.zones[i].size,
+  })
 }

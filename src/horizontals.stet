@@ -1,5 +1,6 @@
 // Places the bars that run round a pier: links, U bars, corner bars and straight bars on one face.
 import ./bars { Bar, Flat, Leg, Placed, Row, Run, Station }
+import ./clearing
 import ./designs { Horizontal, Rule }
 import ./piers { Face, Pier }
 import ./spacing { Position }
@@ -17,8 +18,9 @@ pub fn place(rule: Rule, layout: Horizontal, pier: Pier, rounding: Length) -> Pl
     .map(offset => offset.along(pier.height))
     .map(level => Position { bottom: level, top: level })
 
+  stations = bars.stations(layout.chain, boundaries)
   row = Row {
-    bars: bars.stations(layout.chain, boundaries)
+    bars: clearing.keep_clear(stations, layout.chain, boundaries, pier)
       .map(station => bar_at(station, rule, layout, pier, rounding)),
   }
 

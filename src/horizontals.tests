@@ -75,3 +75,50 @@ test "a rule that doesn't fit the pier is refused" {
   expect misfit(links.replace("cover 50", "cover 952"))
     == "a leg of 96 mm is too short for a 16 mm bar and its bends"
 }
+
+// Returns a design with a clearance of 40, and straight bars in these zones from level 1000.
+fn cleared(zones: [Str]) -> Text {
+  rule = "horizontal h\n cover 50\n faces front\n  from base+1000\n  {zones.join("\n  ")}"
+  "pours 4500 projection 6500 clear 40\n{rule}"
+}
+
+fn with_joints(levels: [Int]) -> Text {
+  "{square_pier}\n  joints {levels.map(level => "base+{level}").join(" ")}"
+}
+
+// Returns each bar's level and diameter, with a star if it's on a boundary.
+fn layout_of(zones: [Str], joints: [Int]) -> Text {
+  bars_of(cleared(zones), with_joints(joints))
+    .map(bar => {
+      level = bar.place.text().replace("level ", "")
+      "{level}/{bar.shape.diameter}{if bar.is_on_boundary { "*" } else { "" }}"
+    })
+    .join(" ")
+}
+
+test "a boundary moves with its bar, so each gap keeps to the zone that it was in" {
+  zones: List<Str> = ["32 at 200 to base+1200", "16 at 500 to base+2000"]
+  expect layout_of(zones, [1210]) == "1000/32* 1154/32* 1600/16 2000/16*"
+  expect layout_of(zones, [1000, 2000]) == "1056/32* 1200/32* 1600/16 2048/16*"
+}
+
+test "moved bars may touch, but a rule doesn't fit if they'd run into each other" {
+  expect layout_of(["16 at 100 to base+1064"], [1000]) == "1048/16* 1064/16*"
+  expect misfit(cleared(["16 at 100 to base+1063"]), with_joints([1000]))
+    == "moving its bars clear of the joints crowds two of them, at levels 1048 and 1063"
+  expect misfit(cleared(["16 at 100 to base+1030"]), with_joints([1000]))
+    == "moving its bars clear of the joints crowds two of them, at levels 1048 and 1048"
+}
+
+test "nor does it if a bar would move into a zone of thicker bars" {
+  // The chain ends where it starts, so it's one bar, and the thick zone is past it.
+  zones: List<Str> = ["16 at 100 to base+1040", "32 at 100 to base+1060", "16 at 100 to top-9000"]
+  expect layout_of(zones, [1010]) == "962/16*"
+  expect misfit(cleared(zones), with_joints([1000]))
+    == "a bar that's moved clear of the joints, to level 1048, is too thin for its zone"
+}
+
+test "nor does it if the clearance takes up more than the spacing" {
+  expect misfit(cleared(["16 at 95 to base+1190"]), with_joints([1048]))
+    == "it needs a bar between levels 1000 and 1096"
+}

@@ -190,6 +190,24 @@ pub fn is_squeezed_out(
   false
 }
 
+// Returns the spacing that each zone is filled at, which is the closest of those it's merged with.
+pub fn merged_spacings(
+  boundaries: [Position],
+  spacings: [Length],
+  thickness: Length,
+) -> List<Length> {
+  require boundaries.size == spacings.size + 1
+
+  var merged = List<Length>()
+  for to in 1..boundaries.size {
+    if is_squeezed_out(boundaries, spacings, thickness, to) { continue }
+    closest = spacings[merged.size..to].min() else panic("a zone ends at this boundary")
+    merged.grow_to(to, closest)
+  }
+
+  merged
+}
+
 // Returns the bars of a chain of zones, in order. Zone i lies between boundaries i and i + 1.
 // `thickness` is the diameter of the thickest bar. A chain that ends where it starts is one bar.
 pub fn place(boundaries: [Position], spacings: [Length], thickness: Length) -> List<Position> {

@@ -32,6 +32,11 @@ test "end zones that cross on a short pier are filled once, at the closest spaci
   expect levels([0, 400, 200, 600], [150, 300, 100]) == [0, 100, 200, 300, 400, 500, 600]
 }
 
+test "zones that are merged share their closest spacing, and the others keep their own" {
+  boundaries = [0, 400, 200, 1000, 2000].map(at => level(at))
+  expect merged_spacings(boundaries, [150, 300, 100, 500], 16) == [100, 100, 100, 500]
+}
+
 test "end zones that meet, or nearly do, don't double a bar" {
   expect levels([0, 200, 200, 400], [100, 300, 100]) == [0, 100, 200, 300, 400]
   expect levels([0, 200, 231, 431], [100, 300, 100]) == [0, 86, 172, 258, 344, 431]
