@@ -75,6 +75,8 @@ fn clear_level(pier: Pier, diameter: Length, level: Int) -> Int {
 
 fn level_of(bar: Station) -> Int { bar.at.bottom }
 
+fn at_level(level: Int) -> Position { Position { bottom: level, top: level } }
+
 // A zone where it lies once the bars have moved. It's upside down if its boundaries have crossed.
 data Layer { bottom: Int, top: Int, spacing: Length, size: BarSize }
 
@@ -92,8 +94,8 @@ fn Layer.allows_gap(self, below: Station, above: Station) -> Bool {
     and (@top < @bottom or min(below.size.diameter, above.size.diameter) >= @size.diameter)
 }
 
-// Returns a chain's bars, going up, once they're clear of the joints. `placed` is where its zones
-// put them, and `boundaries` is where its boundaries fall.
+// Returns a chain's bars, going up, once they're clear of the joints, with more in any gap that the
+// zones then don't allow. `placed` is where the zones put them, between these boundaries.
 pub fn keep_clear(
   placed: [Station],
   chain: Chain,
@@ -105,21 +107,18 @@ pub fn keep_clear(
   if pier.pours?.clearance is none { return placed }
   moved = move_bars(placed, chain.thickest(), pier)
   layers = layers_of(chain, boundaries, placed, moved)
-  for i, bar in moved {
+  var cleared = List<Station>()
+  for bar in moved {
     if not layers.all(layer => layer.allows_bar(bar)) {
       fail Misfit {
         reason: "a bar that's moved clear of the joints, to level {level_of(bar)}, is too thin for its zone",
       }
     }
 
-    if i > 0 and not layers.all(layer => layer.allows_gap(moved[i - 1], bar)) {
-      fail Misfit {
-        reason: "it needs a bar between levels {level_of(moved[i - 1])} and {level_of(bar)}",
-      }
-    }
+    fill_up_to(edit cleared, bar, layers, chain.thickest(), pier)
   }
 
-  moved
+  cleared
 }
 
 fn move_bars(placed: [Station], thickness: Length, pier: Pier) -> List<Station> {
@@ -132,7 +131,7 @@ fn move_bars(placed: [Station], thickness: Length, pier: Pier) -> List<Station> 
       }
     }
 
-    moved.push(Station { ..bar, at: Position { bottom: level, top: level } })
+    moved.push(Station { ..bar, at: at_level(level) })
   }
 
   moved
@@ -157,4 +156,45 @@ fn layers_of(
     spacing: spacings[i],
     size: chain.zones[i].size,
   })
+}
+
+// Puts a bar above the others, after halving the gap below it until the zones allow each part.
+fn fill_up_to(
+  edit row: List<Station>,
+  bar: Station,
+  layers: [Layer],
+  thickness: Length,
+  pier: Pier,
+) {
+  var waiting: List<Station> = [bar]
+  while waiting.pop() is some(above) {
+    if row.last() is some(below) and not layers.all(layer => layer.allows_gap(below, above)) {
+      waiting += [above, bar_between(below, above, layers, thickness, pier)]
+    } else {
+      row.push(above)
+    }
+  }
+}
+
+fn bar_between(
+  below: Station,
+  above: Station,
+  layers: [Layer],
+  thickness: Length,
+  pier: Pier,
+) -> Station {
+  size = layers
+      .filter(layer => layer.bottom <= layer.top and layer.is_reached(below, above))
+      .map(layer => layer.size)
+      .max_by(each => each.diameter)
+    else panic("a chain's zones leave no gaps")
+
+  (bottom, top) = (level_of(below), level_of(above))
+  middle = (bottom + top).floor_div(2)
+  level = nearest_clear(pier, size.diameter, middle, bottom + thickness, top - thickness)
+    else fail Misfit {
+      reason: "it needs a bar between levels {bottom} and {top}, and there's no room clear of the joints",
+    }
+
+  Station { at: at_level(level), size, is_on_boundary: false }
 }

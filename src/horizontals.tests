@@ -118,7 +118,41 @@ test "nor does it if a bar would move into a zone of thicker bars" {
     == "a bar that's moved clear of the joints, to level 1048, is too thin for its zone"
 }
 
-test "nor does it if the clearance takes up more than the spacing" {
+test "a bar is added if a move leaves a gap wider than the spacing, and only then" {
+  zones: List<Str> = ["16 at 300 to base+1520"]
+  expect layout_of(zones, [1252]) == "1000/16* 1300/16 1520/16*"
+  expect layout_of(zones, [1253]) == "1000/16* 1150/16 1301/16 1520/16*"
+  expect layout_of(zones, [1267]) == "1000/16* 1219/16 1369/16 1520/16*"
+}
+
+test "an added bar is clear too, and has its zone's diameter" {
+  expect layout_of(["16 at 100 to base+1200"], [1100]) == "1000/16* 1052/16 1148/16 1200/16*"
+  expect layout_of(["32 at 300 to base+1300", "16 at 300 to base+1600"], [1310])
+    == "1000/32* 1254/32* 1427/16 1600/16*"
+}
+
+test "an added bar goes between joints if it has to, at the higher of two levels" {
+  expect layout_of(["16 at 250 to base+1250"], [1020, 1125, 1230]) == "972/16* 1173/16 1278/16*"
+}
+
+test "merged zones keep their closest spacing" {
+  zones: List<Str> = ["16 at 200 to base+1010", "16 at 500 to base+1600"]
+  expect layout_of(zones, [1400]) == "1000/16* 1200/16 1324/16 1448/16 1600/16*"
+}
+
+test "a bar is added if a thin one's gap comes to reach into a zone of thicker bars" {
+  zones: List<Str> = ["16 at 300 to base+1170", "32 at 300 to base+1190", "16 at 300 to base+1800"]
+  expect layout_of(zones, [5000]) == "1000/32* 1266/32 1533/16 1800/16*"
+  expect layout_of(zones, [1245, 1300]) == "1000/32* 1189/32 1361/32 1533/16 1800/16*"
+}
+
+test "a rule doesn't fit if a gap needs a bar, and has no room for one" {
+  expect layout_of(["16 at 96 to base+1192"], [1096]) == "1000/16* 1048/16 1144/16 1192/16*"
   expect misfit(cleared(["16 at 95 to base+1190"]), with_joints([1048]))
-    == "it needs a bar between levels 1000 and 1096"
+    == "it needs a bar between levels 1000 and 1096, and there's no room clear of the joints"
+
+  // The bar at 1100 moves up, and any that would do below the joint runs into the one at 1000.
+  expect layout_of(["16 at 100 to base+1200"], [1064]) == "1000/16* 1016/16 1112/16 1200/16*"
+  expect misfit(cleared(["16 at 100 to base+1200"]), with_joints([1063]))
+    .starts_with("it needs a bar between levels 1000 and 1111")
 }

@@ -1073,3 +1073,15 @@ test "a clearance of 0 is refused" with scenarios {
       == refusal("in:10: '0' should be a whole number from 1 to 1000000")
   })
 }
+
+test "the sample's link in a joint is moved, and the gap that it leaves gets a bar" with scenarios {
+  with_tool(() => {
+    pours = "design standard\n  pours 4500 projection 6500 clear 40"
+    write_file("in", example.utf8_lossy().replace("design standard", pours))
+    run = run_command("in --pier P3 --list bars")
+    expect not run.stdout.contains("Note")
+    links = run.stdout.lines().filter(line => line.contains("  links  "))
+    levels = links.filter_map(line => line.words().get(3)?.to_int())
+    expect levels.filter(level => 13_000 < level < 14_000) == [13_202, 13_375, 13_548, 13_797]
+  })
+}
