@@ -95,7 +95,8 @@ pub spec fn Bar.has_limits_of(self, pier: Pier) -> Bool {
 
 pub type Place = horizontal(Flat) | vertical(Upright)
 
-pub data Flat { level: Int, cover: Length, legs: Map<Face, Leg> }
+// `moved_by` is how far up it has moved to be clear of the joints.
+pub data Flat { level: Int, moved_by: Int, cover: Length, legs: Map<Face, Leg> }
 
 // Where the outside of a horizontal bar is on one face, in half millimetres. Rounding the bar's
 // legs down can pull it in past its cover.
@@ -140,11 +141,15 @@ pub fn Bar.runs_into(self, other: Bar) -> Bool {
   this.axis.comes_within(that.axis, @shape.diameter + other.shape.diameter)
 }
 
-// Whether two horizontal bars run into each other along a face that both follow.
+// Whether two horizontal bars run into each other along a face that both follow. Two on one
+// boundary count as level, since joints can move them apart if one is thicker.
 fn Bar.meets_on_a_face(self, other: Bar) -> Bool {
   (:horizontal(this), :horizontal(that)) = (@place, other.place) else return false
   (thickness, other_thickness) = (@shape.diameter, other.shape.diameter)
-  2 * (this.level - that.level).abs() < thickness + other_thickness
+  share_a_boundary = @is_on_boundary
+    and other.is_on_boundary
+    and this.level - this.moved_by == that.level - that.moved_by
+  (share_a_boundary or 2 * (this.level - that.level).abs() < thickness + other_thickness)
     and this.legs.any((face, leg) => {
       other_leg = that.legs.get(face) else return false
       -other_thickness < that.cover - this.cover < thickness
@@ -217,7 +222,7 @@ pub spec fn Placed.has_limits_of(self, pier: Pier) -> Bool {
 }
 
 // A place that a chain of zones has given to a bar.
-pub data Station { at: Position, size: BarSize, is_on_boundary: Bool }
+pub data Station { at: Position, size: BarSize, is_on_boundary: Bool, moved_by: Int = 0 }
 
 // A level that's `above` parts from the bottoms of the bars, and `below` parts from their tops.
 data Height { above: Size, below: Size } where above > 0 or below > 0

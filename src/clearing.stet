@@ -131,7 +131,7 @@ fn move_bars(placed: [Station], thickness: Length, pier: Pier) -> List<Station> 
       }
     }
 
-    moved.push(Station { ..bar, at: at_level(level) })
+    moved.push(Station { ..bar, at: at_level(level), moved_by: level - level_of(bar) })
   }
 
   moved

@@ -61,6 +61,7 @@ fn bar_at(station: Station, rule: Rule, layout: Horizontal, pier: Pier, rounding
   Bar {
     place: :horizontal(Flat {
       level,
+      moved_by: station.moved_by,
       cover: rule.cover,
       legs: place_legs(layout.faces, legs, rule.cover, pier, level),
     }),

@@ -1085,3 +1085,25 @@ test "the sample's link in a joint is moved, and the gap that it leaves gets a b
     expect levels.filter(level => 13_000 < level < 14_000) == [13_202, 13_375, 13_548, 13_797]
   })
 }
+
+test "bars of two rules that move to one place are both kept, with a note" with scenarios {
+  rest = """
+      pours 2000 projection 6500 clear 40
+      horizontal first
+        cover 50
+        faces front
+          from base+1000
+          16 at 1200 to base+3000
+      horizontal second
+        cover 50
+        faces front
+          from base+1030
+          16 at 1200 to base+3030
+    pier P1 d height 4000 base 2000 x 1200 top 2000 x 1200
+    """
+  with_tool(() => {
+    run = run_on(site_figures + rest)
+    expect run.stdout.contains("Note: bars of second run into bars of first.")
+    expect (run.exit_code, run.stdout.count("level 2048")) == (0, 2)
+  })
+}

@@ -28,6 +28,29 @@ test "two rules can't both put a bar on the boundary between their zones" {
     .contains("at level 400")
 }
 
+test "a boundary's bar is doubled at the level that it moves to" {
+  lower = "pours 2000 projection 6500 clear 40\n{horizontal("lower", "base", "base+2000")}".replace(
+    "at 200",
+    "at 900",
+  )
+  upper = horizontal("upper", "base+2063", "base+3000")
+  expect outcome(lower, upper)
+    == "upper doesn't fit pier P1: it doubles a bar of lower, at level 2048"
+  expect outcome(lower, upper.replace("2063", "2064")) == "placed"
+
+  // These two are written a millimetre apart, and move to the two sides of the joint.
+  expect outcome(lower.replace("base+2000", "base+1999"), upper.replace("2063", "2000")) == "placed"
+}
+
+test "two bars on one boundary are refused even if the joints move them apart" {
+  // The thin bar fits between the joints, at 2048, and the thick one goes down to 1944.
+  size = "{square_pier}\n  joints base+2000 base+2100"
+  thin = "pours 4500 projection 6500 clear 40\n{horizontal("thin", "base+2000", "base+2000")}"
+  thick = horizontal("thick", "base+2000", "base+2000").replace("16 at", "32 at")
+  expect outcome(thin, thick, size).contains("it doubles a bar of thin")
+  expect outcome(thin, thick.replace("cover 50", "cover 66"), size) == "placed"
+}
+
 test "bars may lie against each other, or on different faces" {
   lower = horizontal("lower", "base", "base+2000")
   expect outcome(lower, horizontal("upper", "base+2016", "top")) == "placed"
