@@ -44,7 +44,7 @@ pub data Rule {
 }
 
 // `own_joints` are the levels in the pier's own line, if it has one.
-pub data Pouring { step: Int, projection: Int, own_joints: List<Int> }
+pub data Pouring { step: Int, projection: Int, own_joints: List<Int>, clearance: Int? = none }
 
 // Returns the levels of the joints in a pier of this height, going up.
 pub fn Pouring.joints(self, height: Int) -> List<Int> {
@@ -58,7 +58,8 @@ pub fn Pouring.joints(self, height: Int) -> List<Int> {
 
 // Puts the design's last line before a pier's line, and the pier's own joints after it.
 pub fn Pouring.around(self, pier: Str) -> Text {
-  text = " pours {@step} projection {@projection}\n{pier}"
+  clear = if @clearance is some(distance) { " clear {distance}" } else { "" }
+  text = " pours {@step} projection {@projection}{clear}\n{pier}"
   if @own_joints.is_empty() { return text }
   "{text}\n joints {@own_joints.map(level => "base+{level}").join(" ")}"
 }
@@ -176,6 +177,21 @@ pub fn poured_site(seed: Int) -> Site {
   var rng = random.new(u64(seed) + 2_000_000)
   site = varied_site(seed)
   Site { ..site, pours: random_pouring(edit rng, site.height, unit: 100) }
+}
+
+// Half of these have joints just where they're awkward: by boundaries, the base and the top.
+pub fn cleared_site(seed: Int) -> Site {
+  var rng = random.new(u64(seed) + 3_000_000)
+  site = varied_site(seed)
+  var pours = random_pouring(edit rng, site.height, unit: 100)
+  pours.clearance = one_of(edit rng, [1, 40, 40, 1 + rng.below(200)])
+  if is_heads(edit rng) {
+    targets = site.up.spots.map(spot => spot.on(site.height)) + [0, site.height]
+    near = List.filled_by(6, _ => one_of(edit rng, targets) + rng.below(400) - 200)
+    pours.own_joints = Set.of(near.filter(level => 0 < level < site.height)).keys()
+  }
+
+  Site { ..site, pours }
 }
 
 fn varied_rule(edit rng: random.Rng, height: Int, sides: [Int], may_be_backward: Bool) -> Rule {
