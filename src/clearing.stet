@@ -94,6 +94,39 @@ fn Layer.allows_gap(self, below: Station, above: Station) -> Bool {
     and (@top < @bottom or min(below.size.diameter, above.size.diameter) >= @size.diameter)
 }
 
+// Whether no bar runs into the one below it.
+spec fn are_apart(row: [Station], thickness: Int) -> Bool {
+  every i in 1..row.size { row[i].at.bottom - row[i - 1].at.bottom >= thickness }
+}
+
+// Whether no gap is wider than the spacing of a zone that it reaches into, and no bar is thinner
+// than a zone that it's in, or that a gap beside it reaches into.
+spec fn keeps_to(row: [Station], layers: [Layer]) -> Bool {
+  (every bar in row { is_thick_enough(bar, layers) })
+    and every i in 1..row.size { is_sound_gap(row[i - 1], row[i], layers) }
+}
+
+spec fn is_thick_enough(bar: Station, layers: [Layer]) -> Bool {
+  every layer in layers {
+    if layer.bottom <= bar.at.bottom <= layer.top { bar.size.diameter >= layer.size.diameter }
+  }
+}
+
+spec fn is_sound_gap(below: Station, above: Station, layers: [Layer]) -> Bool {
+  every layer in layers {
+    if below.at.bottom < layer.top and layer.bottom < above.at.bottom {
+      above.at.bottom - below.at.bottom <= layer.spacing
+        and if layer.bottom <= layer.top {
+          below.size.diameter >= layer.size.diameter and above.size.diameter >= layer.size.diameter
+        }
+    }
+  }
+}
+
+pub spec fn are_clear(row: [Station], pier: Pier) -> Bool {
+  every bar in row { keeps_clearance(pier, bar.size.diameter, bar.at.bottom) }
+}
+
 // Returns a chain's bars, going up, once they're clear of the joints, with more in any gap that the
 // zones then don't allow. `placed` is where the zones put them, between these boundaries.
 pub fn keep_clear(
@@ -103,12 +136,35 @@ pub fn keep_clear(
   pier: Pier,
 ) -> List<Station> {
   require boundaries.size == chain.zones.size + 1
+  claim if succeeds { are_clear(result, pier) }
+  claim if pier.pours?.clearance is none { succeeds and result == placed }
+
+  // Every bar is kept at the level that it moves to, and the chain's rules still hold.
+  claim if succeeds and pier.pours?.clearance is not none {
+    moved = move_bars(placed, chain.thickest(), pier)
+    (every bar in moved { result.has(bar) })
+      and are_apart(result, chain.thickest())
+      and keeps_to(result, layers_of(chain, boundaries, placed, moved))
+  }
+
+  // If moving the bars breaks none of those rules, no bar is added and nothing is refused.
+  claim if pier.pours?.clearance is not none
+      and move_bars(placed, chain.thickest(), pier) returns moved {
+    if keeps_to(moved, layers_of(chain, boundaries, placed, moved)) { succeeds and result == moved }
+  }
 
   if pier.pours?.clearance is none { return placed }
   moved = move_bars(placed, chain.thickest(), pier)
   layers = layers_of(chain, boundaries, placed, moved)
   var cleared = List<Station>()
-  for bar in moved {
+  for at, bar in moved {
+    invariant are_clear(cleared, pier)
+      and are_apart(cleared, chain.thickest())
+      and keeps_to(cleared, layers)
+    invariant cleared.last() == moved[..at].last()
+    invariant every earlier in moved[..at] { cleared.has(earlier) }
+    invariant if keeps_to(moved, layers) { cleared == moved[..at] }
+
     if not layers.all(layer => layer.allows_bar(bar)) {
       fail Misfit {
         reason: "a bar that's moved clear of the joints, to level {level_of(bar)}, is too thin for its zone",
@@ -122,6 +178,26 @@ pub fn keep_clear(
 }
 
 fn move_bars(placed: [Station], thickness: Length, pier: Pier) -> List<Station> {
+  claim if succeeds { are_clear(result, pier) and are_apart(result, thickness) }
+  claim if succeeds {
+    result.size == placed.size and every i, bar in placed {
+      is_right_move(pier, bar.size.diameter, bar.at.bottom, result[i].at.bottom)
+        and result[i].size == bar.size
+        and result[i].is_on_boundary == bar.is_on_boundary
+    }
+  }
+
+  // It fails only if a bar has nowhere to go, or would be too near the one below.
+  claim every levels: List<Int> {
+    if levels.size == placed.size
+        and (every i, bar in placed {
+          is_right_move(pier, bar.size.diameter, bar.at.bottom, levels[i])
+        })
+        and every i in 1..levels.size { levels[i] - levels[i - 1] >= thickness } {
+      succeeds
+    }
+  }
+
   var moved = List<Station>()
   for bar in placed {
     level = clear_level(pier, bar.size.diameter, level_of(bar))
@@ -166,13 +242,22 @@ fn fill_up_to(
   thickness: Length,
   pier: Pier,
 ) {
-  var waiting: List<Station> = [bar]
-  while waiting.pop() is some(above) {
-    if row.last() is some(below) and not layers.all(layer => layer.allows_gap(below, above)) {
-      waiting += [above, bar_between(below, above, layers, thickness, pier)]
-    } else {
-      row.push(above)
-    }
+  proved require are_clear(row, pier) and are_apart(row, thickness) and keeps_to(row, layers)
+  proved require keeps_clearance(pier, bar.size.diameter, bar.at.bottom)
+    and is_thick_enough(bar, layers)
+  proved require if row.last() is some(below) { bar.at.bottom - below.at.bottom >= thickness }
+  claim if succeeds {
+    are_clear(row, pier) and are_apart(row, thickness) and keeps_to(row, layers)
+  }
+
+  claim if succeeds { (old row).is_prefix_of(row) and row.last() == bar }
+  claim if keeps_to(old row + [bar], layers) { succeeds and row == old row + [bar] }
+
+  if row.last() is some(below) and not layers.all(layer => layer.allows_gap(below, bar)) {
+    fill_up_to(edit row, bar_between(below, bar, layers, thickness, pier), layers, thickness, pier)
+    fill_up_to(edit row, bar, layers, thickness, pier)
+  } else {
+    row.push(copy bar)
   }
 }
 
@@ -183,6 +268,12 @@ fn bar_between(
   thickness: Length,
   pier: Pier,
 ) -> Station {
+  claim if succeeds {
+    below.at.bottom + thickness <= result.at.bottom <= above.at.bottom - thickness
+      and keeps_clearance(pier, result.size.diameter, result.at.bottom)
+      and is_thick_enough(result, layers)
+  }
+
   size = layers
       .filter(layer => layer.bottom <= layer.top and layer.is_reached(below, above))
       .map(layer => layer.size)

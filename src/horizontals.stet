@@ -12,6 +12,15 @@ pub fn place(rule: Rule, layout: Horizontal, pier: Pier, rounding: Length) -> Pl
     result.forbids_zones_of(rule, pier) and result.has_limits_of(pier)
   }
 
+  claim if succeeds {
+    every row in result.rows {
+      every bar in row.bars {
+        bar.place is :horizontal(flat)
+          and clearing.keeps_clearance(pier, bar.shape.diameter, flat.level)
+      }
+    }
+  }
+
   offsets = layout.chain.boundaries
   for end in [offsets[0], offsets[offsets.size - 1]] { _ = bars.level_in(pier, end) }
   boundaries = offsets
@@ -34,6 +43,10 @@ fn bar_at(station: Station, rule: Rule, layout: Horizontal, pier: Pier, rounding
 
   claim if succeeds {
     result.shape.diameter == station.size.diameter and result.overlap == station.size.overlap
+  }
+
+  claim if succeeds {
+    result.place is :horizontal(flat) and flat.level == station.at.bottom
   }
 
   level = station.at.bottom

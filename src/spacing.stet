@@ -197,6 +197,7 @@ pub fn merged_spacings(
   thickness: Length,
 ) -> List<Length> {
   require boundaries.size == spacings.size + 1
+  claim result.size == spacings.size and every i, spacing in spacings { result[i] <= spacing }
 
   var merged = List<Length>()
   for to in 1..boundaries.size {
