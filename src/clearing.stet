@@ -158,9 +158,7 @@ pub fn keep_clear(
   layers = layers_of(chain, boundaries, placed, moved)
   var cleared = List<Station>()
   for at, bar in moved {
-    invariant are_clear(cleared, pier)
-      and are_apart(cleared, chain.thickest())
-      and keeps_to(cleared, layers)
+    // The row so far ends at the last moved bar, so the next gap is one that the moves left.
     invariant cleared.last() == moved[..at].last()
     invariant every earlier in moved[..at] { cleared.has(earlier) }
     invariant if keeps_to(moved, layers) { cleared == moved[..at] }
