@@ -93,3 +93,21 @@ code=0
 [ "$code" = 1 ]
 [ "$(grep -c 'between the joints' out)" = 8 ]
 grep -Eq '^1000000 +999999 +1000000 +0 +0.0$' out
+
+# The largest pier, and the most joints that leave room for its links. Each link has one clear level
+# within reach, and any gap of over 200 gets another link.
+{
+  design | sed '/^  vertical/,/to end$/d'
+  echo "  pours 18 projection 1000000 clear 1"
+  echo "pier P D height 1000000 base 1000000 x 1000000 top 1000000 x 1000000"
+} > cleared
+"$PROGRAM" cleared --list bars > out
+awk '$2 == "links" { if ($4 % 18 != 9 || $4 - below > 200) bad = 1; below = $4 }
+     END { exit bad || below < 999900 }' out
+
+# The widest clearance and the most joints leave no level for a link.
+sed 's/pours 18 projection 1000000 clear 1/pours 1 projection 1000000 clear 1000000/' cleared > no-level
+code=0
+"$PROGRAM" no-level > out 2> err || code=$?
+[ "$code" = 2 ]
+grep -q 'has no level' err
