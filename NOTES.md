@@ -5,7 +5,8 @@
   ticket doesn't mention gaps, but its moves often break rule 1: with `pours 4500` and `clear 40`,
   the link at 13500 in the sample's P3 moves to 13548, which is 346 above the one below, in a zone of
   300. So a bar is added in that gap, with no note, and later bars' numbers go up by one. If no bar
-  fits there, the file is refused. Respacing the zone could save the steel, but would move clear bars.
+  fits there, the file is refused, as it is for about a third of piers with `16 at 100` throughout.
+  Respacing the zone would often avoid both, but would move bars that the ticket says stay.
 - **Where should a bar go that's already past the base or the top, and isn't clear?** It moves to the
   nearest clear level between them, and never farther into the footing or the cap.
 
