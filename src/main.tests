@@ -1107,3 +1107,123 @@ test "bars of two rules that move to one place are both kept, with a note" with 
     expect (run.exit_code, run.stdout.count("level 2048")) == (0, 2)
   })
 }
+
+const straight_figures = """
+  diameter 6 overlap 300
+  diameter 16 overlap 800
+  diameter 25 overlap 1250
+  diameter 40 overlap 2000
+  design d
+
+  """
+
+test "the sample's top link moves down, and not out of the concrete" with scenarios {
+  with_tool(() => {
+    pours = "design standard\n  pours 4500 projection 6500 clear 40"
+    file = example.utf8_lossy().replace("design standard", pours)
+    write_file("in", file.replace("height 14500", "height 13550"))
+    run = run_command("in --pier P2 --list bars")
+    top_link = run.stdout.lines().last_where(line => line.contains("  links  "))
+    expect top_link?.contains("level 13452") == true
+  })
+}
+
+test "a bar that moves down to keep its cover is cut for its new level" with scenarios {
+  rest = """
+      pours 4500 projection 6500 clear 40
+      horizontal a
+        cover 50
+        faces front
+          from top-350
+          16 at 300 to top-50
+    pier P d height 4550 base 2000 x 1200 top 1545 x 1200
+    """
+  stdout = """
+    Pier P: design d, height 4550, base 2000 x 1200, top 1545 x 1200
+
+    Bar list
+    Bar  Rule  Place       Dia  Marks  Pours  Overlaps
+      1  a     level 4200   16  1      1
+      2  a     level 4452   16  2      1
+
+    Bending list
+    Mark  Dia  Pieces   Cut  Radius  Legs and bends
+       1   16       1  1480       -  straight
+       2   16       1  1454       -  straight
+
+    """
+  with_tool(() => {
+    expect run_on(straight_figures + rest, "--list bars --list bending") == CommandResult { stdout }
+  })
+}
+
+test "a bar may move to exactly its cover from the top or the base, and no nearer" with scenarios {
+  rest = """
+      pours 4500 projection 6500 clear 40
+      horizontal a
+        cover 50
+        faces front
+          from base+100
+          16 at 6000 to top-100
+    pier P1 d height 4606 base 2000 x 1200 top 2000 x 1200
+    pier P2 d height 4605 base 2000 x 1200 top 2000 x 1200
+    pier P3 d height 3000 base 2000 x 1200 top 2000 x 1200
+      joints base+106
+    pier P4 d height 3000 base 2000 x 1200 top 2000 x 1200
+      joints base+105
+    """
+  stdout = """
+    Pier P1: design d, height 4606, base 2000 x 1200, top 2000 x 1200
+
+    Bar list
+    Bar  Rule  Place       Dia  Marks  Pours  Overlaps
+      1  a     level 100    16  1      1
+      2  a     level 4548   16  1      2
+
+
+    Pier P2: design d, height 4605, base 2000 x 1200, top 2000 x 1200
+
+    Bar list
+    Bar  Rule  Place       Dia  Marks  Pours  Overlaps
+      1  a     level 100    16  1      1
+      2  a     level 4452   16  1      1
+
+
+    Pier P3: design d, height 3000, base 2000 x 1200, top 2000 x 1200
+
+    Bar list
+    Bar  Rule  Place       Dia  Marks  Pours  Overlaps
+      1  a     level 58     16  1      1
+      2  a     level 2900   16  1      2
+
+
+    Pier P4: design d, height 3000, base 2000 x 1200, top 2000 x 1200
+
+    Bar list
+    Bar  Rule  Place       Dia  Marks  Pours  Overlaps
+      1  a     level 153    16  1      2
+      2  a     level 2900   16  1      2
+
+    """
+  with_tool(() => {
+    expect run_on(straight_figures + rest) == CommandResult { stdout }
+  })
+}
+
+test "a bar that would lose its cover whichever way it moved is refused" with scenarios {
+  rest = """
+      pours 4500 projection 6500 clear 40
+      horizontal a
+        cover 50
+        faces front
+          from middle
+          16 at 300 to middle
+    pier P d height 200 base 2000 x 1200 top 2000 x 1200
+      joints middle
+    """
+  with_tool(() => {
+    expect run_on(straight_figures + rest, "") == refusal(
+      "in:9: a doesn't fit pier P: its bar at level 100 has no level that's clear of the joints and keeps its cover"
+    )
+  })
+}
