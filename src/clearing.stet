@@ -15,6 +15,12 @@ pub spec fn keeps_clearance(pier: Pier, diameter: Int, level: Int) -> Bool {
   }
 }
 
+// Whether a bar that has moved up, or down, has its cover from the end that it moved towards.
+pub spec fn keeps_cover(pier: Pier, cover: Int, diameter: Int, level: Int, moved_by: Int) -> Bool {
+  (moved_by <= 0 or 2 * (pier.height - level) - diameter >= 2 * cover)
+    and (moved_by >= 0 or 2 * level - diameter >= 2 * cover)
+}
+
 fn is_clear(pier: Pier, diameter: Length, level: Int) -> Bool {
   claim result == keeps_clearance(pier, diameter, level)
 

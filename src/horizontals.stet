@@ -17,6 +17,7 @@ pub fn place(rule: Rule, layout: Horizontal, pier: Pier, rounding: Length) -> Pl
       every bar in row.bars {
         bar.place is :horizontal(flat)
           and clearing.keeps_clearance(pier, bar.shape.diameter, flat.level)
+          and clearing.keeps_cover(pier, rule.cover, bar.shape.diameter, flat.level, flat.moved_by)
       }
     }
   }

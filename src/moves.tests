@@ -14,19 +14,24 @@ pub fn is_clear(site: Site, link: Link) -> Bool {
   })
 }
 
-// Returns the clear one of these levels that's nearest the link's own, or the higher of two.
-fn nearest(site: Site, link: Link, lowest: Int, highest: Int) -> Link? {
+// Returns the clear and allowed level that's nearest the link's own, or the higher of two.
+fn nearest(site: Site, link: Link, lowest: Int, highest: Int, is_allowed: fn(Int) -> Bool) -> Link? {
   var best: Link? = none
   for level in lowest..highest + 1 {
     if best is some(found) and level - link.level > (found.level - link.level).abs() { break }
-    if is_clear(site, Link { ..link, level }) { best = Link { ..link, level } }
+    if is_allowed(level) and is_clear(site, Link { ..link, level }) { best = Link { ..link, level } }
   }
 
   best
 }
 
 fn moved(site: Site, link: Link) -> Link? {
-  if is_clear(site, link) { link } else { nearest(site, link, 0, site.height) }
+  if is_clear(site, link) { return link }
+  nearest(site, link, 0, site.height, level => {
+    (underside, upside) = (2 * level - link.diameter, 2 * level + link.diameter)
+    concrete = if level > link.level { 2 * site.height - upside } else { underside }
+    concrete >= 2 * site.links.cover
+  })
 }
 
 fn edges_of(site: Site) -> List<Int> { site.up.spots.map(spot => spot.on(site.height)) }
@@ -88,7 +93,7 @@ fn added(site: Site, chain: Chain, below: Link, above: Link) -> List<Link>? {
 
   if not is_too_wide and below.diameter >= diameter and above.diameter >= diameter { return [] }
   middle = Link { level: below.level + (above.level - below.level) / 2, diameter }
-  link = try nearest(site, middle, below.level + thickest(site), above.level - thickest(site))
+  link = try nearest(site, middle, below.level + thickest(site), above.level - thickest(site), _ => true)
   (try added(site, chain, below, link)) + [link] + (try added(site, chain, link, above))
 }
 
