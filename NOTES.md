@@ -1,14 +1,7 @@
 # Notes
 
 ## Open questions about the spec
-- **Is an extra bar the right answer when moving one clear of a joint leaves too wide a gap?** The
-  ticket doesn't mention gaps, but its moves often break rule 1: with `pours 4500` and `clear 40`,
-  the link at 13500 in the sample's P3 moves to 13548, which is 346 above the one below, in a zone of
-  300. So a bar is added in that gap, with no note, and later bars' numbers go up by one. If no bar
-  fits there, the file is refused, as it is for about a third of piers with `16 at 100` throughout.
-  Respacing the zone would often avoid both, but would move bars that the ticket says stay.
-- **Where should a bar go that's already past the base or the top, and isn't clear?** It moves to the
-  nearest clear level between them, and never farther into the footing or the cap.
+None.
 
 ## Rules that must always hold
 1. No gap between a chain's bars is wider than its zone's spacing, at either end of a tapered face.
@@ -28,6 +21,7 @@
 11. Every piece is in exactly one pour, so a pier's deliveries add up to its whole order.
 12. With a clearance, no horizontal bar is nearer than that to a joint between the base and the top.
     Without one, no bar is moved or added.
+13. No move takes a bar towards the top or the base and leaves it less than its cover there.
 
 ## Other rules that a user would notice
 - A pier is a solid rectangle, whose width and depth each change evenly from base to top.
@@ -98,11 +92,14 @@
   the stock may have to be divided. Horizontal bars are divided without regard to pours.
 - Only a vertical piece's straight leg counts against the projection. A hook or a horizontal bar may
   rise past it.
+- A bar that's past the base or the top, and isn't clear, moves to a level between them. A bar that
+  moves away from an end needn't go far enough to have its cover there.
 - A boundary moves with its bar, so rules 1 and 7 are about the zones as they lie after the moves.
   Merged zones keep their closest spacing. The notes on zones are about them as they're written.
 - If the moves leave a gap that breaks rule 1 or 7, a bar is added at the clear level nearest its
   middle, or the higher of two, and so on for the gaps that this leaves. It has the thickest diameter
-  of the zones that the gap reaches into, and isn't on a boundary.
+  of the zones that the gap reaches into, and isn't on a boundary. No zone is respaced to avoid it.
+  Like a bar that the zones place, it needn't have its cover from the top or the base.
 - A rule doesn't fit if such a gap has no clear level that's the chain's thickest diameter from both
   its bars. That's always so if a zone's spacing is less than twice the clearance plus the diameter,
   and it has bars on both sides of a joint. Nor does it fit if a moved bar would pass the next, come

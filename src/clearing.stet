@@ -57,26 +57,37 @@ fn nearest_clear(pier: Pier, diameter: Length, target: Int, lowest: Int, highest
   none
 }
 
-// Whether a bar stays if it's clear, and otherwise goes to the nearest clear level in the pier.
-spec fn is_right_move(pier: Pier, diameter: Int, from: Int, to: Int) -> Bool {
-  if keeps_clearance(pier, diameter, from) { return to == from }
+// Whether a bar may move to a level: one in the pier, where it's clear and keeps its cover.
+spec fn may_move(pier: Pier, cover: Int, diameter: Int, from: Int, to: Int) -> Bool {
   0 <= to <= pier.height
     and keeps_clearance(pier, diameter, to)
-    and every other in 0..=pier.height {
-      if keeps_clearance(pier, diameter, other) { is_preferred(to, other, from) }
-    }
+    and keeps_cover(pier, cover, diameter, to, to - from)
 }
 
-fn clear_level(pier: Pier, diameter: Length, level: Int) -> Int {
-  claim if succeeds { is_right_move(pier, diameter, level, result) }
+// Whether a bar stays if it's clear, and otherwise goes to the nearest level that it may move to.
+spec fn is_right_move(pier: Pier, cover: Int, diameter: Int, from: Int, to: Int) -> Bool {
+  if keeps_clearance(pier, diameter, from) { return to == from }
+  may_move(pier, cover, diameter, from, to) and every other in 0..=pier.height {
+    if may_move(pier, cover, diameter, from, other) { is_preferred(to, other, from) }
+  }
+}
+
+fn clear_level(pier: Pier, cover: Length, diameter: Length, level: Int) -> Int {
+  claim if succeeds { is_right_move(pier, cover, diameter, level, result) }
   claim if fails {
     not keeps_clearance(pier, diameter, level)
-      and every other in 0..=pier.height { not keeps_clearance(pier, diameter, other) }
+      and every other in 0..=pier.height { not may_move(pier, cover, diameter, level, other) }
   }
 
   if is_clear(pier, diameter, level) { return level }
-  nearest_clear(pier, diameter, level, 0, pier.height)
-    else fail Misfit { reason: "its bar at level {level} has no level that's clear of the joints" }
+
+  // A bar that already lacks its cover at one end may still move away from that end.
+  margin = cover + diameter.ceil_div(2)
+  lowest = level.clamp(0, margin)
+  highest = level.clamp(pier.height - margin, pier.height)
+  nearest_clear(pier, diameter, level, lowest, highest) else fail Misfit {
+    reason: "its bar at level {level} has no level that's clear of the joints and keeps its cover",
+  }
 }
 
 fn level_of(bar: Station) -> Int { bar.at.bottom }
@@ -133,6 +144,12 @@ pub spec fn are_clear(row: [Station], pier: Pier) -> Bool {
   every bar in row { keeps_clearance(pier, bar.size.diameter, bar.at.bottom) }
 }
 
+spec fn keep_their_cover(row: [Station], pier: Pier, cover: Int) -> Bool {
+  every bar in row {
+    keeps_cover(pier, cover, bar.size.diameter, bar.at.bottom, bar.moved_by)
+  }
+}
+
 // Returns a chain's bars, going up, once they're clear of the joints, with more in any gap that the
 // zones then don't allow. `placed` is where the zones put them, between these boundaries.
 pub fn keep_clear(
@@ -140,14 +157,19 @@ pub fn keep_clear(
   chain: Chain,
   boundaries: [Position],
   pier: Pier,
+  cover: Length,
 ) -> List<Station> {
   require boundaries.size == chain.zones.size + 1
-  claim if succeeds { are_clear(result, pier) }
+  proved require every bar in placed { bar.moved_by == 0 }
+  claim if succeeds {
+    are_clear(result, pier) and keep_their_cover(result, pier, cover)
+  }
+
   claim if pier.pours?.clearance is none { succeeds and result == placed }
 
   // Every bar is kept at the level that it moves to, and the chain's rules still hold.
   claim if succeeds and pier.pours?.clearance is not none {
-    moved = move_bars(placed, chain.thickest(), pier)
+    moved = move_bars(placed, chain.thickest(), pier, cover)
     (every bar in moved { result.has(bar) })
       and are_apart(result, chain.thickest())
       and keeps_to(result, layers_of(chain, boundaries, placed, moved))
@@ -155,12 +177,12 @@ pub fn keep_clear(
 
   // If moving the bars breaks none of those rules, no bar is added and nothing is refused.
   claim if pier.pours?.clearance is not none
-      and move_bars(placed, chain.thickest(), pier) returns moved {
+      and move_bars(placed, chain.thickest(), pier, cover) returns moved {
     if keeps_to(moved, layers_of(chain, boundaries, placed, moved)) { succeeds and result == moved }
   }
 
   if pier.pours?.clearance is none { return placed }
-  moved = move_bars(placed, chain.thickest(), pier)
+  moved = move_bars(placed, chain.thickest(), pier, cover)
   layers = layers_of(chain, boundaries, placed, moved)
   var cleared = List<Station>()
   for at, bar in moved {
@@ -181,11 +203,12 @@ pub fn keep_clear(
   cleared
 }
 
-fn move_bars(placed: [Station], thickness: Length, pier: Pier) -> List<Station> {
+fn move_bars(placed: [Station], thickness: Length, pier: Pier, cover: Length) -> List<Station> {
   claim if succeeds { are_clear(result, pier) and are_apart(result, thickness) }
   claim if succeeds {
     result.size == placed.size and every i, bar in placed {
-      is_right_move(pier, bar.size.diameter, bar.at.bottom, result[i].at.bottom)
+      is_right_move(pier, cover, bar.size.diameter, bar.at.bottom, result[i].at.bottom)
+        and result[i].moved_by == result[i].at.bottom - bar.at.bottom
         and result[i].size == bar.size
         and result[i].is_on_boundary == bar.is_on_boundary
     }
@@ -195,7 +218,7 @@ fn move_bars(placed: [Station], thickness: Length, pier: Pier) -> List<Station> 
   claim every levels: List<Int> {
     if levels.size == placed.size
         and (every i, bar in placed {
-          is_right_move(pier, bar.size.diameter, bar.at.bottom, levels[i])
+          is_right_move(pier, cover, bar.size.diameter, bar.at.bottom, levels[i])
         })
         and every i in 1..levels.size { levels[i] - levels[i - 1] >= thickness } {
       succeeds
@@ -204,7 +227,7 @@ fn move_bars(placed: [Station], thickness: Length, pier: Pier) -> List<Station> 
 
   var moved = List<Station>()
   for bar in placed {
-    level = clear_level(pier, bar.size.diameter, level_of(bar))
+    level = clear_level(pier, cover, bar.size.diameter, level_of(bar))
     if moved.last() is some(below) and level - level_of(below) < thickness {
       fail Misfit {
         reason: "moving its bars clear of the joints crowds two of them, at levels {level_of(below)} and {level}",
@@ -255,6 +278,10 @@ fn fill_up_to(
   }
 
   claim if succeeds { (old row).is_prefix_of(row) and row.last() == bar }
+  claim if succeeds {
+    every each in row { (old row).has(each) or each == bar or each.moved_by == 0 }
+  }
+
   claim if keeps_to(old row + [bar], layers) { succeeds and row == old row + [bar] }
 
   if row.last() is some(below) and not layers.all(layer => layer.allows_gap(below, bar)) {
@@ -276,6 +303,7 @@ fn bar_between(
     below.at.bottom + thickness <= result.at.bottom <= above.at.bottom - thickness
       and keeps_clearance(pier, result.size.diameter, result.at.bottom)
       and is_thick_enough(result, layers)
+      and result.moved_by == 0
   }
 
   size = layers

@@ -9,35 +9,49 @@ fn pier_with(joints: [Int], clearance: Length? = 40, height: Length = 4000) -> P
 
 test "a bar moves to the nearest clear level, or the higher of two" {
   expect [1951, 1952, 1953, 1999, 2000, 2047, 2048, 2049].map(
-    level => clear_level(pier_with([2000]), 16, level)
+    level => clear_level(pier_with([2000]), 50, 16, level)
   ) == [1951, 1952, 1952, 1952, 2048, 2048, 2048, 2049]
 }
 
 test "half a millimetre of an odd diameter counts" {
-  expect [1947, 1948, 2052].map(level => clear_level(pier_with([2000]), 25, level))
+  expect [1947, 1948, 2052].map(level => clear_level(pier_with([2000]), 50, 25, level))
     == [1947, 1947, 2053]
 }
 
 test "a bar goes between two joints only if it's clear of both" {
-  expect clear_level(pier_with([2000, 2096]), 16, 2010) == 2048
-  expect clear_level(pier_with([2000, 2095]), 16, 2010) == 1952
+  expect clear_level(pier_with([2000, 2096]), 50, 16, 2010) == 2048
+  expect clear_level(pier_with([2000, 2095]), 50, 16, 2010) == 1952
 }
 
 test "the base and the top don't count, and nor do joints with no clearance" {
   level = each(-1, 0, 1, 3999, 4000, 4001)
-  expect clear_level(pier_with([2000]), 16, level) == level
-  expect clear_level(pier_with([2000], clearance: none), 16, 2000) == 2000
+  expect clear_level(pier_with([2000]), 50, 16, level) == level
+  expect clear_level(pier_with([2000], clearance: none), 50, 16, 2000) == 2000
 }
 
-test "a bar may move as far as the base or the top, and no farther" {
-  expect clear_level(pier_with([48]), 16, 40) == 0
-  expect clear_level(pier_with([47]), 16, 40) == 95
-  expect clear_level(pier_with([3952]), 16, 3960) == 4000
-  expect clear_level(pier_with([3953]), 16, 3960) == 3905
-  expect clear_level(pier_with([500], 500, 1000), 16, 500) fails Misfit { .. }
+test "a bar may move as far as its cover from the base or the top, and no farther" {
+  expect clear_level(pier_with([106]), 50, 16, 100) == 58
+  expect clear_level(pier_with([105]), 50, 16, 100) == 153
+  expect clear_level(pier_with([3894]), 50, 16, 3900) == 3942
+  expect clear_level(pier_with([3895]), 50, 16, 3900) == 3847
+  expect clear_level(pier_with([500], 500, 1000), 50, 16, 500) fails Misfit { .. }
+}
+
+test "half a millimetre counts against the cover too" {
+  expect [116, 115].map(joint => clear_level(pier_with([joint]), 50, 25, 100)) == [63, 168]
+  expect [3884, 3885].map(joint => clear_level(pier_with([joint]), 50, 25, 3900)) == [3937, 3832]
+}
+
+test "a bar that lacks its cover stays if it's clear, and otherwise moves only away from that end" {
+  expect [0, 10, 3990, 4000].map(level => clear_level(pier_with([58, 3942]), 50, 16, level))
+    == [0, 10, 3990, 4000]
+  expect [11, 3989].map(level => clear_level(pier_with([58, 3942]), 50, 16, level)) == [106, 3894]
+
+  // It needn't go far enough to gain its cover.
+  expect [5, 3995].map(level => clear_level(pier_with([5, 3995], 1), 50, 16, level)) == [14, 3986]
 }
 
 test "a bar in the footing or the cap stays if it's clear, and otherwise moves into the pier" {
-  expect [-38, -37, 4037, 4038].map(level => clear_level(pier_with([10, 3990]), 16, level))
+  expect [-38, -37, 4037, 4038].map(level => clear_level(pier_with([10, 3990]), 50, 16, level))
     == [-38, 58, 3942, 4038]
 }

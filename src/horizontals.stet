@@ -30,7 +30,7 @@ pub fn place(rule: Rule, layout: Horizontal, pier: Pier, rounding: Length) -> Pl
 
   stations = bars.stations(layout.chain, boundaries)
   row = Row {
-    bars: clearing.keep_clear(stations, layout.chain, boundaries, pier)
+    bars: clearing.keep_clear(stations, layout.chain, boundaries, pier, rule.cover)
       .map(station => bar_at(station, rule, layout, pier, rounding)),
   }
 
@@ -47,7 +47,9 @@ fn bar_at(station: Station, rule: Rule, layout: Horizontal, pier: Pier, rounding
   }
 
   claim if succeeds {
-    result.place is :horizontal(flat) and flat.level == station.at.bottom
+    result.place is :horizontal(flat)
+      and flat.level == station.at.bottom
+      and flat.moved_by == station.moved_by
   }
 
   level = station.at.bottom

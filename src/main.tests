@@ -1053,7 +1053,7 @@ test "a bar with no clear level is refused" with scenarios {
     """
   with_tool(() => {
     expect run_on(site_figures + rest, "") == refusal(
-      "in:11: bars doesn't fit pier P1: its bar at level 500 has no level that's clear of the joints"
+      "in:11: bars doesn't fit pier P1: its bar at level 500 has no level that's clear of the joints and keeps its cover"
     )
   })
 }

@@ -15,11 +15,19 @@ pub fn is_clear(site: Site, link: Link) -> Bool {
 }
 
 // Returns the clear and allowed level that's nearest the link's own, or the higher of two.
-fn nearest(site: Site, link: Link, lowest: Int, highest: Int, is_allowed: fn(Int) -> Bool) -> Link? {
+fn nearest(
+  site: Site,
+  link: Link,
+  lowest: Int,
+  highest: Int,
+  is_allowed: fn(Int) -> Bool,
+) -> Link? {
   var best: Link? = none
   for level in lowest..highest + 1 {
     if best is some(found) and level - link.level > (found.level - link.level).abs() { break }
-    if is_allowed(level) and is_clear(site, Link { ..link, level }) { best = Link { ..link, level } }
+    if is_allowed(level) and is_clear(site, Link { ..link, level }) {
+      best = Link { ..link, level }
+    }
   }
 
   best
@@ -93,7 +101,8 @@ fn added(site: Site, chain: Chain, below: Link, above: Link) -> List<Link>? {
 
   if not is_too_wide and below.diameter >= diameter and above.diameter >= diameter { return [] }
   middle = Link { level: below.level + (above.level - below.level) / 2, diameter }
-  link = try nearest(site, middle, below.level + thickest(site), above.level - thickest(site), _ => true)
+  link =
+    try nearest(site, middle, below.level + thickest(site), above.level - thickest(site), _ => true)
   (try added(site, chain, below, link)) + [link] + (try added(site, chain, link, above))
 }
 
