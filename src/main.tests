@@ -1227,3 +1227,66 @@ test "a bar that would lose its cover whichever way it moved is refused" with sc
     )
   })
 }
+
+test "an added bar that's less than a diameter from the next is kept, with a note" with scenarios {
+  rest = """
+      pours 4500 projection 6500 clear 50
+      horizontal a
+        cover 50
+        faces front
+          from base+4262
+          25 at 150 to base+4412
+          25 at 150 to base+4712
+    design e
+      pours 4500 projection 6500 clear 50
+      horizontal a
+        cover 50
+        faces front
+          from base+4237
+          25 at 150 to base+4387
+          25 at 150 to base+4687
+    pier P1 d height 6100 base 2000 x 1200 top 2000 x 1200
+    pier P2 e height 6100 base 2000 x 1200 top 2000 x 1200
+    pier P3 e height 6100 base 2000 x 1200 top 2000 x 1200
+      joints base+4499
+    """
+  stdout = """
+    Pier P1: design d, height 6100, base 2000 x 1200, top 2000 x 1200
+    Note: bars of a at levels 4412 and 4437 leave too little room for concrete.
+
+    Bar list
+    Bar  Rule  Place       Dia  Marks  Pours  Overlaps
+      1  a     level 4262   25  1      1
+      2  a     level 4412   25  1      1
+      3  a     level 4437   25  1      1
+      4  a     level 4563   25  1      2
+      5  a     level 4712   25  1      2
+
+
+    Pier P2: design e, height 6100, base 2000 x 1200, top 2000 x 1200
+
+    Bar list
+    Bar  Rule  Place       Dia  Marks  Pours  Overlaps
+      1  a     level 4237   25  1      1
+      2  a     level 4387   25  1      1
+      3  a     level 4437   25  1      1
+      4  a     level 4563   25  1      2
+      5  a     level 4687   25  1      2
+
+
+    Pier P3: design e, height 6100, base 2000 x 1200, top 2000 x 1200
+    Note: bars of a at levels 4387 and 4436 leave too little room for concrete.
+
+    Bar list
+    Bar  Rule  Place       Dia  Marks  Pours  Overlaps
+      1  a     level 4237   25  1      1
+      2  a     level 4387   25  1      1
+      3  a     level 4436   25  1      1
+      4  a     level 4562   25  1      2
+      5  a     level 4687   25  1      2
+
+    """
+  with_tool(() => {
+    expect run_on(straight_figures + rest) == CommandResult { stdout }
+  })
+}
