@@ -1,3 +1,4 @@
+import random
 import ./lists
 import ./mixes { Mix, Rod, poured_mix, random_mix }
 import ./model
@@ -206,4 +207,65 @@ test "so are those of a random pier with pours" {
 
   expect [1, 2, 3, 4].all(way => uses["way {way}"] >= 5)
   expect ["no_room", "pours", "neighbour"].all(reason => uses[reason] >= 100)
+}
+
+// Returns a rule of closely spaced bars on one face, in three zones, for a pier 1000 high.
+fn close_bars(edit rng: random.Rng, name: Str, face: Str) -> Text {
+  ends = [100 + rng.below(400), 450 + rng.below(400)].sorted() + [900 + rng.below(50)]
+  zones = ends.map(end => "{[6, 16, 25, 32][rng.below(4)]} at {45 + rng.below(150)} to base+{end}")
+  "horizontal {name}\n cover 50\n faces {face}\n  from base+60\n  {zones.join("\n  ")}"
+}
+
+// Returns the level and the diameter of each of a horizontal rule's bars, going up.
+fn PierSchedule.levels_of(self, rule: Str) -> List<(Int, Int)> {
+  @bars.filter(bar => bar.rule == rule).map(bar => {
+    :horizontal(flat) = bar.place else panic("the rule is horizontal")
+    (flat.level, Int(bar.diameter))
+  })
+}
+
+test "a random pier's last notes are for just the close bars that were moved or added" {
+  var rng = random.new(4), counts = Map<Text, Int>()
+  for _ in 0..3000 {
+    // In the thinner pier, the rules run into each other and get a note for that.
+    rules = "{close_bars(edit rng, "b", "front")}\n{close_bars(edit rng, "a", "back")}"
+    plan = "2000 x {[140, 2000][rng.below(2)]}"
+    plain = "diameter 6 overlap 300\ndiameter 25 overlap 1250\n" + project_text(
+      "pours {200 + rng.below(600)} projection 6500\n{rules}",
+      "height 1000 base {plan} top {plan}",
+    )
+    cleared = plain.replace("projection 6500", "projection 6500 clear {1 + rng.below(30)}")
+    pier = compile(project.read(cleared)).piers[0] catch e {
+      expect e.message.contains("doesn't fit pier P1")
+      continue
+    }
+
+    unmoved = compile(project.read(plain)).piers[0]
+
+    notes = notes_of(cleared)
+    var expected = notes.filter(note => not note.contains("room for concrete"))
+    for rule in ["b", "a"] {
+      (links, planned) = (pier.levels_of(rule), unmoved.levels_of(rule))
+      for i in 1..links.size {
+        (below, above) = (links[i - 1], links[i])
+        space = (F64(above.0) - F64(above.1) / 2.0) - (F64(below.0) + F64(below.1) / 2.0)
+        needed = F64(max(below.1, above.1))
+        if planned.has(below) and planned.has(above) {
+          if space < needed { counts.increment("close as written") }
+        } else if space < needed {
+          counts.increment(if below.1 == above.1 { "alike" } else { "unlike" })
+          expected.push(
+            "Note: bars of {rule} at levels {below.0} and {above.0} leave too little room for concrete."
+          )
+        } else if space == needed {
+          counts.increment("just enough")
+        }
+      }
+    }
+
+    expect notes == expected
+    expect not notes_of(plain).any(note => note.contains("room for concrete"))
+  }
+
+  expect ["alike", "unlike", "close as written", "just enough"].all(kind => counts[kind] >= 20)
 }
