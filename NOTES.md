@@ -51,7 +51,8 @@ None.
   into. Horizontal bars are compared as above, and meet if both their levels and their depths do.
 - Horizontal bars that meet from opposite faces get that note, and aren't refused, even on a boundary.
 - Notes on pairs of rules follow those on zones, in the file's order of the later rule and then of
-  the earlier, with a pair's note on stagger first. No note changes the exit code.
+  the earlier, with a pair's note on stagger first. Those on room for concrete come last, by rule in
+  the file's order and then upward. No note changes the exit code.
 - Stacked rules aren't joined. Bars to `middle` and bars from `middle` meet end to end with no
   overlap, and starter bars in the same places as the main bars are refused as doubled.
 - Hooks, and bars that cross, aren't checked for clashes. A hook may stick out of the concrete.

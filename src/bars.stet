@@ -95,8 +95,13 @@ pub spec fn Bar.has_limits_of(self, pier: Pier) -> Bool {
 
 pub type Place = horizontal(Flat) | vertical(Upright)
 
-// `moved_by` is how far up it has moved to be clear of the joints.
-pub data Flat { level: Int, moved_by: Int, cover: Length, legs: Map<Face, Leg> }
+pub data Flat {
+  level: Int,
+  moved_by: Int,   // upward, to be clear of the joints
+  is_added: Bool,  // to fill a gap that the moves left
+  cover: Length,
+  legs: Map<Face, Leg>,
+}
 
 // Where the outside of a horizontal bar is on one face, in half millimetres. Rounding the bar's
 // legs down can pull it in past its cover.
@@ -222,7 +227,13 @@ pub spec fn Placed.has_limits_of(self, pier: Pier) -> Bool {
 }
 
 // A place that a chain of zones has given to a bar.
-pub data Station { at: Position, size: BarSize, is_on_boundary: Bool, moved_by: Int = 0 }
+pub data Station {
+  at: Position,
+  size: BarSize,
+  is_on_boundary: Bool,
+  moved_by: Int = 0,
+  is_added: Bool = false,
+}
 
 // A level that's `above` parts from the bottoms of the bars, and `below` parts from their tops.
 data Height { above: Size, below: Size } where above > 0 or below > 0

@@ -1,5 +1,5 @@
 // Moves horizontal bars clear of the joints between a pier's base and top.
-import ./bars { Misfit, Station }
+import ./bars { Flat, Misfit, Row, Station }
 import ./piers { Pier }
 import ./spacing { Position }
 import ./steel { BarSize }
@@ -319,5 +319,28 @@ fn bar_between(
       reason: "it needs a bar between levels {bottom} and {top}, and there's no room clear of the joints",
     }
 
-  Station { at: at_level(level), size, is_on_boundary: false }
+  Station { at: at_level(level), size, is_on_boundary: false, is_added: true }
+}
+
+// Returns the levels of each two consecutive bars that a move or an added bar has left with too
+// little room for concrete between them, going up.
+pub fn cramped_pairs(row: Row) -> List<(Int, Int)> {
+  var pairs = List<(Int, Int)>()
+  for i in 1..row.bars.size {
+    (lower, upper) = (row.bars[i - 1], row.bars[i])
+    (:horizontal(below), :horizontal(above)) = (lower.place, upper.place) else continue
+    if is_as_written(below) and is_as_written(above) { continue }
+    if not has_room_between(above.level - below.level, lower.shape.diameter, upper.shape.diameter) {
+      pairs.push((below.level, above.level))
+    }
+  }
+
+  pairs
+}
+
+fn is_as_written(bar: Flat) -> Bool { bar.moved_by == 0 and not bar.is_added }
+
+// Whether bars whose centres are this far apart have the thicker's diameter between their surfaces.
+fn has_room_between(distance: Int, diameter: Length, other: Length) -> Bool {
+  2 * distance - diameter - other >= 2 * max(diameter, other)
 }

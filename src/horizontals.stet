@@ -78,6 +78,7 @@ fn bar_at(station: Station, rule: Rule, layout: Horizontal, pier: Pier, rounding
     place: :horizontal(Flat {
       level,
       moved_by: station.moved_by,
+      is_added: station.is_added,
       cover: rule.cover,
       legs: place_legs(layout.faces, legs, rule.cover, pier, level),
     }),

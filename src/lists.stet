@@ -61,6 +61,8 @@ fn note_text(note: Note) -> Text {
       "a zone of {rule} reaches past where its bars end, and has none there."
     :unstaggered(later, earlier) => "overlaps of {later} aren't staggered from those of {earlier}."
     :clash(later, earlier) => "bars of {later} run into bars of {earlier}."
+    :cramped(rule, below, above) =>
+      "bars of {rule} at levels {below} and {above} leave too little room for concrete."
   }
 }
 

@@ -1,5 +1,6 @@
 // Compiles a project: places every bar of every pier, cuts it, and marks its pieces.
 import ./bars { Bar, Place, Placed, Squeeze }
+import ./clearing
 import ./designs { Design, Rule }
 import ./marks { Marks }
 import ./nearby
@@ -22,6 +23,7 @@ pub type Note =
   | squeezed(rule: Text, Squeeze)
   | unstaggered(later: Text, earlier: Text)
   | clash(later: Text, earlier: Text)
+  | cramped(rule: Text, below: Int, above: Int)
 
 pub data Entry { rule: Text, place: Place, diameter: Length, supply: Supply }
 
@@ -67,6 +69,7 @@ fn compile_pier(pier: Pier, design: Design, steel: Steel, edit marks: Marks) -> 
   }
 
   schedule.notes += notes_on_pairs(design, by_rule, divided, steel.stagger)
+  schedule.notes += notes_on_room(design, by_rule)
   schedule
 }
 
@@ -86,6 +89,17 @@ fn notes_on_pairs(
       if nearby.run_into_each_other(by_rule[i], by_rule[j]) {
         notes.push(:clash(later.name, earlier.name))
       }
+    }
+  }
+
+  notes
+}
+
+fn notes_on_room(design: Design, by_rule: [Placed]) -> List<Note> {
+  var notes = List<Note>()
+  for i, rule in design.rules {
+    for (below, above) in by_rule[i].rows.flat_map(row => clearing.cramped_pairs(row)) {
+      notes.push(:cramped(rule.name, below, above))
     }
   }
 
