@@ -1290,3 +1290,47 @@ test "an added bar that's less than a diameter from the next is kept, with a not
     expect run_on(straight_figures + rest) == CommandResult { stdout }
   })
 }
+
+test "a bar on one face isn't listed in the air behind the pier" with scenarios {
+  rest = """
+      horizontal a
+        cover 700
+        faces front
+          from base+50
+          16 at 1000 to top-50
+    pier P d height 3000 base 4000 x 600 top 4000 x 600
+    """
+  with_tool(() => {
+    expect run_on(straight_figures + rest, "") == refusal(
+      "in:8: a doesn't fit pier P: its bar at level 50 lacks its cover from the back face"
+    )
+  })
+}
+
+test "a bar needs its cover from the opposite face, square to the slope" with scenarios {
+  rest = """
+      horizontal a
+        cover 50
+        faces front
+          from base
+          16 at 1000 to top
+    pier P d height 2000 base 2000 x 1200 top 2000 x 120
+    """
+  stdout = """
+    Pier P: design d, height 2000, base 2000 x 1200, top 2000 x 120
+
+    Bar list
+    Bar  Rule  Place       Dia  Marks  Overlaps
+      1  a     level 0      16  1
+      2  a     level 1000   16  1
+      3  a     level 2000   16  1
+
+    """
+  with_tool(() => {
+    expect run_on(straight_figures + rest) == CommandResult { stdout }
+    expect run_on(straight_figures + rest.replace("top 2000 x 120", "top 2000 x 119"), "")
+      == refusal(
+        "in:8: a doesn't fit pier P: its bar at level 2000 lacks its cover from the back face"
+      )
+  })
+}
