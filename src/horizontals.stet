@@ -7,6 +7,20 @@ import ./spacing { Position }
 import ./steel { BarSize }
 import ./units { Length, Span }
 
+// Whether a bar at its cover from each of these faces has that cover from the opposite one too.
+spec fn has_cover_behind(
+  pier: Pier,
+  faces: [Face],
+  cover: Length,
+  diameter: Int,
+  level: Int,
+) -> Bool {
+  every face in faces {
+    pier.inset(face, cover) + diameter + pier.inset(face, cover)
+      <= pier.width_at(face.next(), level)
+  }
+}
+
 pub fn place(rule: Rule, layout: Horizontal, pier: Pier, rounding: Length) -> Placed {
   claim if succeeds {
     result.forbids_zones_of(rule, pier) and result.has_limits_of(pier)
@@ -18,6 +32,7 @@ pub fn place(rule: Rule, layout: Horizontal, pier: Pier, rounding: Length) -> Pl
         bar.place is :horizontal(flat)
           and clearing.keeps_clearance(pier, bar.shape.diameter, flat.level)
           and clearing.keeps_cover(pier, rule.cover, bar.shape.diameter, flat.level, flat.moved_by)
+          and has_cover_behind(pier, layout.faces, rule.cover, bar.shape.diameter, flat.level)
       }
     }
   }

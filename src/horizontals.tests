@@ -1,3 +1,4 @@
+import random
 import ./bars { Misfit }
 import ./project
 import ./samples { project_text, square_pier }
@@ -155,4 +156,45 @@ test "a rule doesn't fit if a gap needs a bar, and has no room for one" {
   expect layout_of(["16 at 100 to base+1200"], [1064]) == "1000/16* 1016/16 1112/16 1200/16*"
   expect misfit(cleared(["16 at 100 to base+1200"]), with_joints([1063]))
     .starts_with("it needs a bar between levels 1000 and 1111")
+}
+
+// Returns how much concrete is left, on the level, between a bar and the cover of the opposite
+// face. `depths` are between the two faces, at the base and the top of a pier 1000 high.
+fn spare_depth(bar: Bar, cover: Int, depths: [Int; 2]) -> Int {
+  :horizontal(flat) = bar.place else panic("these tests have horizontal bars")
+  depth = (depths[0] * (1000 - flat.level) + depths[1] * flat.level).floor_div(1000)
+  slope = F64(depths[0] - depths[1]).atan2(2000.0)
+  level_cover = (F64(cover) / slope.cos()).round().to_int() else panic("it's small")
+  depth - level_cover - bar.shape.diameter - level_cover
+}
+
+test "a rule on a thin pier is refused if a bar lacks its cover from the opposite face" {
+  var rng = random.new(1), counts = Map<Text, Int>()
+  for _ in 0..4000 {
+    (cover, first, count) = (20 + rng.below(60), rng.below(4), [1, 1, 1, 2, 3, 4][rng.below(6)])
+    faces = List.filled_by(count, i => Face.all[(first + i) % 4].name).join(" ")
+    sizes = List.filled_by(2, _ => 16 + 16 * rng.below(2))
+    last = ["top", "top-50", "top-90", "top+70"][rng.below(4)]
+    design = [
+      "pours 4500 projection 6500 clear {1 + rng.below(60)}",
+      "horizontal h\n cover {cover}\n faces {faces}\n  from base+{rng.below(100)}",
+      "  {sizes[0]} at 400 to middle\n  {sizes[1]} at 400 to {last}",
+    ].join("\n")
+    joints = "\n  joints base+{1 + rng.below(150)} top-{1 + rng.below(150)}"
+
+    // The bars' levels and diameters don't depend on the pier's plan.
+    bars = bars_of(design, "height 1000 base 2000 x 2000 top 2000 x 2000{joints}")
+    thinnest = 2 * cover + rng.below(40)
+    var depths = [thinnest, thinnest + rng.below([1, 50, 800][rng.below(3)])]
+    if rng.below(2) == 0 { depths.reverse() }
+    plans = depths.map(depth => if first % 2 == 0 { "2000 x {depth}" } else { "{depth} x 2000" })
+    reason = misfit(design, "height 1000 base {plans[0]} top {plans[1]}{joints}")
+
+    // A bar that turns a corner may also be refused for a leg that's too short.
+    spare = bars.map(bar => spare_depth(bar, cover, depths)).min() else panic("there are bars")
+    if spare < 0 { expect reason != "none" } else if count == 1 { expect reason == "none" }
+    if count == 1 { counts.increment("{spare.clamp(-2, 1)}") }
+  }
+
+  expect ["-2", "-1", "0", "1"].all(spare => counts[spare] >= 20)
 }
