@@ -22,6 +22,7 @@ None.
 12. With a clearance, no horizontal bar is nearer than that to a joint between the base and the top.
     Without one, no bar is moved or added.
 13. No move takes a bar towards the top or the base and leaves it less than its cover there.
+14. No horizontal bar lacks its cover from the opposite face.
 
 ## Other rules that a user would notice
 - A pier is a solid rectangle, whose width and depth each change evenly from base to top.
@@ -61,6 +62,9 @@ None.
   distance that's measured from that end.
 - Cover is measured square to a sloping face. All of a vertical rule's bars are centred where its
   thickest has that cover.
+- A horizontal bar needs the pier, at its final level, to be as deep as its own diameter and two covers.
+  Each cover is taken on the level, to the nearest millimetre. Hooks don't count, and past the base or
+  the top the taper carries on.
 - Vertical bars are straight, follow the taper past the ends of the pier, and are cut to their true
   lengths. A hook's angle is as written, whatever the bar's lean.
 - A horizontal bar has square corners, and its hooks can only turn in. A four-faced one is closed

@@ -1,5 +1,5 @@
 // Places the bars that run round a pier: links, U bars, corner bars and straight bars on one face.
-import ./bars { Bar, Flat, Leg, Placed, Row, Run, Station }
+import ./bars { Bar, Flat, Leg, Misfit, Placed, Row, Run, Station }
 import ./clearing
 import ./designs { Horizontal, Rule }
 import ./piers { Face, Pier }
@@ -67,6 +67,10 @@ fn bar_at(station: Station, rule: Rule, layout: Horizontal, pier: Pier, rounding
       and flat.moved_by == station.moved_by
   }
 
+  claim if succeeds {
+    has_cover_behind(pier, layout.faces, rule.cover, station.size.diameter, station.at.bottom)
+  }
+
   level = station.at.bottom
   legs = layout.faces.map(face => {
     inside_cover = bars.face_width(pier, face, level) - 2 * pier.inset(face.next(), rule.cover)
@@ -74,6 +78,14 @@ fn bar_at(station: Station, rule: Rule, layout: Horizontal, pier: Pier, rounding
   })
 
   shape = bars.bend_bar(station.size, legs, rule.hooks)
+  for face in layout.faces {
+    if depth_inside_cover(pier, face, rule.cover, level) < shape.diameter {
+      fail Misfit {
+        reason: "its bar at level {level} lacks its cover from the {face.next().next().name} face",
+      }
+    }
+  }
+
   var runs = List<Run>()
   for i, face in layout.faces {
     // The pier tapers about its axis, so the middles of the legs are above one another.
@@ -106,6 +118,11 @@ fn bar_at(station: Station, rule: Rule, layout: Horizontal, pier: Pier, rounding
   }
 }
 
+// Returns what's left, on the level, between the cover of a face and that of the opposite one.
+fn depth_inside_cover(pier: Pier, face: Face, cover: Length, level: Int) -> Int {
+  pier.width_at(face.next(), level) - 2 * pier.inset(face, cover)
+}
+
 // The corner that closes a link counts like the other three.
 fn girth(legs: [Int], size: BarSize) -> Int? {
   if legs.size < 4 { return none }
@@ -119,7 +136,7 @@ fn place_legs(faces: [Face], legs: [Int], cover: Length, pier: Pier, level: Int)
   var by_face = Map<Face, Leg>()
   for i, face in faces {
     depth = pier.width_at(face.next(), level)
-    at_cover = depth - 2 * pier.inset(face, cover)
+    at_cover = depth_inside_cover(pier, face, cover, level)
     made = if i + 2 < faces.size { legs[i + 1] } else if i >= 2 { legs[i - 1] } else { at_cover }
     by_face[face] = Leg { inset: depth - made, from_axis: [at_cover, made] }
   }

@@ -2,6 +2,7 @@ import random
 import ./lists
 import ./mixes { Mix, Rod, poured_mix, random_mix }
 import ./model
+import ./outline { Mistake }
 import ./samples { project_text, square_pier }
 
 fn batches_of(text: Str) -> List<List<(Int, Int)>> {
@@ -121,10 +122,17 @@ fn notes_of(text: Str) -> List<Text> {
 }
 
 test "bars on opposite faces of a thin pier run into each other too" {
-  (depth, is_clash) = each((132, false), (131, true), (101, true), (100, false))
+  (depth, is_clash) = each((132, false), (131, true), (116, true))
   design = "{corner_bars("a", "front")}\n{corner_bars("b", "back")}"
   size = "height 1000 base 2000 x {depth} top 2000 x {depth}"
   expect notes_of(project_text(design, size)).has("Note: bars of b run into bars of a.") == is_clash
+}
+
+test "in a thinner one they lack their cover, and are refused" {
+  depth = each(115, 101, 100)
+  design = "{corner_bars("a", "front")}\n{corner_bars("b", "back")}"
+  size = "height 1000 base 2000 x {depth} top 2000 x {depth}"
+  expect notes_of(project_text(design, size)) fails Mistake { line: 9, .. }
 }
 
 test "leaning bars that touch all the way up don't run into each other" {
