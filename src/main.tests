@@ -1334,3 +1334,25 @@ test "a bar needs its cover from the opposite face, square to the slope" with sc
       )
   })
 }
+
+test "a boundary on a face isn't given both a 40 and a 6" with scenarios {
+  rest = """
+      vertical a
+        cover 50
+        levels base to top
+        faces front
+          from start
+          40 at 600 to start+600
+      vertical b
+        cover 50
+        levels base to top
+        faces front
+          from start+600
+          6 at 600 to end
+    pier P d height 3000 base 1340 x 1200 top 1340 x 1200
+    """
+  with_tool(() => {
+    expect run_on(straight_figures + rest, "")
+      == refusal("in:14: b doesn't fit pier P: it doubles a bar of a, at front 670")
+  })
+}
