@@ -262,3 +262,87 @@ test "a thin bar with its own cover may stand in the corner beside a thick one" 
   thin = round_corner("thin", 0, "before", 6, 600).replace("cover 50", "cover 49")
   expect outcome(round_corner("thick", 0, "after", 40, 300), thin) == "placed"
 }
+
+// These are far enough apart that bars at two of them never meet.
+const far_places: List<Text> = ["start+400", "start+800", "middle", "middle+400", "end-400"]
+
+// Returns the lines for one face of a vertical rule, whose only bars are on boundaries at the
+// places with these indexes.
+fn bars_at(edit rng: random.Rng, face: Int, indexes: [Int]) -> Text {
+  order = if rng.below(2) == 0 { copy indexes } else { indexes.reversed() }
+  var text = "\n faces {face_names[face]}\n  from {far_places[order[0]]}"
+  for index in order[min(1, order.size - 1)..] {
+    text.add("\n  {[1, 6, 16, 40, 100][rng.below(5)]} at 9000 to {far_places[index]}")
+  }
+
+  text
+}
+
+test "two rules with one cover never share a boundary, whatever their diameters and faces" {
+  var rng = random.new(4), shared_count = 0
+  for _ in 0..4000 {
+    plans = List.filled_by(2, _ => "{3000 + rng.below(2000)} x {3000 + rng.below(2000)}")
+    size = "height 10000 base {plans[0]} top {plans[1]}"
+    (bottom, cover) = ([0, 0, 4999, 5000, 5001][rng.below(5)], [50, 50, 50, 160][rng.below(4)])
+    var rules: List<Text> = [
+      "vertical a\n cover 50\n levels base to middle",
+      "vertical b\n cover {cover}\n levels base+{bottom} to top",
+    ]
+
+    var uses = Map<(Int, Int), Int>()
+    for edit rule in rules {
+      first = rng.below(4)
+      for face in first..=first + rng.below(2) {
+        indexes = Set.of(List.filled_by(1 + rng.below(3), _ => rng.below(5))).keys().sorted()
+        rule.add(bars_at(edit rng, face % 4, indexes))
+        for index in indexes { uses.increment((face % 4, index)) }
+      }
+    }
+
+    result = outcome(rules[0], rules[1], size)
+    if cover == 50 and bottom < 5000 and uses.values().has(2) {
+      expect result.contains("it doubles a bar of a")
+      shared_count += 1
+    } else {
+      expect result == "placed"
+    }
+  }
+
+  expect shared_count > 400
+}
+
+// Returns a rule on the front face, from base to top, with a cover of 50.
+fn on_front(name: Str, chain: [Str]) -> Text {
+  "vertical {name}\n cover 50\n levels base to top\n faces front\n  {chain.join("\n  ")}"
+}
+
+const lone_six = on_front("thin", ["from start+600", "6 at 600 to start+600"])
+
+test "a thin bar may stand beside a thick one with another cover, or another written place" {
+  size = "height 3000 base 1340 x 1200 top 1340 x 1200"
+  thick = on_front("thick", ["from start", "40 at 600 to start+600"])
+  expect outcome(thick, lone_six, size).contains("doubles")
+  expect outcome(thick, lone_six.replace("cover 50", "cover 49"), size) == "placed"
+  expect outcome(thick, lone_six.replace("start+600", "start+599"), size) == "placed"
+}
+
+test "a boundary that's dropped has no bar to double" {
+  merged = on_front("thick", [
+    "from start",
+    "40 at 900 to start+600",
+    "40 at 900 to start+610",
+    "40 at 900 to end",
+  ])
+  expect outcome(merged, lone_six) == "placed"
+}
+
+test "a boundary counts even if another falls on it, or its bar is listed with the next face" {
+  // The thick rule's corner bars are 600 apart, so its chain ends in a corner.
+  size = "height 3000 base 740 x 1200 top 740 x 1200"
+  twice = on_front("thick", ["from start", "40 at 600 to start+600", "40 at 600 to end"])
+  expect outcome(twice, lone_six, size).contains("it doubles a bar of thick, at front 670")
+
+  round = on_front("thick", ["from start", "40 at 600 to start+600"])
+    + "\n faces right\n  from start\n  40 at 600 to end"
+  expect outcome(round, lone_six, size).contains("it doubles a bar of thick, at right 70")
+}
