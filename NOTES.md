@@ -46,7 +46,9 @@ None.
   compared at their covers, and again with their legs rounded, so one link inside another may need
   up to half of `round` between them. Here a vertical bar counts as its rule's thickest.
 - The file is also refused if two vertical rules with the same cover both put a bar at one corner,
-  and share more than a single level, whatever the diameters.
+  or on a boundary that's written as the same place on the same face, and share more than a single
+  level, whatever the diameters. `middle+0` is `middle`, but `start+600` is never `end-600`, so bars
+  at those two are refused only if they'd run into each other.
 - Any other parallel bars of two rules that run into each other are both kept, and the heading has a
   note, once for that pair of rules. Each bar counts at its own diameter, and touching isn't running
   into. Horizontal bars are compared as above, and meet if both their levels and their depths do.

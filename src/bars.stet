@@ -119,9 +119,13 @@ pub data Upright {
   leg: Int,  // the length of its straight leg, from the axis's bottom
   cover: Length,
   thickest: Length,
-  widest_spacing: Length,  // that's written in its rule
-  corner: Face?,           // if it's a corner bar, the face that starts at that corner
+  widest_spacing: Length,      // that's written in its rule
+  corner: Face?,               // if it's a corner bar, the face that starts at that corner
+  boundaries: List<Boundary>,  // those that it's on
 }
+
+// A boundary of a vertical rule's zones, as it's written.
+pub data Boundary { face: Face, place: Offset }
 
 // As in "level 2500", or "front 82", or "front 600/550" for a bar whose bottom and top differ.
 pub fn Place.text(self) -> Text {
@@ -174,14 +178,20 @@ fn Bar.meets_across_the_pier(self, other: Bar) -> Bool {
 
 // Whether bars of two rules take the same place. A thin vertical bar is set in by its rule's
 // thickest, so it takes up as much room as that one, or it could slip past the bar that it doubles.
-// In a corner it could slip past even so, and there it's enough that the covers are the same.
+// It could slip past even so, so in one corner, or on boundaries that are written alike, it's
+// enough that the covers are the same.
 pub fn Bar.doubles(self, other: Bar) -> Bool {
   (:vertical(this), :vertical(that)) = (@place, other.place) else return @meets_on_a_face(other)
-  if this.corner is not none and this.corner == that.corner and this.cover == that.cover {
+  if this.cover == that.cover and this.is_named_like(that) {
     return this.axis.is_alongside(that.axis)
   }
 
   this.axis.comes_within(that.axis, this.thickest + that.thickest)
+}
+
+fn Upright.is_named_like(self, other: Upright) -> Bool {
+  (@corner is not none and @corner == other.corner)
+    or @boundaries.any(boundary => other.boundaries.has(boundary))
 }
 
 // A leg that lies along a face. Only these can hold an overlap, and hooks can't. `datum` is the

@@ -1,6 +1,6 @@
 // Places the bars that run up a pier. On a tapered face they fan out, so each has its own length.
 import ./axes { Axis, Point }
-import ./bars { Bar, Misfit, Placed, PourLimits, Row, Run, Squeeze, Station, Upright }
+import ./bars { Bar, Boundary, Misfit, Placed, PourLimits, Row, Run, Squeeze, Station, Upright }
 import ./designs { Rule, Vertical }
 import ./dividing { Ceiling, is_under }
 import ./piers { Face, Pier }
@@ -120,8 +120,15 @@ pub fn place(rule: Rule, layout: Vertical, pier: Pier, rounding: Length) -> Plac
 
   cage = Cage(rule, layout, pier)
   var stations = Map<Face, List<Station>>(), squeezes = Set<Squeeze>()
+
+  // These are found by axis, since a bar in a corner may be on boundaries of two faces.
+  var written = Map<Axis, List<Boundary>>()
   for face, chain in layout.chains {
     boundaries = cage.boundaries(face, chain)
+    for i, place in chain.boundaries {
+      written.get_or_insert(cage.axis(face, boundaries[i]), []).push(Boundary { face, place })
+    }
+
     stations[face] = bars.stations(chain, boundaries)
     squeezes.add_all(bars.squeezes(chain, boundaries))
   }
@@ -132,7 +139,9 @@ pub fn place(rule: Rule, layout: Vertical, pier: Pier, rounding: Length) -> Plac
   for faces in adjoining(layout.chains.keys()) {
     var row = Row { bars: [], is_ring: faces.size == 4 }
     for face in faces {
-      for station in stations[face] { row.bars.push(bar_at(station, face, rule, cage, rounding)) }
+      for station in stations[face] {
+        row.bars.push(bar_at(station, face, rule, cage, written, rounding))
+      }
     }
 
     for i, bar in row.bars {
@@ -174,7 +183,14 @@ fn adjoining(faces: [Face]) -> List<List<Face>> {
   })
 }
 
-fn bar_at(station: Station, face: Face, rule: Rule, cage: Cage, rounding: Length) -> Bar {
+fn bar_at(
+  station: Station,
+  face: Face,
+  rule: Rule,
+  cage: Cage,
+  written: Map<Axis, List<Boundary>>,
+  rounding: Length,
+) -> Bar {
   claim if succeeds { result.forbids_zones_of(rule, cage.pier) }
   claim if succeeds { result.has_limits_of(cage.pier) }
   claim if succeeds {
@@ -204,6 +220,7 @@ fn bar_at(station: Station, face: Face, rule: Rule, cage: Cage, rounding: Length
       thickest: cage.thickest,
       widest_spacing: cage.widest_spacing,
       corner: cage.corner(face, station.at),
+      boundaries: written.get(axis) else [],
     }),
     shape,
     overlap: station.size.overlap,
