@@ -1356,3 +1356,31 @@ test "a boundary on a face isn't given both a 40 and a 6" with scenarios {
       == refusal("in:14: b doesn't fit pier P: it doubles a bar of a, at front 670")
   })
 }
+
+test "an added bar takes the higher of two levels beside the middle of its gap" with scenarios {
+  rest = """
+      pours 4500 projection 6500 clear 40
+      horizontal a
+        cover 50
+        faces front
+          from base
+          16 at 1000 to top
+    pier P d height 3000 base 2000 x 1200 top 2000 x 1200
+      joints base+1001
+    """
+  stdout = """
+    Pier P: design d, height 3000, base 2000 x 1200, top 2000 x 1200
+
+    Bar list
+    Bar  Rule  Place       Dia  Marks  Pours    Overlaps
+      1  a     level 0      16  1      footing
+      2  a     level 953    16  1      1
+      3  a     level 1477   16  1      2
+      4  a     level 2000   16  1      2
+      5  a     level 3000   16  1      2
+
+    """
+  with_tool(() => {
+    expect run_on(straight_figures + rest) == CommandResult { stdout }
+  })
+}
