@@ -306,6 +306,15 @@ fn bar_between(
       and result.moved_by == 0
   }
 
+  // Of the clear levels with room for it, it's at the one nearest the middle, or the higher of two.
+  claim if succeeds {
+    every other in below.at.bottom + thickness..=above.at.bottom - thickness {
+      if keeps_clearance(pier, result.size.diameter, other) {
+        is_preferred(2 * result.at.bottom, 2 * other, below.at.bottom + above.at.bottom)
+      }
+    }
+  }
+
   size = layers
       .filter(layer => layer.bottom <= layer.top and layer.is_reached(below, above))
       .map(layer => layer.size)

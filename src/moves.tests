@@ -14,19 +14,13 @@ pub fn is_clear(site: Site, link: Link) -> Bool {
   })
 }
 
-// Returns the clear and allowed level that's nearest the link's own, or the higher of two.
-fn nearest(
-  site: Site,
-  link: Link,
-  lowest: Int,
-  highest: Int,
-  is_allowed: fn(Int) -> Bool,
-) -> Link? {
+// Returns a link at the clear and allowed level that's nearest `target`, or the higher of two.
+fn nearest(site: Site, diameter: Int, target: F64, lowest: Int, highest: Int, is_allowed: fn(Int) -> Bool) -> Link? {
   var best: Link? = none
   for level in lowest..highest + 1 {
-    if best is some(found) and level - link.level > (found.level - link.level).abs() { break }
-    if is_allowed(level) and is_clear(site, Link { ..link, level }) {
-      best = Link { ..link, level }
+    if best is some(found) and F64(level) - target > (F64(found.level) - target).abs() { break }
+    if is_allowed(level) and is_clear(site, Link { level, diameter }) {
+      best = Link { level, diameter }
     }
   }
 
@@ -35,7 +29,7 @@ fn nearest(
 
 fn moved(site: Site, link: Link) -> Link? {
   if is_clear(site, link) { return link }
-  nearest(site, link, 0, site.height, level => {
+  nearest(site, link.diameter, F64(link.level), 0, site.height, level => {
     (underside, upside) = (2 * level - link.diameter, 2 * level + link.diameter)
     concrete = if level > link.level { 2 * site.height - upside } else { underside }
     concrete >= 2 * site.links.cover
@@ -100,9 +94,9 @@ fn added(site: Site, chain: Chain, below: Link, above: Link) -> List<Link>? {
   }
 
   if not is_too_wide and below.diameter >= diameter and above.diameter >= diameter { return [] }
-  middle = Link { level: below.level + (above.level - below.level) / 2, diameter }
-  link =
-    try nearest(site, middle, below.level + thickest(site), above.level - thickest(site), _ => true)
+  (lowest, highest) = (below.level + thickest(site), above.level - thickest(site))
+  middle = F64(below.level + above.level) / 2.0
+  link = try nearest(site, diameter, middle, lowest, highest, _ => true)
   (try added(site, chain, below, link)) + [link] + (try added(site, chain, link, above))
 }
 
