@@ -37,6 +37,7 @@ spec fn is_preferred(level: Int, other: Int, target: Int) -> Bool {
   distance < other_distance or (distance == other_distance and level >= other)
 }
 
+// The target is in half millimetres, since the middle of a gap may be between two levels.
 fn nearest_clear(pier: Pier, diameter: Length, target: Int, lowest: Int, highest: Int) -> Int? {
   claim if result is some(level) {
     lowest <= level <= highest and keeps_clearance(pier, diameter, level)
@@ -44,12 +45,13 @@ fn nearest_clear(pier: Pier, diameter: Length, target: Int, lowest: Int, highest
 
   claim every other in lowest..=highest {
     if keeps_clearance(pier, diameter, other) {
-      result is some(level) and is_preferred(level, other, target)
+      result is some(level) and is_preferred(2 * level, 2 * other, target)
     }
   }
 
-  for distance in 0..max(target - lowest, highest - target) + 1 {
-    for level in [target + distance, target - distance] {
+  (below, above) = (target.floor_div(2), target.ceil_div(2))
+  for distance in 0..max(below - lowest, highest - above) + 1 {
+    for level in [above + distance, below - distance] {
       if lowest <= level <= highest and is_clear(pier, diameter, level) { return level }
     }
   }
@@ -85,7 +87,7 @@ fn clear_level(pier: Pier, cover: Length, diameter: Length, level: Int) -> Int {
   margin = cover + diameter.ceil_div(2)
   lowest = level.clamp(0, margin)
   highest = level.clamp(pier.height - margin, pier.height)
-  nearest_clear(pier, diameter, level, lowest, highest) else fail Misfit {
+  nearest_clear(pier, diameter, 2 * level, lowest, highest) else fail Misfit {
     reason: "its bar at level {level} has no level that's clear of the joints and keeps its cover",
   }
 }
@@ -322,8 +324,7 @@ fn bar_between(
     else panic("a chain's zones leave no gaps")
 
   (bottom, top) = (level_of(below), level_of(above))
-  middle = (bottom + top).floor_div(2)
-  level = nearest_clear(pier, size.diameter, middle, bottom + thickness, top - thickness)
+  level = nearest_clear(pier, size.diameter, bottom + top, bottom + thickness, top - thickness)
     else fail Misfit {
       reason: "it needs a bar between levels {bottom} and {top}, and there's no room clear of the joints",
     }

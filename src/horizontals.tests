@@ -122,8 +122,8 @@ test "nor does it if a bar would move into a zone of thicker bars" {
 test "a bar is added if a move leaves a gap wider than the spacing, and only then" {
   zones: List<Str> = ["16 at 300 to base+1520"]
   expect layout_of(zones, [1252]) == "1000/16* 1300/16 1520/16*"
-  expect layout_of(zones, [1253]) == "1000/16* 1150/16 1301/16 1520/16*"
-  expect layout_of(zones, [1267]) == "1000/16* 1219/16 1369/16 1520/16*"
+  expect layout_of(zones, [1253]) == "1000/16* 1151/16 1301/16 1520/16*"
+  expect layout_of(zones, [1267]) == "1000/16* 1219/16 1370/16 1520/16*"
 }
 
 test "an added bar is clear too, and has its zone's diameter" {
@@ -134,6 +134,13 @@ test "an added bar is clear too, and has its zone's diameter" {
 
 test "an added bar goes between joints if it has to, at the higher of two levels" {
   expect layout_of(["16 at 250 to base+1250"], [1020, 1125, 1230]) == "972/16* 1173/16 1278/16*"
+}
+
+test "it takes the nearer of two, even if the middle isn't a whole level" {
+  // The middle is 1150.5, and the clear levels are 48 from the joint on each side.
+  zones: List<Str> = ["16 at 300 to base+1300"]
+  expect layout_of(zones, [1151, 1253]) == "1000/16* 1103/16 1301/16*"
+  expect layout_of(zones, [1150, 1253]) == "1000/16* 1198/16 1301/16*"
 }
 
 test "merged zones keep their closest spacing" {

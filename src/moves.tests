@@ -15,7 +15,14 @@ pub fn is_clear(site: Site, link: Link) -> Bool {
 }
 
 // Returns a link at the clear and allowed level that's nearest `target`, or the higher of two.
-fn nearest(site: Site, diameter: Int, target: F64, lowest: Int, highest: Int, is_allowed: fn(Int) -> Bool) -> Link? {
+fn nearest(
+  site: Site,
+  diameter: Int,
+  target: F64,
+  lowest: Int,
+  highest: Int,
+  is_allowed: fn(Int) -> Bool,
+) -> Link? {
   var best: Link? = none
   for level in lowest..highest + 1 {
     if best is some(found) and F64(level) - target > (F64(found.level) - target).abs() { break }
