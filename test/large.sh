@@ -111,3 +111,20 @@ code=0
 "$PROGRAM" no-level > out 2> err || code=$?
 [ "$code" = 2 ]
 grep -q 'has no level' err
+
+# At each of 9,999 joints, a bar moves up to 31 from the next, which leaves 15 for concrete, and one
+# is added as near the bar below.
+{
+  design | sed '/^  vertical/,$d'
+  cat <<'END'
+  pours 100 projection 6500 clear 11
+  horizontal close
+    cover 50
+    faces front
+      from base
+      16 at 50 to top
+END
+  echo "pier P D height 1000000 base 1000 x 116 top 1000 x 116"
+} > cramped
+"$PROGRAM" cramped --list cutting > out
+[ "$(grep -c 'too little room for concrete' out)" = 19998 ]
