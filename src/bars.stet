@@ -178,8 +178,8 @@ fn Bar.meets_across_the_pier(self, other: Bar) -> Bool {
 
 // Whether bars of two rules take the same place. A thin vertical bar is set in by its rule's
 // thickest, so it takes up as much room as that one, or it could slip past the bar that it doubles.
-// It could slip past even so, so in one corner, or on boundaries that are written alike, it's
-// enough that the covers are the same.
+// A very thin one could still do that. So in one corner, or on boundaries that are written alike,
+// it's enough that the covers are the same.
 pub fn Bar.doubles(self, other: Bar) -> Bool {
   (:vertical(this), :vertical(that)) = (@place, other.place) else return @meets_on_a_face(other)
   if this.cover == that.cover and this.is_named_like(that) {
