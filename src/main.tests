@@ -1384,3 +1384,400 @@ test "an added bar takes the higher of two levels beside the middle of its gap" 
     expect run_on(straight_figures + rest) == CommandResult { stdout }
   })
 }
+
+const wide_hook_figures = """
+  diameter 16 overlap 800
+    bend 90 radius 32 allowance -33
+    bend 135 radius 48 allowance -2
+  diameter 25 overlap 1250
+    bend 90 radius 88 allowance -68
+  diameter 32 overlap 1600
+    bend 90 radius 112 allowance -87
+
+  """
+
+test "each pier has its own notes on zones, by rule and with a merge before a zone that's cut short"
+    with scenarios {
+  rest = """
+    design d
+      horizontal a
+        cover 50
+        faces front
+          from base+50
+          16 at 300 to base+1000
+          16 at 600 to top-1000
+          16 at 400 to top-50
+      horizontal b
+        cover 50
+        faces back
+          from base+50
+          25 at 300 to base+1200
+          16 at 600 to top-1000
+    pier P1 d height 1900 base 2000 x 1200 top 2000 x 1200
+    pier P2 d height 2800 base 2000 x 1200 top 2000 x 1200
+    """
+  stdout = """
+    Pier P1: design d, height 1900, base 2000 x 1200, top 2000 x 1200
+    Note: zones of a meet or cross here, and were merged at the closest spacing.
+    Note: zones of b meet or cross here, and were merged at the closest spacing.
+    Note: a zone of b reaches past where its bars end, and has none there.
+
+    Bar list
+    Bar  Rule  Place       Dia  Marks  Overlaps
+      1  a     level 50     16  1
+      2  a     level 350    16  1
+      3  a     level 650    16  1
+      4  a     level 950    16  1
+      5  a     level 1250   16  1
+      6  a     level 1550   16  1
+      7  a     level 1850   16  1
+      8  b     level 50     25  2
+      9  b     level 333    25  2
+     10  b     level 616    25  2
+     11  b     level 900    25  2
+
+
+    Pier P2: design d, height 2800, base 2000 x 1200, top 2000 x 1200
+
+    Bar list
+    Bar  Rule  Place       Dia  Marks  Overlaps
+      1  a     level 50     16  1
+      2  a     level 287    16  1
+      3  a     level 525    16  1
+      4  a     level 762    16  1
+      5  a     level 1000   16  1
+      6  a     level 1400   16  1
+      7  a     level 1800   16  1
+      8  a     level 2116   16  1
+      9  a     level 2433   16  1
+     10  a     level 2750   16  1
+     11  b     level 50     25  2
+     12  b     level 337    25  2
+     13  b     level 625    25  2
+     14  b     level 912    25  2
+     15  b     level 1200   25  2
+     16  b     level 1800   16  1
+
+    """
+  with_tool(() => {
+    expect run_on(wide_hook_figures + rest) == CommandResult { stdout }
+  })
+}
+
+test "chosen piers are printed in the file's order, with the marks of the whole project"
+    with scenarios {
+  rest = """
+    design d
+      horizontal a
+        cover 50
+        start-hook 135 160 in
+        faces front right
+          from base+100
+          16 at 900 to top-100
+    design e
+      horizontal b
+        cover 50
+        start-hook 135 160 in
+        faces right front
+          from top-100
+          16 at 900 to base+100
+    pier P1 d height 1100 base 2000 x 1200 top 2000 x 1200
+    pier P2 d height 1100 base 2400 x 1200 top 2400 x 1200
+    pier P3 e height 2000 base 1200 x 2400 top 1200 x 2400
+    """
+  stdout = """
+    Pier P2: design d, height 1100, base 2400 x 1200, top 2400 x 1200
+
+    Bar list
+    Bar  Rule  Place       Dia  Marks  Overlaps
+      1  a     level 100    16  2
+      2  a     level 1000   16  2
+
+    Bending list
+    Mark  Dia  Pieces   Cut  Radius  Legs and bends
+       2   16       2  3525   48/32  160 L135 2300 L90 1100
+
+
+    Pier P3: design e, height 2000, base 1200 x 2400, top 1200 x 2400
+
+    Bar list
+    Bar  Rule  Place       Dia  Marks  Overlaps
+      1  b     level 100    16  2
+      2  b     level 1000   16  2
+      3  b     level 1900   16  2
+
+    Bending list
+    Mark  Dia  Pieces   Cut  Radius  Legs and bends
+       2   16       3  3525   48/32  160 L135 2300 L90 1100
+
+    """
+  with_tool(() => {
+    expect run_on(wide_hook_figures + rest, "--pier P3 --pier P2 --list bars --list bending")
+      == CommandResult { stdout }
+  })
+}
+
+test "a rule that's written from the top down has its start hook at the top" with scenarios {
+  rest = """
+    round 5
+    design d
+      no-overlaps base-1200 to base+2500
+      vertical main
+        cover 66
+        levels top+900 to base-1200
+        start-hook 90 500 in
+        end-hook 90 600 out
+        faces front back
+          from start
+          32 at 1200 to end
+        faces left right
+          from start
+          25 at 800 to end
+    pier P d height 14500 base 2000 x 1400 top 1600 x 1200
+    """
+  stdout = """
+    Pier P: design d, height 14500, base 2000 x 1400, top 1600 x 1200
+
+    Bar list
+    Bar  Rule  Place           Dia  Marks  Overlaps
+      1  main  front 82         32  1+2    1600 from level 8686
+      2  main  front 1016/787   32  3+4    1600 from level 6637
+      3  main  right 82         32  1+2    1600 from level 8686
+      4  main  right 708/593    25  5+6    1250 from level 6986
+      5  main  back 82          32  1+2    1600 from level 8686
+      6  main  back 1016/787    32  3+4    1600 from level 6637
+      7  main  left 82          32  1+2    1600 from level 8686
+      8  main  left 708/593     25  5+6    1250 from level 6986
+
+    Cutting list
+    Dia    Cut  Pieces   Metres     Kg  Marks
+     32  12000       4   48.000  303.0  1
+     32   9950       2   19.900  125.6  3
+     32   9176       2   18.352  115.9  4
+     32   7126       4   28.504  180.0  2
+     32  total      12  114.756  724.5
+     25   9969       2   19.938   76.8  5
+     25   8845       2   17.690   68.2  6
+     25  total       4   37.628  145.0
+    all  total      16  152.384  869.5
+
+    Bending list
+    Mark  Dia  Pieces    Cut  Radius  Legs and bends
+       1   32       4  12000     112  600 R90 11487
+       2   32       4   7126     112  6713 L90 500
+       3   32       2   9950     112  600 R90 9437
+       4   32       2   9176     112  8763 L90 500
+       5   25       2   9969      88  600 R90 9437
+       6   25       2   8845      88  8413 L90 500
+
+    """
+  with_tool(() => {
+    expect run_on(wide_hook_figures + rest, "") == CommandResult { stdout }
+  })
+}
+
+test "long links that touch a forbidden zone are unresolved, and the rest are ordered"
+    with scenarios {
+  rest = """
+    design d
+      horizontal links
+        cover 50
+        no-overlaps base to base+343
+        start-hook 135 160 in
+        end-hook 135 160 in
+        faces front right back left
+          from base+50
+          16 at 300 to top-50
+    pier P d height 1300 base 4300 x 3100 top 4300 x 3100
+    """
+  stdout = """
+    Pier P: design d, height 1300, base 4300 x 3100, top 4300 x 3100
+    INCOMPLETE: the cutting and bending lists leave out 2 unresolved bars.
+
+    Bar list
+    Bar  Rule   Place       Dia  Marks       Overlaps
+      1  links  level 50     16  UNRESOLVED
+      2  links  level 350    16  UNRESOLVED
+      3  links  level 650    16  1+2         800 from back middle+1252
+      4  links  level 950    16  3+4         800 from back middle+2
+      5  links  level 1250   16  1+2         800 from back middle+1252
+
+    Cutting list
+    Dia    Cut  Pieces  Metres    Kg  Marks
+     16  11444       2  22.888  36.1  1
+     16  10194       1  10.194  16.1  3
+     16   5223       1   5.223   8.2  4
+     16   3973       2   7.946  12.5  2
+     16  total       6  46.251  73.0
+    all  total       6  46.251  73.0
+
+    Bending list
+    Mark  Dia  Pieces    Cut    Radius  Legs and bends
+       1   16       2  11444  48/32/32  160 L135 4200 L90 3000 L90 4152
+       2   16       2   3973     32/48  848 L90 3000 L135 160
+       3   16       1  10194  48/32/32  160 L135 4200 L90 3000 L90 2902
+       4   16       1   5223     32/48  2098 L90 3000 L135 160
+
+    Unresolved bars
+    Bar  Rule   Place      Dia  Reason
+      1  links  level 50    16  no room for its overlaps, clear of forbidden zones and bends, within the stock length
+      2  links  level 350   16  no room for its overlaps, clear of forbidden zones and bends, within the stock length
+
+    """
+  with_tool(() => {
+    expect run_on(wide_hook_figures + rest, "")
+      == CommandResult { exit_code: 1, stdout, stderr: "barlist: 2 bars are unresolved\n" }
+  })
+}
+
+test "notes on zones come first, then those on pairs of rules, then those on room for concrete"
+    with scenarios {
+  rest = """
+    design d
+      pours 4500 projection 20000 clear 50
+      no-overlaps base to base+7000
+      horizontal a
+        cover 50
+        faces front
+          from base+4262
+          25 at 150 to base+4412
+          25 at 150 to base+4712
+      vertical main
+        cover 80
+        levels base to top
+        faces back
+          from start
+          32 at 300 to end
+      vertical short
+        cover 80
+        levels base to top-3000
+        faces back
+          from start+150
+          32 at 300 to end-150
+      horizontal b
+        cover 50
+        faces front
+          from base+4063
+          16 at 500 to base+4073
+          16 at 500 to base+5063
+    pier P d height 17000 base 792 x 1000 top 792 x 1000
+      joints base+4500
+    """
+  stdout = """
+    Pier P: design d, height 17000, base 792 x 1000, top 792 x 1000
+    Note: zones of b meet or cross here, and were merged at the closest spacing.
+    Note: overlaps of short aren't staggered from those of main.
+    Note: bars of b run into bars of a.
+    Note: bars of a at levels 4412 and 4437 leave too little room for concrete.
+
+    Bar list
+    Bar  Rule   Place       Dia  Marks  Pours  Overlaps
+      1  a      level 4262   25  1      1
+      2  a      level 4412   25  1      1
+      3  a      level 4437   25  1      1
+      4  a      level 4563   25  1      2
+      5  a      level 4712   25  1      2
+      6  main   back 96      32  2+3    1+2    1600 from level 10400
+      7  main   back 396     32  4+5    1+2    1600 from level 8350
+      8  main   back 696     32  2+3    1+2    1600 from level 10400
+      9  short  back 246     32  2+6    1+2    1600 from level 10400
+     10  short  back 546     32  4+7    1+2    1600 from level 8350
+     11  b      level 4063   16  8      1
+     12  b      level 4563   16  8      2
+     13  b      level 5063   16  8      2
+
+    """
+  with_tool(() => {
+    expect run_on(wide_hook_figures + rest) == CommandResult { stdout }
+  })
+}
+
+test "two bars on one boundary are refused, though the joints move them apart" with scenarios {
+  rest = """
+    design d
+      pours 4500 projection 6500 clear 40
+      horizontal thin
+        cover 50
+        faces front
+          from base+2000
+          16 at 300 to base+2000
+      horizontal thick
+        cover 50
+        faces front
+          from base+2000
+          32 at 300 to base+2000
+    pier P d height 4000 base 2000 x 1200 top 2000 x 1200
+      joints base+2000 base+2100
+    """
+  with_tool(() => {
+    expect run_on(wide_hook_figures + rest, "")
+      == refusal("in:17: thick doesn't fit pier P: it doubles a bar of thin, at level 2048")
+  })
+}
+
+test "links with different covers are refused if rounding gives them one size on a boundary"
+    with scenarios {
+  rest = """
+    round 50
+    design d
+      horizontal lower
+        cover 50
+        faces front right back left
+          from base+50
+          16 at 500 to base+1000
+      horizontal upper
+        cover 66
+        faces front right back left
+          from base+1000
+          16 at 500 to top-50
+    pier P d height 2000 base 2040 x 2040 top 2040 x 2040
+    """
+  with_tool(() => {
+    expect run_on(wide_hook_figures + rest, "")
+      == refusal("in:17: upper doesn't fit pier P: it doubles a bar of lower, at level 1000")
+  })
+}
+
+test "bars from opposite faces get a note if they run into each other, but not if they touch"
+    with scenarios {
+  rest = """
+    design d
+      horizontal a
+        cover 50
+        faces front
+          from base+50
+          16 at 900 to top-50
+      horizontal b
+        cover 50
+        faces back
+          from base+50
+          16 at 900 to top-50
+    pier P1 d height 1000 base 2000 x 132 top 2000 x 132
+    pier P2 d height 1000 base 2000 x 131 top 2000 x 131
+    """
+  stdout = """
+    Pier P1: design d, height 1000, base 2000 x 132, top 2000 x 132
+
+    Bar list
+    Bar  Rule  Place      Dia  Marks  Overlaps
+      1  a     level 50    16  1
+      2  a     level 950   16  1
+      3  b     level 50    16  1
+      4  b     level 950   16  1
+
+
+    Pier P2: design d, height 1000, base 2000 x 131, top 2000 x 131
+    Note: bars of b run into bars of a.
+
+    Bar list
+    Bar  Rule  Place      Dia  Marks  Overlaps
+      1  a     level 50    16  1
+      2  a     level 950   16  1
+      3  b     level 50    16  1
+      4  b     level 950   16  1
+
+    """
+  with_tool(() => {
+    expect run_on(wide_hook_figures + rest) == CommandResult { stdout }
+  })
+}
