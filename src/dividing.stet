@@ -44,12 +44,12 @@ pub spec fn is_sound_division(job: Job, pieces: [Span]) -> Bool {
     and (every piece in pieces { 0 <= piece.start < piece.end <= job.length })
     and (every piece in pieces { piece.end - piece.start <= job.stock })
     and (every piece in pieces { is_under(job.ceilings, piece.start, piece.end) })
-    and (every i in 1..pieces.size { is_sound_joint(job, pieces[i - 1], pieces[i]) })
+    and (every i in 1..pieces.size { is_sound_overlap(job, pieces[i - 1], pieces[i]) })
     // One overlap never runs into the next, which would stack three bars.
     and (every i in 2..pieces.size { pieces[i - 2].end <= pieces[i].start })
 }
 
-spec fn is_sound_joint(job: Job, before: Span, after: Span) -> Bool {
+spec fn is_sound_overlap(job: Job, before: Span, after: Span) -> Bool {
   before.start < after.start
     and before.end < after.end
     and before.end - after.start == job.overlap
@@ -76,9 +76,9 @@ pub fn divide(job: Job) -> List<Span>? {
   }
 
   var pieces = List<Span>(), start = 0
-  for joint in try find_joints(job) {
-    pieces.push(Span { start, end: joint + job.overlap })
-    start = joint
+  for next_start in try find_overlap_starts(job) {
+    pieces.push(Span { start, end: next_start + job.overlap })
+    start = next_start
   }
 
   pieces.push(Span { start, end: job.length })
@@ -114,11 +114,11 @@ fn check(job: Job, pieces: [Span]) -> Bool {
   true
 }
 
-// A joint is where an overlap starts. A window is a range of joints, with both ends included.
+// A range of places where an overlap could start, with both ends included.
 data Window { first: Int, last: Int }
 
-spec fn covers(windows: [Window], joint: Int) -> Bool {
-  any window in windows { window.first <= joint <= window.last }
+spec fn covers(windows: [Window], start: Int) -> Bool {
+  any window in windows { window.first <= start <= window.last }
 }
 
 spec fn are_in_order(windows: [Window]) -> Bool {
@@ -131,18 +131,18 @@ spec fn are_open(windows: [Window]) -> Bool {
   every window in windows { window.first <= window.last }
 }
 
-spec fn is_free(job: Job, joint: Int) -> Bool {
-  1 <= joint < job.length - job.overlap
-    and every span in job.blocked { joint + job.overlap <= span.start or span.end <= joint }
+spec fn is_free(job: Job, start: Int) -> Bool {
+  1 <= start < job.length - job.overlap
+    and every span in job.blocked { start + job.overlap <= span.start or span.end <= start }
 }
 
 // Taking each overlap as late as the stock allows can leave no room for the next one. So this
-// works out every place that the first joint can be, then the second and so on, until one is close
-// enough to the bar's end. Then it chooses among them, from the last joint back to the first.
-fn find_joints(job: Job) -> List<Int>? {
+// works out every place that the first overlap can start, then the second and so on, until one is
+// close enough to the bar's end. Then it chooses among them, from the last back to the first.
+fn find_overlap_starts(job: Job) -> List<Int>? {
   claim every pieces: List<Span> {
     if run_forward(job.blocked) and is_sound_division(job, pieces) {
-      result is some(joints) and joints.size < pieces.size
+      result is some(starts) and starts.size < pieces.size
     }
   }
 
@@ -154,7 +154,7 @@ fn find_joints(job: Job) -> List<Int>? {
   while job.farthest_end((try windows.last()).last) < job.length {
     invariant if run_forward(job.blocked) { are_in_order(windows) and are_open(windows) }
 
-    // Any sound division has another joint, and it's in these windows.
+    // Any sound division has another overlap, and it starts in these windows.
     invariant every pieces: List<Span> {
       if run_forward(job.blocked) and is_sound_division(job, pieces) {
         rounds.size + 1 < pieces.size and covers(windows, pieces[rounds.size + 1].start)
@@ -166,56 +166,56 @@ fn find_joints(job: Job) -> List<Int>? {
     rounds.push(replace(edit windows, next))
   }
 
-  // The latest joint may leave the last piece as a stub that's nearly all overlap.
-  var joint = windows[windows.size - 1].last
-  if job.prefers_long_end { joint = latest_start(job, windows, job.length) else joint }
+  // The latest start may leave the last piece as a stub that's nearly all overlap.
+  var start = windows[windows.size - 1].last
+  if job.prefers_long_end { start = latest_start(job, windows, job.length) else start }
 
-  var joints: List<Int> = [joint]
+  var starts: List<Int> = [start]
   for earlier in reverse rounds {
-    joint = latest_start(job, earlier, joint + job.overlap)
-      else panic("each joint was reached from the round before")
-    joints.push(joint)
+    start = latest_start(job, earlier, start + job.overlap)
+      else panic("each start was reached from the round before")
+    starts.push(start)
   }
 
-  joints.reversed()
+  starts.reversed()
 }
 
-// Returns the joints whose overlaps are inside the bar and clear of all that's blocked, in order.
+// Returns, in order, where an overlap can start and be inside the bar, clear of all that's blocked.
 fn free_windows(job: Job) -> List<Window> {
   claim if run_forward(job.blocked) { are_in_order(result) }
-  claim every joint: Int {
-    if is_free(job, joint) { covers(result, joint) }
+  claim every start: Int {
+    if is_free(job, start) { covers(result, start) }
   }
 
-  last_joint = job.length - job.overlap - 1
+  last_start = job.length - job.overlap - 1
   var windows = List<Window>(), first = 1
   for span in job.blocked.sorted_by(span => span.start) {
     invariant if run_forward(job.blocked) {
       are_in_order(windows) and every window in windows { window.last < first }
     }
 
-    invariant every joint: Int {
-      if is_free(job, joint) { covers(windows, joint) or first <= joint }
+    invariant every start: Int {
+      if is_free(job, start) { covers(windows, start) or first <= start }
     }
 
-    last = min(span.start - job.overlap, last_joint)
+    last = min(span.start - job.overlap, last_start)
     if first <= last { windows.push(Window { first, last }) }
     first = max(first, span.end)
   }
 
-  if first <= last_joint { windows.push(Window { first, last: last_joint }) }
+  if first <= last_start { windows.push(Window { first, last: last_start }) }
   windows
 }
 
-// Returns the joints that can come next after one of these, in order. Each window is under one
-// ceiling, since it can't cross a blocked span.
+// Returns where the next overlap can start after one in these windows, in order. Each window is
+// under one ceiling, since it can't cross a blocked span.
 fn one_piece_on(windows: [Window], job: Job) -> List<Window> {
   claim if are_in_order(windows) and are_open(windows) {
     are_in_order(result) and every window in windows {
-      every joint: Int {
+      every start: Int {
         if 2 * job.overlap <= job.stock
-            and window.first + job.overlap <= joint <= job.farthest_end(window.last) - job.overlap {
-          covers(result, joint)
+            and window.first + job.overlap <= start <= job.farthest_end(window.last) - job.overlap {
+          covers(result, start)
         }
       }
     }
@@ -252,8 +252,8 @@ fn one_piece_on(windows: [Window], job: Job) -> List<Window> {
 fn common(these: [Window], those: [Window]) -> List<Window> {
   claim are_open(result)
   claim if are_in_order(these) and are_in_order(those) {
-    are_in_order(result) and every joint: Int {
-      if covers(these, joint) and covers(those, joint) { covers(result, joint) }
+    are_in_order(result) and every start: Int {
+      if covers(these, start) and covers(those, start) { covers(result, start) }
     }
   }
 
@@ -275,11 +275,11 @@ fn common(these: [Window], those: [Window]) -> List<Window> {
   both
 }
 
-// Returns the last joint in these windows from which a piece, at least two overlaps long, can reach
+// Returns the last start in these windows from which a piece, at least two overlaps long, can reach
 // to `end`.
 fn latest_start(job: Job, windows: [Window], end: Int) -> Int? {
   high = end - 2 * job.overlap
   window = try windows.last_where(window => window.first <= high)
-  joint = min(window.last, high)
-  if end <= job.farthest_end(joint) { joint } else { none }
+  start = min(window.last, high)
+  if end <= job.farthest_end(start) { start } else { none }
 }

@@ -74,12 +74,12 @@ fn fewest_pieces(job: Job) -> Int? {
       continue
     }
 
-    for joint in start + 1..job.length {
-      end = joint + job.overlap
+    for next_start in start + 1..job.length {
+      end = next_start + job.overlap
       if not can_span(job, start, end) or end >= job.length { continue }
-      if start > 0 and joint < start + job.overlap { continue }
-      if job.blocked.any(span => span.start < end and joint < span.end) { continue }
-      rest = from[joint] else continue
+      if start > 0 and next_start < start + job.overlap { continue }
+      if job.blocked.any(span => span.start < end and next_start < span.end) { continue }
+      rest = from[next_start] else continue
       from[start] = min(rest + 1, from[start] else rest + 1)
     }
   }

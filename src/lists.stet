@@ -3,7 +3,7 @@ import math { pi }
 import unicode { Align }
 import ./marks { Marks }
 import ./pours { Pours }
-import ./schedule { Batch, Joint, Note, PierSchedule, tally }
+import ./schedule { Batch, Note, OverlapStart, PierSchedule, tally }
 import ./shapes { Shape }
 
 pub type Kind = bars | cutting | bending | pours
@@ -80,15 +80,15 @@ fn bar_list(schedule: PierSchedule, only: Size?) -> Text {
     var row: List<Text> = ["{index + 1}", bar.rule, bar.place.text(), "{bar.diameter}"]
     match bar.supply {
       :unresolved(_) => row.push("UNRESOLVED")
-      :pieces(marks, overlap, joints) => {
+      :pieces(marks, overlap, starts) => {
         row.push(marks.map(mark => "{mark}").join("+"))
         if schedule.pier.pours is some(pours) {
           if only is some(pour) and not bar.has_piece_in(pour, pours) { continue }
           row.push(List.filled_by(marks.size, i => pours.name(bar.pour_of(i, pours))).join("+"))
         }
 
-        if not joints.is_empty() {
-          row.push("{overlap} from {joints.map(joint => joint_text(joint)).join(", ")}")
+        if not starts.is_empty() {
+          row.push("{overlap} from {starts.map(start => overlap_start_text(start)).join(", ")}")
         }
       }
     }
@@ -102,8 +102,8 @@ fn bar_list(schedule: PierSchedule, only: Size?) -> Text {
   titled_table("Bar list", columns, rows)
 }
 
-fn joint_text(joint: Joint) -> Text {
-  match joint {
+fn overlap_start_text(start: OverlapStart) -> Text {
+  match start {
     :level(level) => "level {level}"
     :on_face(face, distance) =>
       "{face.name} middle{if distance < 0 { "-" } else { "+" }}{distance.abs()}"

@@ -27,13 +27,13 @@ pub type Note =
 
 pub data Entry { rule: Text, place: Place, diameter: Length, supply: Supply }
 
-// The marks and joints are in order from the bar's start.
+// The marks and the overlaps' starts are in order from the bar's start.
 pub type Supply =
-  | pieces(marks: List<Int>, overlap: Length, joints: List<Joint>)
+  | pieces(marks: List<Int>, overlap: Length, overlap_starts: List<OverlapStart>)
   | unresolved(Obstacle)
 
 // Where an overlap starts: up a vertical bar, or along a face from its middle.
-pub type Joint = level(Int) | on_face(Face, from_middle: Int)
+pub type OverlapStart = level(Int) | on_face(Face, from_middle: Int)
 
 pub fn compile(project: Project) -> Schedule {
   var marks = Marks(), piers = List<PierSchedule>()
@@ -56,7 +56,7 @@ fn compile_pier(pier: Pier, design: Design, steel: Steel, edit marks: Marks) -> 
       outcomes = splicing.splice_row(row, staggering.taken(row.bars, divided, steel.stagger), steel)
       for i, outcome in outcomes {
         bar = row.bars[i]
-        proof splicing.keeps_out_of_zones(outcomes, row, i, design.rules[index], pier, steel)
+        proof splicing.keeps_to_zones_and_pours(outcomes, row, i, design.rules[index], pier, steel)
         spec limits = (design.rules[index], pier, steel.stock)
         supply = supply_of(bar, outcome, edit marks, proof_only(limits))
         schedule.bars.push(Entry { rule, place: bar.place, diameter: bar.shape.diameter, supply })
@@ -136,12 +136,12 @@ fn supply_of(
         numbers.push(marks.assign(piece))
       }
 
-      :pieces(numbers, bar.overlap, spliced.overlaps.map(overlap => joint_of(bar, overlap)))
+      :pieces(numbers, bar.overlap, spliced.overlaps.map(overlap => start_of(bar, overlap)))
     }
   }
 }
 
-fn joint_of(bar: Bar, overlap: Overlap) -> Joint {
+fn start_of(bar: Bar, overlap: Overlap) -> OverlapStart {
   match bar.place {
     :vertical(upright) => :level(upright.axis.level_at(overlap.span.start))
     :horizontal(_) => :on_face(bar.runs[overlap.run].face, overlap.span.start)
@@ -163,15 +163,15 @@ fn Entry.marks(self) -> List<Int> {
   if @supply is :pieces(numbers, _, _) { numbers } else { [] }
 }
 
-// Returns the pour that one of the bar's pieces is fixed in. Levels are rounded down, which moves
-// none across a joint.
+// Returns the pour that one of the bar's pieces is fixed in. An overlap's level is rounded down,
+// which moves none across a joint.
 pub fn Entry.pour_of(self, piece: Size, pours: Pours) -> Size {
   pours.holding(match @place {
     :horizontal(flat) => flat.level - @diameter.ceil_div(2)
     :vertical(upright) if piece == 0 => upright.axis.levels.start
     :vertical(_) => {
-      :pieces(_, _, joints) = @supply else panic("an unresolved bar has no pieces")
-      :level(level) = joints[piece - 1] else panic("a vertical bar's overlaps have levels")
+      :pieces(_, _, overlap_starts) = @supply else panic("an unresolved bar has no pieces")
+      :level(level) = overlap_starts[piece - 1] else panic("a vertical bar's overlaps have levels")
       level
     }
   })

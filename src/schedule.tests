@@ -57,9 +57,9 @@ fn lone_bar(name: Str, face: Str, place: Str, levels: Str = "base to top") -> Te
 }
 
 // Returns the level of each bar's first overlap.
-fn first_overlaps(text: Str) -> List<Joint> {
+fn first_overlaps(text: Str) -> List<OverlapStart> {
   compile(project.read(text)).piers[0].bars.filter_map(bar => {
-    if bar.supply is :pieces(_, _, joints) { joints[0] } else { none }
+    if bar.supply is :pieces(_, _, starts) { starts[0] } else { none }
   })
 }
 

@@ -239,7 +239,9 @@ pub spec fn is_safe_to_make(
     }
 }
 
-pub proof fn keeps_out_of_zones(
+// A bar that keeps to the limits that were worked out for it keeps to its rule's forbidden zones
+// and its pier's pours.
+pub proof fn keeps_to_zones_and_pours(
   outcomes: [Outcome],
   row: Row,
   index: Int,

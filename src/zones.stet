@@ -3,10 +3,10 @@ import ./outline { Block }
 import ./steel { BarSize, Steel }
 import ./units { Length, max_length }
 
-// What distances are measured along, and the words for its two ends.
-pub table Axis | start: Str | end: Str {
-  up           | "base"     | "top"
-  across       | "start"    | "end"
+// The way that distances are measured, and the words for the two ends.
+pub table Direction | start: Str | end: Str {
+  up                | "base"     | "top"
+  across            | "start"    | "end"
 }
 
 pub type Anchor = start | middle | end
@@ -52,8 +52,9 @@ pub fn Chain.thickest(self) -> Length {
   @zones.map(zone => zone.size.diameter).max() else panic("a chain has a zone")
 }
 
-pub fn read_offset(line: Block, word: Str, axis: Axis) -> Offset {
-  for (name, anchor) in [(axis.start, Anchor.start), ("middle", :middle), (axis.end, Anchor.end)] {
+pub fn read_offset(line: Block, word: Str, direction: Direction) -> Offset {
+  (start, end) = (direction.start, direction.end)
+  for (name, anchor) in [(start, Anchor.start), ("middle", :middle), (end, Anchor.end)] {
     rest = word.strip_prefix(name) else continue
     if rest.is_empty() { return Offset { anchor, distance: 0 } }
     if rest[0] is '+' | '-' {
@@ -61,11 +62,11 @@ pub fn read_offset(line: Block, word: Str, axis: Axis) -> Offset {
     }
   }
 
-  fail line.mistake("'{word}' should be a place such as {axis.start}+50, middle or {axis.end}-50")
+  fail line.mistake("'{word}' should be a place such as {start}+50, middle or {end}-50")
 }
 
 // Reads the lines under a block: "from PLACE", and then one for each zone.
-pub fn read_chain(block: Block, axis: Axis, steel: Steel) -> Chain {
+pub fn read_chain(block: Block, direction: Direction, steel: Steel) -> Chain {
   lines = block.children()
   if lines.size < 2 {
     fail block.mistake("this needs a 'from' line and a zone under it")
@@ -73,14 +74,14 @@ pub fn read_chain(block: Block, axis: Axis, steel: Steel) -> Chain {
 
   ["from", first] = lines[0].leaf() else fail lines[0].expected("from PLACE")
 
-  var boundaries: List<Offset> = [read_offset(lines[0], first, axis)], zones = List<Zone>()
+  var boundaries: List<Offset> = [read_offset(lines[0], first, direction)], zones = List<Zone>()
   for line in lines[1..] {
     [diameter, "at", spacing, "to", end] =
       line.leaf() else fail line.expected("DIAMETER at SPACING to PLACE")
     size = steel.sizes.get(line.length(diameter))
       else fail line.mistake("no 'diameter' line gives the overlap for {diameter} mm bars")
     zones.push(Zone { size, spacing: line.length(spacing) })
-    boundaries.push(read_offset(line, end, axis))
+    boundaries.push(read_offset(line, end, direction))
   }
 
   is_backward = boundaries[zones.size].is_before(boundaries[0])

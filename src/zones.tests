@@ -1,10 +1,10 @@
 import ./outline { Mistake }
 
-fn chain_of(lines: [Str], axis: Axis = :up) -> Chain {
+fn chain_of(lines: [Str], direction: Direction = :up) -> Chain {
   sizes =
     Map.of([12, 16], diameter => (Length(diameter), BarSize { diameter, overlap: 800, bends: [] }))
   steel = Steel { stock: 12_000, stagger: 0, rounding: 1, sizes }
-  read_chain(outline.read(lines.join("\n")), axis, steel)
+  read_chain(outline.read(lines.join("\n")), direction, steel)
 }
 
 test "boundaries are measured from the base, the middle or the top" {
