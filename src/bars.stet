@@ -1,17 +1,14 @@
-// A bar in its place in a pier, before it's divided, and what both kinds of bar have in common.
+// A bar in its place in a pier, before it's divided.
 import ./axes { Axis }
-import ./designs { Hook, Hooks, Rule }
+import ./designs { Rule }
 import ./dividing { Ceiling, is_under }
 import ./piers { Face, Pier }
 import ./pours { Pours }
-import ./shapes { Bend, Shape, developed_length }
+import ./shapes { Shape, developed_length }
 import ./spacing { Position }
-import ./steel { BarSize }
+import ./stations { Squeeze }
 import ./units { Length, Span }
-import ./zones { Chain, Offset }
-
-// A rule can't be built in this pier.
-pub data Misfit { reason: Text }
+import ./zones { Offset }
 
 pub data Bar {
   place: Place,
@@ -221,9 +218,6 @@ pub fn Row.neighbours(self, index: Size) -> List<Size> {
 // All the bars of one rule in one pier.
 pub data Placed { rows: List<Row>, squeezes: Set<Squeeze> }
 
-// What a short pier or a narrow face can do to a rule's zones, which the engineer has to be told.
-pub type Squeeze = merged | cut_short
-
 pub spec fn Placed.forbids_zones_of(self, rule: Rule, pier: Pier) -> Bool {
   every row in @rows {
     every bar in row.bars { bar.forbids_zones_of(rule, pier) }
@@ -234,195 +228,4 @@ pub spec fn Placed.has_limits_of(self, pier: Pier) -> Bool {
   every row in @rows {
     every bar in row.bars { bar.has_limits_of(pier) }
   }
-}
-
-// A place that a chain of zones has given to a bar.
-pub data Station {
-  at: Position,
-  size: BarSize,
-  is_on_boundary: Bool,
-  moved_by: Int = 0,
-  is_added: Bool = false,
-}
-
-// A level that's `above` parts from the bottoms of the bars, and `below` parts from their tops.
-data Height { above: Size, below: Size } where above > 0 or below > 0
-
-// Where a position is at that level, multiplied by the number of parts.
-spec fn Height.of(self, at: Position) -> Int { at.bottom * @below + at.top * @above }
-
-// Whether, at that level, a bar is in a zone or a gap on either side of it reaches into the zone.
-spec fn meets(height: Height, bars: [Position], i: Int, zone: (Position, Position)) -> Bool {
-  at = bars.get(i) else return false
-  (before, after) = (bars.get(i - 1) else at, bars.get(i + 1) else at)
-  (start, end) = (height.of(zone.0), height.of(zone.1))
-  start <= height.of(at) <= end
-    or (start <= end and height.of(before) < end and start < height.of(after))
-}
-
-// `boundaries` is where the chain's boundaries fall in this pier.
-pub fn stations(chain: Chain, boundaries: [Position]) -> List<Station> {
-  require boundaries.size == chain.zones.size + 1
-
-  // The bars are just those that the chain's spacings give.
-  claim if spacing.place(boundaries, chain.spacings(), chain.thickest()) returns placed {
-    succeeds and result.map(station => station.at) == placed
-  }
-
-  // No bar is thinner than a zone that it meets at any level.
-  claim if succeeds {
-    every i, station in result {
-      every z, zone in chain.zones {
-        every height: Height {
-          if meets(height, result.map(each => each.at), i, (boundaries[z], boundaries[z + 1])) {
-            station.size.diameter >= zone.size.diameter
-          }
-        }
-      }
-    }
-  }
-
-  // Each has the diameter, overlap and bends of one of the chain's zones.
-  claim if succeeds {
-    every station in result {
-      any zone in chain.zones { station.size == zone.size }
-    }
-  }
-
-  positions = spacing.place(boundaries, chain.spacings(), chain.thickest()) catch _ {
-    fail Misfit { reason: "its zones leave no room for its bars" }
-  }
-
-  List.filled_by(positions.size, i => Station {
-    at: positions[i],
-    size: size_at(positions, i, chain, boundaries),
-    is_on_boundary: boundaries.has(positions[i]),
-  })
-}
-
-// A bar that serves two zones, as one on a boundary does, has the thicker of their diameters.
-fn size_at(positions: [Position], index: Size, chain: Chain, boundaries: [Position]) -> BarSize {
-  require index < positions.size, boundaries.size == chain.zones.size + 1
-  claim any zone in chain.zones { result == zone.size }
-  claim every z, zone in chain.zones {
-    if serves(positions, index, boundaries[z], boundaries[z + 1]) {
-      result.diameter >= zone.size.diameter
-    }
-  }
-
-  var sizes = List<BarSize>()
-  for i, zone in chain.zones {
-    invariant every z in 0..i {
-      if serves(positions, index, boundaries[z], boundaries[z + 1]) {
-        sizes.has(chain.zones[z].size)
-      }
-    }
-
-    if serves(positions, index, boundaries[i], boundaries[i + 1]) { sizes.push(zone.size) }
-  }
-
-  sizes.max_by(size => size.diameter) else panic("a chain's zones leave no gaps")
-}
-
-// A merged zone has no bars on its boundaries, and may have none inside it. So a bar serves a zone
-// if a gap beside it reaches in. On a tapered face, that may be only between the bar's ends.
-fn serves(positions: [Position], index: Size, start: Position, end: Position) -> Bool {
-  require index < positions.size
-  claim every height: Height {
-    if meets(height, positions, index, (start, end)) { result }
-  }
-
-  at = positions[index]
-  before = positions.get(index - 1) else at
-  after = positions.get(index + 1) else at
-  not is_behind(end, start)
-    and (not is_behind(at, start) or is_ever_behind(start, after))
-    and (not is_behind(end, at) or is_ever_behind(before, end))
-}
-
-fn is_behind(this: Position, that: Position) -> Bool {
-  this.bottom < that.bottom and this.top < that.top
-}
-
-fn is_ever_behind(this: Position, that: Position) -> Bool {
-  this.bottom < that.bottom or this.top < that.top
-}
-
-pub fn squeezes(chain: Chain, boundaries: [Position]) -> Set<Squeeze> {
-  (first, last) = (boundaries[0], boundaries[boundaries.size - 1])
-  var found = Set<Squeeze>()
-  for i, boundary in boundaries {
-    if spacing.is_squeezed_out(boundaries, chain.spacings(), chain.thickest(), i) {
-      found.add(:merged)
-    }
-
-    if is_ever_behind(boundary, first) or is_ever_behind(last, boundary) { found.add(:cut_short) }
-  }
-
-  found
-}
-
-// Bars may go past an end of the pier, into its footing or its cap, only by a distance that's
-// measured from that end. "base+8000" on a shorter pier would put them in the air.
-pub fn level_in(pier: Pier, offset: Offset) -> Int {
-  level = offset.along(pier.height)
-  if (level < 0 and offset.anchor != :start) or (level > pier.height and offset.anchor != :end) {
-    fail Misfit { reason: "it reaches level {level}, outside the pier" }
-  }
-
-  level
-}
-
-pub fn face_width(pier: Pier, face: Face, level: Int) -> Length {
-  pier.face_width(face, level)
-    else fail Misfit { reason: "the pier's taper can't be carried on to level {level}" }
-}
-
-pub fn round_down(length: Int, step: Length) -> Int { length.floor_div(step) * step }
-
-pub spec fn hook_leg(hook: Hook?) -> [Int] {
-  if hook is some(given) { [given.length] } else { [] }
-}
-
-// Bends a bar with these legs along the faces, square corners between them, and its hooks.
-pub fn bend_bar(size: BarSize, face_legs: [Int], hooks: Hooks) -> Shape {
-  claim if succeeds { result.diameter == size.diameter }
-  claim if succeeds {
-    result.legs == hook_leg(hooks.start) + face_legs + hook_leg(hooks.end)
-  }
-
-  var legs = copy face_legs, bends = List<Bend>()
-  for _ in 1..legs.size { bends.push(bend_of(size, 90)) }
-  if hooks.start is some(hook) {
-    legs.insert(0, hook.length)
-    bends.insert(0, bend_of(size, hook.angle))
-  }
-
-  if hooks.end is some(hook) {
-    legs.push(hook.length)
-    bends.push(bend_of(size, hook.angle))
-  }
-
-  shape = Shape { diameter: size.diameter, legs, bends }
-  for leg, length in shape.legs {
-    straight = shape.straight_part(leg)
-    if straight.end <= straight.start {
-      fail Misfit {
-        reason: "a leg of {length} mm is too short for a {size.diameter} mm bar and its bends",
-      }
-    }
-  }
-
-  shape
-}
-
-fn bend_of(size: BarSize, angle: Int) -> Bend {
-  size.bend(angle) else fail Misfit {
-    reason: "diameter {size.diameter} has no allowance for a bend of {angle.abs()}",
-  }
-}
-
-// The index of the first leg that isn't a hook.
-pub fn first_face_leg(hooks: Hooks) -> Size {
-  if hooks.start is none { 0 } else { 1 }
 }

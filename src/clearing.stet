@@ -1,7 +1,9 @@
 // Moves horizontal bars clear of the joints between a pier's base and top.
-import ./bars { Flat, Misfit, Row, Station }
+import ./bars { Flat, Row }
+import ./fitting { Misfit }
 import ./piers { Pier }
 import ./spacing { Position }
+import ./stations { Station }
 import ./steel { BarSize }
 import ./units { Length }
 import ./zones { Chain }

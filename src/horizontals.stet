@@ -1,11 +1,14 @@
 // Places the bars that run round a pier: links, U bars, corner bars and straight bars on one face.
-import ./bars { Bar, Flat, Leg, Misfit, Placed, Row, Run, Station }
+import ./bars { Bar, Flat, Leg, Placed, Row, Run }
+import ./bending
 import ./clearing
 import ./designs { Horizontal, Rule }
+import ./fitting { Misfit }
 import ./piers { Face, Pier }
 import ./spacing { Position }
+import ./stations { Station }
 import ./steel { BarSize }
-import ./units { Length, Span }
+import ./units { Length, Span, round_down }
 
 // Whether a bar at its cover from each of these faces has that cover from the opposite one too.
 spec fn has_cover_behind(
@@ -38,18 +41,18 @@ pub fn place(rule: Rule, layout: Horizontal, pier: Pier, rounding: Length) -> Pl
   }
 
   offsets = layout.chain.boundaries
-  for end in [offsets[0], offsets[offsets.size - 1]] { _ = bars.level_in(pier, end) }
+  for end in [offsets[0], offsets[offsets.size - 1]] { _ = fitting.level_in(pier, end) }
   boundaries = offsets
     .map(offset => offset.along(pier.height))
     .map(level => Position { bottom: level, top: level })
 
-  stations = bars.stations(layout.chain, boundaries)
+  written = stations.of_chain(layout.chain, boundaries)
   row = Row {
-    bars: clearing.keep_clear(stations, layout.chain, boundaries, pier, rule.cover)
+    bars: clearing.keep_clear(written, layout.chain, boundaries, pier, rule.cover)
       .map(station => bar_at(station, rule, layout, pier, rounding)),
   }
 
-  Placed { rows: [row], squeezes: bars.squeezes(layout.chain, boundaries) }
+  Placed { rows: [row], squeezes: stations.squeezes(layout.chain, boundaries) }
 }
 
 fn bar_at(station: Station, rule: Rule, layout: Horizontal, pier: Pier, rounding: Length) -> Bar {
@@ -73,11 +76,11 @@ fn bar_at(station: Station, rule: Rule, layout: Horizontal, pier: Pier, rounding
 
   level = station.at.bottom
   legs = layout.faces.map(face => {
-    inside_cover = bars.face_width(pier, face, level) - 2 * pier.inset(face.next(), rule.cover)
-    bars.round_down(inside_cover, rounding)
+    inside_cover = fitting.face_width(pier, face, level) - 2 * pier.inset(face.next(), rule.cover)
+    round_down(inside_cover, rounding)
   })
 
-  shape = bars.bend_bar(station.size, legs, rule.hooks)
+  shape = bending.bend_bar(station.size, legs, rule.hooks)
   for face in layout.faces {
     if depth_inside_cover(pier, face, rule.cover, level) < shape.diameter {
       fail Misfit {
@@ -89,7 +92,7 @@ fn bar_at(station: Station, rule: Rule, layout: Horizontal, pier: Pier, rounding
   var runs = List<Run>()
   for i, face in layout.faces {
     // The pier tapers about its axis, so the middles of the legs are above one another.
-    leg = bars.first_face_leg(rule.hooks) + i
+    leg = bending.first_face_leg(rule.hooks) + i
     runs.push(Run {
       face,
       straight: shape.straight_part(leg),

@@ -1,5 +1,4 @@
 import random
-import ./bars { Misfit }
 import ./project
 import ./samples { project_text, square_pier }
 

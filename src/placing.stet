@@ -1,6 +1,7 @@
 // Places all the rules of a design in one pier.
-import ./bars { Bar, Misfit, Placed }
+import ./bars { Bar, Placed }
 import ./designs { Design, Rule }
+import ./fitting { Misfit }
 import ./horizontals
 import ./outline { Mistake }
 import ./piers { Pier }

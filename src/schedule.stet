@@ -1,5 +1,5 @@
 // Compiles a project: places every bar of every pier, cuts it, and marks its pieces.
-import ./bars { Bar, Place, Placed, Squeeze }
+import ./bars { Bar, Place, Placed }
 import ./clearing
 import ./designs { Design, Rule }
 import ./marks { Marks }
@@ -11,6 +11,7 @@ import ./project { Project }
 import ./shapes { Shape, is_same_bar }
 import ./splicing { Obstacle, Outcome, Overlap, is_safe_to_make }
 import ./staggering { Divided }
+import ./stations { Squeeze }
 import ./steel { Steel }
 import ./units { Length }
 

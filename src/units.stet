@@ -7,3 +7,5 @@ pub type Length = Int where 1 <= it <= max_length
 
 // A stretch of a bar, or of the height of a pier.
 pub data Span { start: Int, end: Int }
+
+pub fn round_down(length: Int, step: Length) -> Int { length.floor_div(step) * step }

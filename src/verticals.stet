@@ -1,12 +1,15 @@
 // Places the bars that run up a pier. On a tapered face they fan out, so each has its own length.
 import ./axes { Axis, Point }
-import ./bars { Bar, Boundary, Misfit, Placed, PourLimits, Row, Run, Squeeze, Station, Upright }
+import ./bars { Bar, Boundary, Placed, PourLimits, Row, Run, Upright }
+import ./bending
 import ./designs { Rule, Vertical }
 import ./dividing { Ceiling, is_under }
+import ./fitting { Misfit }
 import ./piers { Face, Pier }
 import ./pours { Pours }
 import ./spacing { Position }
-import ./units { Length, Span }
+import ./stations { Squeeze, Station }
+import ./units { Length, Span, round_down }
 import ./zones { Chain }
 
 // The box whose edges are a rule's four corner bars. Zones across a face are measured in it.
@@ -21,8 +24,8 @@ data Cage {
 
 fn Cage.new(rule: Rule, layout: Vertical, pier: Pier) -> Cage {
   levels = Span {
-    start: bars.level_in(pier, layout.levels.bottom),
-    end: bars.level_in(pier, layout.levels.top),
+    start: fitting.level_in(pier, layout.levels.bottom),
+    end: fitting.level_in(pier, layout.levels.top),
   }
 
   if levels.end <= levels.start { fail Misfit { reason: "its levels meet or cross" } }
@@ -32,8 +35,8 @@ fn Cage.new(rule: Rule, layout: Vertical, pier: Pier) -> Cage {
     layout.chains.values().map(chain => chain.thickest()).max() else panic("a rule has a face")
   insets = Face.all.map(face => pier.inset(face.next(), rule.cover + thickest.ceil_div(2)))
   widths = Face.all.map(face => Position {
-    bottom: bars.face_width(pier, face, levels.start) - 2 * insets[Int(face)],
-    top: bars.face_width(pier, face, levels.end) - 2 * insets[Int(face)],
+    bottom: fitting.face_width(pier, face, levels.start) - 2 * insets[Int(face)],
+    top: fitting.face_width(pier, face, levels.end) - 2 * insets[Int(face)],
   })
 
   if widths.any(width => min(width.bottom, width.top) < thickest) {
@@ -119,7 +122,7 @@ pub fn place(rule: Rule, layout: Vertical, pier: Pier, rounding: Length) -> Plac
   }
 
   cage = Cage(rule, layout, pier)
-  var stations = Map<Face, List<Station>>(), squeezes = Set<Squeeze>()
+  var by_face = Map<Face, List<Station>>(), squeezes = Set<Squeeze>()
 
   // These are found by axis, since a bar in a corner may be on boundaries of two faces.
   var written = Map<Axis, List<Boundary>>()
@@ -129,17 +132,17 @@ pub fn place(rule: Rule, layout: Vertical, pier: Pier, rounding: Length) -> Plac
       written.get_or_insert(cage.axis(face, boundaries[i]), []).push(Boundary { face, place })
     }
 
-    stations[face] = bars.stations(chain, boundaries)
-    squeezes.add_all(bars.squeezes(chain, boundaries))
+    by_face[face] = stations.of_chain(chain, boundaries)
+    squeezes.add_all(stations.squeezes(chain, boundaries))
   }
 
-  share_corners(edit stations, cage)
+  share_corners(edit by_face, cage)
 
   var rows = List<Row>()
   for faces in adjoining(layout.chains.keys()) {
     var row = Row { bars: [], is_ring: faces.size == 4 }
     for face in faces {
-      for station in stations[face] {
+      for station in by_face[face] {
         row.bars.push(bar_at(station, face, rule, cage, written, rounding))
       }
     }
@@ -157,14 +160,14 @@ pub fn place(rule: Rule, layout: Vertical, pier: Pier, rounding: Length) -> Plac
 }
 
 // Where two faces both put a bar in their corner, only the second keeps it, at the thicker size.
-fn share_corners(edit stations: Map<Face, List<Station>>, cage: Cage) {
+fn share_corners(edit by_face: Map<Face, List<Station>>, cage: Cage) {
   for face in Face.all {
-    last = stations.get(face)?.last() else continue
-    first = stations.get(face.next())?.first() else continue
+    last = by_face.get(face)?.last() else continue
+    first = by_face.get(face.next())?.first() else continue
     if last.at != cage.width(face) or first.at != Position { bottom: 0, top: 0 } { continue }
 
-    if last.size.diameter > first.size.diameter { stations[face.next()][0].size = last.size }
-    _ = stations[face].pop()
+    if last.size.diameter > first.size.diameter { by_face[face.next()][0].size = last.size }
+    _ = by_face[face].pop()
   }
 }
 
@@ -202,9 +205,9 @@ fn bar_at(
   }
 
   axis = cage.axis(face, station.at)
-  length = bars.round_down(axis.length(), rounding)
-  shape = bars.bend_bar(station.size, [length], rule.hooks)
-  leg = bars.first_face_leg(rule.hooks)
+  length = round_down(axis.length(), rounding)
+  shape = bending.bend_bar(station.size, [length], rule.hooks)
+  leg = bending.first_face_leg(rule.hooks)
   datum = shape.leg_start(leg)
   forbidden = rule.forbidden_levels(cage.pier).map(levels => widened(levels, axis, datum, rounding))
 
@@ -248,7 +251,7 @@ fn widened(levels: Span, axis: Axis, datum: Int, rounding: Length) -> Span {
 
   along = axis.stretch_between(levels)
   Span {
-    start: datum + bars.round_down(along.start, rounding),
+    start: datum + round_down(along.start, rounding),
     end: datum + along.end.round_up(rounding),
   }
 }

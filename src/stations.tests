@@ -1,4 +1,5 @@
-import ./zones { Zone }
+import ./units { Length }
+import ./zones { Offset, Zone }
 
 // Returns the diameters of a chain's bars. Each boundary is given at the bars' bottoms and tops.
 fn diameters(boundaries: [(Int, Int)], sizes: [Length], spacing: Length = 100) -> List<Int> {
@@ -10,7 +11,7 @@ fn diameters(boundaries: [(Int, Int)], sizes: [Length], spacing: Length = 100) -
     }),
   }
 
-  stations(chain, boundaries.map(((bottom, top)) => Position { bottom, top }))
+  of_chain(chain, boundaries.map(((bottom, top)) => Position { bottom, top }))
     .map(station => station.size.diameter)
 }
 
