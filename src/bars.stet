@@ -103,8 +103,9 @@ pub data Flat {
 // Where the outside of a horizontal bar is on one face, in half millimetres. Rounding the bar's
 // legs down can pull it in past its cover.
 pub data Leg {
-  inset: Int,           // from the face, once the bar is made
-  from_axis: [Int; 2],  // from the pier's axis: at its cover, and once it's made
+  inset: Int,     // from the face, once the bar is made
+  at_cover: Int,  // from the pier's axis, at its cover
+  as_made: Int,   // from the pier's axis, once the bar is made
 }
 
 // `from_edge` is from the left edge of the face to the bar's centre. That's where the rule's
@@ -116,13 +117,14 @@ pub data Upright {
   leg: Int,  // the length of its straight leg, from the axis's bottom
   cover: Length,
   thickest: Length,
-  widest_spacing: Length,      // that's written in its rule
-  corner: Face?,               // if it's a corner bar, the face that starts at that corner
-  boundaries: List<Boundary>,  // those that it's on
+  widest_spacing: Length,     // that's written in its rule
+  landmarks: List<Landmark>,  // those that it stands on
 }
 
-// A boundary of a vertical rule's zones, as it's written.
-pub data Boundary { face: Face, place: Offset }
+// A place that two vertical rules can name alike, whatever their diameters.
+pub type Landmark =
+  | corner(Face)            // where that face starts
+  | boundary(Face, Offset)  // of a zone, as it's written
 
 // As in "level 2500", or "front 82", or "front 600/550" for a bar whose bottom and top differ.
 pub fn Place.text(self) -> Text {
@@ -137,58 +139,6 @@ pub fn Place.text(self) -> Text {
       }
     }
   }
-}
-
-// Whether two bars run the same way, with their steel in the same place somewhere. Horizontal bars
-// have to be clear of each other both at their covers and as they're made.
-pub fn Bar.runs_into(self, other: Bar) -> Bool {
-  (:vertical(this), :vertical(that)) =
-    (@place, other.place) else return @meets_on_a_face(other) or @meets_across_the_pier(other)
-  this.axis.comes_within(that.axis, @shape.diameter + other.shape.diameter)
-}
-
-// Whether two horizontal bars run into each other along a face that both follow. Two on one
-// boundary count as level, since joints can move them apart if one is thicker.
-fn Bar.meets_on_a_face(self, other: Bar) -> Bool {
-  (:horizontal(this), :horizontal(that)) = (@place, other.place) else return false
-  (thickness, other_thickness) = (@shape.diameter, other.shape.diameter)
-  share_a_boundary = @is_on_boundary
-    and other.is_on_boundary
-    and this.level - this.moved_by == that.level - that.moved_by
-  (share_a_boundary or 2 * (this.level - that.level).abs() < thickness + other_thickness)
-    and this.legs.any((face, leg) => {
-      other_leg = that.legs.get(face) else return false
-      -other_thickness < that.cover - this.cover < thickness
-        or -2 * other_thickness < other_leg.inset - leg.inset < 2 * thickness
-    })
-}
-
-// Whether they do from opposite faces, as they can in a thin pier.
-fn Bar.meets_across_the_pier(self, other: Bar) -> Bool {
-  (:horizontal(this), :horizontal(that)) = (@place, other.place) else return false
-  thicknesses = @shape.diameter + other.shape.diameter
-  2 * (this.level - that.level).abs() < thicknesses and this.legs.any((face, leg) => {
-    opposite = that.legs.get(face.next().next()) else return false
-    [0, 1].any(i => 0 < leg.from_axis[i] + opposite.from_axis[i] < 2 * thicknesses)
-  })
-}
-
-// Whether bars of two rules take the same place. A thin vertical bar is set in by its rule's
-// thickest, so it takes up as much room as that one, or it could slip past the bar that it doubles.
-// A very thin one could still do that. So in one corner, or on boundaries that are written alike,
-// it's enough that the covers are the same.
-pub fn Bar.doubles(self, other: Bar) -> Bool {
-  (:vertical(this), :vertical(that)) = (@place, other.place) else return @meets_on_a_face(other)
-  if this.cover == that.cover and this.is_named_like(that) {
-    return this.axis.is_alongside(that.axis)
-  }
-
-  this.axis.comes_within(that.axis, this.thickest + that.thickest)
-}
-
-fn Upright.is_named_like(self, other: Upright) -> Bool {
-  (@corner is not none and @corner == other.corner)
-    or @boundaries.any(boundary => other.boundaries.has(boundary))
 }
 
 // A leg that lies along a face. Only these can hold an overlap, and hooks can't. `datum` is the

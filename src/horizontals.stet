@@ -140,8 +140,8 @@ fn place_legs(faces: [Face], legs: [Int], cover: Length, pier: Pier, level: Int)
   for i, face in faces {
     depth = pier.width_at(face.next(), level)
     at_cover = depth_inside_cover(pier, face, cover, level)
-    made = if i + 2 < faces.size { legs[i + 1] } else if i >= 2 { legs[i - 1] } else { at_cover }
-    by_face[face] = Leg { inset: depth - made, from_axis: [at_cover, made] }
+    as_made = if i + 2 < faces.size { legs[i + 1] } else if i >= 2 { legs[i - 1] } else { at_cover }
+    by_face[face] = Leg { inset: depth - as_made, at_cover, as_made }
   }
 
   by_face

@@ -1,20 +1,6 @@
 // Finds the bars of two rules that lie near each other, without trying every pair.
-import ./bars { Bar, Placed, Row }
+import ./bars { Bar }
 import ./piers { Face }
-
-// Whether a bar of one rule runs into a bar of the other.
-pub fn run_into_each_other(these: Placed, those: Placed) -> Bool {
-  these.rows.any(this => {
-    those.rows.any(that => {
-      reach = (thickest(this) + thickest(that)).ceil_div(2)
-      not pairs(this.bars, that.bars, reach, (a, b) => a.runs_into(b)).is_empty()
-    })
-  })
-}
-
-fn thickest(row: Row) -> Int {
-  row.bars.map(bar => bar.shape.diameter).max() else panic("a row has a bar")
-}
 
 // Returns the indexes of the pairs of bars, from rows of two rules, whose overlaps should be
 // staggered. A row's bars all have the same cover and widest spacing.
@@ -31,7 +17,7 @@ pub fn neighbours(these: [Bar], those: [Bar]) -> List<(Size, Size)> {
 
 // Returns the indexes of the pairs of bars from two rows that pass a test. It's given only bars
 // that are parallel, and whose centres come within about `reach` along a face, or up the pier.
-fn pairs(
+pub fn pairs(
   these: [Bar],
   those: [Bar],
   reach: Int,

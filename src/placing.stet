@@ -1,5 +1,6 @@
 // Places all the rules of a design in one pier.
-import ./bars { Bar, Placed }
+import ./bars { Placed }
+import ./clashes { doubled_bar, doubles }
 import ./designs { Design, Rule }
 import ./fitting { Misfit }
 import ./horizontals
@@ -7,17 +8,6 @@ import ./outline { Mistake }
 import ./piers { Pier }
 import ./units { Length }
 import ./verticals
-
-spec fn doubles(these: Placed, those: Placed) -> Bool {
-  opaque
-  any row in these.rows {
-    any bar in row.bars {
-      bar.is_on_boundary and any others in those.rows {
-        any other in others.bars { bar.doubles(other) }
-      }
-    }
-  }
-}
 
 // Returns the bars of each rule, in the design's order.
 pub fn place(design: Design, pier: Pier, rounding: Length) -> List<Placed> {
@@ -45,8 +35,6 @@ pub fn place(design: Design, pier: Pier, rounding: Length) -> List<Placed> {
 
     new = place_rule(rule, pier, rounding) catch Misfit(e) { fail mistake(rule, pier, e.reason) }
 
-    // One chain can't double a bar, but zones that are split between two rules can. Which bar
-    // should give way is the engineer's choice.
     for i, earlier in placed {
       invariant every j in 0..i { not doubles(placed[j], new) and not doubles(new, placed[j]) }
 
@@ -71,20 +59,4 @@ fn place_rule(rule: Rule, pier: Pier, rounding: Length) -> Placed {
 
 fn mistake(rule: Rule, pier: Pier, reason: Str) -> Mistake {
   Mistake { line: rule.line, message: "{rule.name} doesn't fit pier {pier.name}: {reason}" }
-}
-
-// Returns a bar on a zone boundary of `these` that doubles any bar of `those`.
-fn doubled_bar(these: Placed, those: Placed) -> Bar? {
-  claim (result is not none) == doubles(these, those)
-
-  for row in these.rows {
-    for bar in row.bars {
-      if bar.is_on_boundary
-          and those.rows.any(others => others.bars.any(other => bar.doubles(other))) {
-        return bar
-      }
-    }
-  }
-
-  none
 }

@@ -1,9 +1,9 @@
 // Compiles a project: places every bar of every pier, cuts it, and marks its pieces.
 import ./bars { Bar, Place, Placed }
+import ./clashes
 import ./clearing
 import ./designs { Design, Rule }
 import ./marks { Marks }
-import ./nearby
 import ./piers { Face, Pier }
 import ./placing
 import ./pours { Pours }
@@ -87,7 +87,7 @@ fn notes_on_pairs(
         notes.push(:unstaggered(later.name, earlier.name))
       }
 
-      if nearby.run_into_each_other(by_rule[i], by_rule[j]) {
+      if clashes.run_into_each_other(by_rule[i], by_rule[j]) {
         notes.push(:clash(later.name, earlier.name))
       }
     }

@@ -1,7 +1,8 @@
 // Places the bars that run up a pier. On a tapered face they fan out, so each has its own length.
 import ./axes { Axis, Point }
-import ./bars { Bar, Boundary, Placed, PourLimits, Row, Run, Upright }
+import ./bars { Bar, Landmark, Placed, PourLimits, Row, Run, Upright }
 import ./bending
+import ./clashes
 import ./designs { Rule, Vertical }
 import ./dividing { Ceiling, is_under }
 import ./fitting { Misfit }
@@ -65,12 +66,6 @@ fn Cage.boundaries(self, face: Face, chain: Chain) -> List<Position> {
   boundaries
 }
 
-// If a place on a face is a corner, returns the face that starts there.
-fn Cage.corner(self, face: Face, at: Position) -> Face? {
-  if at == Position { bottom: 0, top: 0 } { return face }
-  if at == @width(face) { face.next() } else { none }
-}
-
 fn Cage.axis(self, face: Face, at: Position) -> Axis {
   (width, depth) = (@width(face), @width(face.next()))
   Axis {
@@ -78,6 +73,10 @@ fn Cage.axis(self, face: Face, at: Position) -> Axis {
     bottom: point_on(face, 2 * at.bottom - width.bottom, depth.bottom),
     top: point_on(face, 2 * at.top - width.top, depth.top),
   }
+}
+
+fn Cage.corners(self) -> Map<Axis, List<Landmark>> {
+  Map.of(Face.all, face => (@axis(face, Position { bottom: 0, top: 0 }), [Landmark.corner(face)]))
 }
 
 // `along` is from the middle of the face, and `out` is from the middle of the pier.
@@ -125,11 +124,11 @@ pub fn place(rule: Rule, layout: Vertical, pier: Pier, rounding: Length) -> Plac
   var by_face = Map<Face, List<Station>>(), squeezes = Set<Squeeze>()
 
   // These are found by axis, since a bar in a corner may be on boundaries of two faces.
-  var written = Map<Axis, List<Boundary>>()
+  var landmarks = cage.corners()
   for face, chain in layout.chains {
     boundaries = cage.boundaries(face, chain)
     for i, place in chain.boundaries {
-      written.get_or_insert(cage.axis(face, boundaries[i]), []).push(Boundary { face, place })
+      landmarks.get_or_insert(cage.axis(face, boundaries[i]), []).push(:boundary(face, place))
     }
 
     by_face[face] = stations.of_chain(chain, boundaries)
@@ -143,12 +142,12 @@ pub fn place(rule: Rule, layout: Vertical, pier: Pier, rounding: Length) -> Plac
     var row = Row { bars: [], is_ring: faces.size == 4 }
     for face in faces {
       for station in by_face[face] {
-        row.bars.push(bar_at(station, face, rule, cage, written, rounding))
+        row.bars.push(bar_at(station, face, rule, cage, landmarks, rounding))
       }
     }
 
     for i, bar in row.bars {
-      if row.neighbours(i).any(other => bar.runs_into(row.bars[other])) {
+      if row.neighbours(i).any(other => clashes.runs_into(bar, row.bars[other])) {
         fail Misfit { reason: "its bars run into each other near a corner" }
       }
     }
@@ -191,7 +190,7 @@ fn bar_at(
   face: Face,
   rule: Rule,
   cage: Cage,
-  written: Map<Axis, List<Boundary>>,
+  landmarks: Map<Axis, List<Landmark>>,
   rounding: Length,
 ) -> Bar {
   claim if succeeds { result.forbids_zones_of(rule, cage.pier) }
@@ -222,8 +221,7 @@ fn bar_at(
       cover: rule.cover,
       thickest: cage.thickest,
       widest_spacing: cage.widest_spacing,
-      corner: cage.corner(face, station.at),
-      boundaries: written.get(axis) else [],
+      landmarks: landmarks.get(axis) else [],
     }),
     shape,
     overlap: station.size.overlap,
