@@ -92,12 +92,21 @@ pub spec fn Bar.has_limits_of(self, pier: Pier) -> Bool {
 
 pub type Place = horizontal(Flat) | vertical(Upright)
 
-pub data Flat {
-  level: Int,
-  moved_by: Int,   // upward, to be clear of the joints
-  is_added: Bool,  // to fill a gap that the moves left
-  cover: Length,
-  legs: Map<Face, Leg>,
+pub data Flat { level: Int, origin: Origin, cover: Length, legs: Map<Face, Leg> }
+
+// How a horizontal bar came to be at its level.
+pub type Origin =
+  | as_written        // its zones put it there
+  | moved(from: Int)  // to be clear of the joints
+  | added             // to fill a gap that the moves left
+
+// Returns the level that the bar's zones gave it.
+pub fn Flat.written_level(self) -> Int? {
+  match @origin {
+    :as_written => @level
+    :moved(from) => from
+    :added => none
+  }
 }
 
 // Where the outside of a horizontal bar is on one face, in half millimetres. Rounding the bar's

@@ -41,9 +41,8 @@ fn takes_place_of(bar: Bar, other: Bar) -> Bool {
     (:vertical(this), :vertical(that)) => stand_in_one_place(this, that)
     (:horizontal(this), :horizontal(that)) => {
       diameters = (bar.shape.diameter, other.shape.diameter)
-      share_a_boundary = bar.is_on_boundary
-        and other.is_on_boundary
-        and this.level - this.moved_by == that.level - that.moved_by
+      share_a_boundary =
+        bar.is_on_boundary and other.is_on_boundary and this.written_level() == that.written_level()
       (share_a_boundary or are_level(this, that, diameters))
         and meet_on_a_face(this, that, diameters)
     }

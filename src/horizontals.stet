@@ -1,11 +1,11 @@
 // Places the bars that run round a pier: links, U bars, corner bars and straight bars on one face.
 import ./bars { Bar, Flat, Leg, Placed, Row, Run }
 import ./bending
-import ./clearing
+import ./clearing { Tier }
 import ./designs { Horizontal, Rule }
 import ./fitting { Misfit }
 import ./piers { Face, Pier }
-import ./spacing { Position }
+import ./spacing { at_level }
 import ./stations { Station }
 import ./steel { BarSize }
 import ./units { Length, Span, round_down }
@@ -34,7 +34,7 @@ pub fn place(rule: Rule, layout: Horizontal, pier: Pier, rounding: Length) -> Pl
       every bar in row.bars {
         bar.place is :horizontal(flat)
           and clearing.keeps_clearance(pier, bar.shape.diameter, flat.level)
-          and clearing.keeps_cover(pier, rule.cover, bar.shape.diameter, flat.level, flat.moved_by)
+          and clearing.keeps_cover(pier, rule.cover, bar.shape.diameter, flat.level, flat.origin)
           and has_cover_behind(pier, layout.faces, rule.cover, bar.shape.diameter, flat.level)
       }
     }
@@ -42,45 +42,47 @@ pub fn place(rule: Rule, layout: Horizontal, pier: Pier, rounding: Length) -> Pl
 
   offsets = layout.chain.boundaries
   for end in [offsets[0], offsets[offsets.size - 1]] { _ = fitting.level_in(pier, end) }
-  boundaries = offsets
-    .map(offset => offset.along(pier.height))
-    .map(level => Position { bottom: level, top: level })
+  levels = offsets.map(offset => offset.along(pier.height))
+  boundaries = levels.map(level => at_level(level))
 
-  written = stations.of_chain(layout.chain, boundaries)
+  written = stations.of_chain(layout.chain, boundaries).map(station => as_written(station))
   row = Row {
-    bars: clearing.keep_clear(written, layout.chain, boundaries, pier, rule.cover)
-      .map(station => bar_at(station, rule, layout, pier, rounding)),
+    bars: clearing.keep_clear(written, layout.chain, levels, pier, rule.cover)
+      .map(tier => bar_at(tier, rule, layout, pier, rounding)),
   }
 
   Placed { rows: [row], squeezes: stations.squeezes(layout.chain, boundaries) }
 }
 
-fn bar_at(station: Station, rule: Rule, layout: Horizontal, pier: Pier, rounding: Length) -> Bar {
+fn as_written(station: Station) -> Tier {
+  Station { at, size, is_on_boundary } = station
+  Tier { level: at.bottom, origin: :as_written, size, is_on_boundary }
+}
+
+fn bar_at(tier: Tier, rule: Rule, layout: Horizontal, pier: Pier, rounding: Length) -> Bar {
   claim if succeeds {
     result.forbids_zones_of(rule, pier) and result.has_limits_of(pier)
   }
 
   claim if succeeds {
-    result.shape.diameter == station.size.diameter and result.overlap == station.size.overlap
+    result.shape.diameter == tier.size.diameter and result.overlap == tier.size.overlap
   }
 
   claim if succeeds {
-    result.place is :horizontal(flat)
-      and flat.level == station.at.bottom
-      and flat.moved_by == station.moved_by
+    result.place is :horizontal(flat) and flat.level == tier.level and flat.origin == tier.origin
   }
 
   claim if succeeds {
-    has_cover_behind(pier, layout.faces, rule.cover, station.size.diameter, station.at.bottom)
+    has_cover_behind(pier, layout.faces, rule.cover, tier.size.diameter, tier.level)
   }
 
-  level = station.at.bottom
+  level = tier.level
   legs = layout.faces.map(face => {
     inside_cover = fitting.face_width(pier, face, level) - 2 * pier.inset(face.next(), rule.cover)
     round_down(inside_cover, rounding)
   })
 
-  shape = bending.bend_bar(station.size, legs, rule.hooks)
+  shape = bending.bend_bar(tier.size, legs, rule.hooks)
   for face in layout.faces {
     if depth_inside_cover(pier, face, rule.cover, level) < shape.diameter {
       fail Misfit {
@@ -107,17 +109,16 @@ fn bar_at(station: Station, rule: Rule, layout: Horizontal, pier: Pier, rounding
   Bar {
     place: :horizontal(Flat {
       level,
-      moved_by: station.moved_by,
-      is_added: station.is_added,
+      origin: tier.origin,
       cover: rule.cover,
       legs: place_legs(layout.faces, legs, rule.cover, pier, level),
     }),
     shape,
-    overlap: station.size.overlap,
+    overlap: tier.size.overlap,
     runs,
     forbidden: if is_forbidden { [Span { start: 0, end: shape.cut_length() }] } else { [] },
-    is_on_boundary: station.is_on_boundary,
-    girth: girth(legs, station.size),
+    is_on_boundary: tier.is_on_boundary,
+    girth: girth(legs, tier.size),
   }
 }
 

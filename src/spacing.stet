@@ -5,6 +5,8 @@ import ./units { Length }
 // face, so each end has its own distance. For a horizontal bar, both are its level.
 pub data Position { bottom: Int, top: Int }
 
+pub fn at_level(level: Int) -> Position { Position { bottom: level, top: level } }
+
 // The zones leave too little room: bars would run into each other.
 pub data Crowded {}
 

@@ -1,7 +1,5 @@
-fn level(at: Int) -> Position { Position { bottom: at, top: at } }
-
 fn levels(boundaries: [Int], spacings: [Length]) -> List<Int> {
-  place(boundaries.map(at => level(at)), spacings, 16).map(bar => bar.bottom)
+  place(boundaries.map(at => at_level(at)), spacings, 16).map(bar => bar.bottom)
 }
 
 test "a zone gets the fewest bars that keep to its spacing, spread evenly" {
@@ -15,7 +13,7 @@ test "two zones share the bar on their boundary" {
 }
 
 test "the wider end of a tapered face sets the number of bars" {
-  bars = place([level(0), Position { bottom: 300, top: 600 }], [200], 16)
+  bars = place([at_level(0), Position { bottom: 300, top: 600 }], [200], 16)
   expect bars.map(bar => (bar.bottom, bar.top)) == [(0, 0), (100, 200), (200, 400), (300, 600)]
 }
 
@@ -23,7 +21,7 @@ test "bars that would run into each other are refused" {
   expect levels([0, 15], [100]) fails Crowded {}
   expect levels([0, 100], [15]) fails Crowded {}
   expect levels([100, 0], [100]) fails Crowded {}
-  expect place([level(0), Position { bottom: 2000, top: 300 }], [100], 16) fails Crowded {}
+  expect place([at_level(0), Position { bottom: 2000, top: 300 }], [100], 16) fails Crowded {}
 }
 
 test "a chain that ends where it starts is one bar" { expect levels([70, 70], [100]) == [70] }
@@ -33,7 +31,7 @@ test "end zones that cross on a short pier are filled once, at the closest spaci
 }
 
 test "zones that are merged share their closest spacing, and the others keep their own" {
-  boundaries = [0, 400, 200, 1000, 2000].map(at => level(at))
+  boundaries = [0, 400, 200, 1000, 2000].map(at => at_level(at))
   expect merged_spacings(boundaries, [150, 300, 100, 500], 16) == [100, 100, 100, 500]
 }
 
@@ -49,8 +47,8 @@ test "a boundary past the end is dropped, and the zones before it are kept" {
 
 test "a zone that a taper narrows too far for its bars is merged" {
   boundaries = [
-    level(0),
-    level(400),
+    at_level(0),
+    at_level(400),
     Position { bottom: 1200, top: 440 },
     Position { bottom: 1600, top: 840 },
   ]
@@ -59,7 +57,7 @@ test "a zone that a taper narrows too far for its bars is merged" {
 }
 
 test "zones that each have room are kept, though the closest spacing wouldn't fit the whole face" {
-  boundaries = [level(0), level(200), Position { bottom: 3200, top: 500 }]
+  boundaries = [at_level(0), at_level(200), Position { bottom: 3200, top: 500 }]
   expect place(boundaries, [100, 1000], 32).map(bar => (bar.bottom, bar.top))
     == [(0, 0), (100, 100), (200, 200), (1200, 300), (2200, 400), (3200, 500)]
 }

@@ -5,13 +5,7 @@ import ./steel { BarSize }
 import ./zones { Chain }
 
 // A place that a chain of zones has given to a bar.
-pub data Station {
-  at: Position,
-  size: BarSize,
-  is_on_boundary: Bool,
-  moved_by: Int = 0,
-  is_added: Bool = false,
-}
+pub data Station { at: Position, size: BarSize, is_on_boundary: Bool }
 
 // A level that's `above` parts from the bottoms of the bars, and `below` parts from their tops.
 data Height { above: Size, below: Size } where above > 0 or below > 0
