@@ -1,46 +1,44 @@
 // Writes the lists for one pier.
 import math { pi }
 import unicode { Align }
+import ./batches { Batch, pieces_of, tally }
+import ./deliveries { Delivery, pour_of }
 import ./marks { Marks }
 import ./pours { Pours }
-import ./schedule { Batch, Note, OverlapStart, PierSchedule, tally }
+import ./schedule { Entry, Note, OverlapStart, PierSchedule }
 import ./shapes { Shape }
 
 pub type Kind = bars | cutting | bending | pours
 
-// The notes and the unresolved bars are given whichever lists were asked for. `only` is one of the
-// pier's pours, whose delivery is then all that's listed.
-pub fn write(schedule: PierSchedule, marks: Marks, kinds: [Kind], only: Size? = none) -> Text {
-  require only is none or schedule.pier.pours is not none
-
-  batches = if (only, schedule.pier.pours) is (some(pour), some(pours)) {
-    tally(schedule.deliveries(pours)[pour], marks)
-  } else {
-    schedule.batches(marks)
-  }
-
-  var sections: List<Text> = [heading(schedule, only)]
-  if kinds.has(:bars) { sections.push(bar_list(schedule, only)) }
+// The notes and the unresolved bars are given whichever lists were asked for. If one of the pier's
+// deliveries is given, it's all that's listed.
+pub fn write(
+  schedule: PierSchedule,
+  marks: Marks,
+  kinds: [Kind],
+  delivery: Delivery? = none,
+) -> Text {
+  batches = tally(delivery?.pieces else pieces_of(schedule), marks)
+  var sections: List<Text> = [heading(schedule, delivery)]
+  if kinds.has(:bars) { sections.push(bar_list(schedule, delivery)) }
   if kinds.has(:cutting) { sections.push(cutting_list(batches)) }
   if kinds.has(:bending) { sections.push(bending_list(batches)) }
   if kinds.has(:pours) and schedule.pier.pours is some(pours) {
-    sections.push(pour_list(schedule, pours, marks, only))
+    listed = if delivery is some(one) { [one] } else { deliveries.of_pier(schedule, pours) }
+    sections.push(pour_list(listed, marks))
   }
 
   if schedule.unresolved_count() > 0 { sections.push(unresolved_list(schedule)) }
   sections.join("\n")
 }
 
-fn heading(schedule: PierSchedule, only: Size?) -> Text {
+fn heading(schedule: PierSchedule, delivery: Delivery?) -> Text {
   pier = schedule.pier
   var text = "Pier {pier.name}: design {pier.design}, height {pier.height}"
   text.add(
     ", base {pier.base.width} x {pier.base.depth}, top {pier.top.width} x {pier.top.depth}\n"
   )
-  if (only, pier.pours) is (some(pour), some(pours)) {
-    text.add("Only for pour {pours.name(pour)}.\n")
-  }
-
+  if delivery is some(one) { text.add("Only for pour {one.name()}.\n") }
   for note in schedule.notes { text.add("Note: {note_text(note)}\n") }
 
   unresolved = schedule.unresolved_count()
@@ -67,39 +65,60 @@ fn note_text(note: Note) -> Text {
 }
 
 // A column whose title ends in ">" is aligned to the right.
-fn titled_table(title: Str, columns: [Str], rows: [List<Text>]) -> Text {
-  var all: List<List<Text>> = [columns.map(column => "{column.trim_suffix(">")}")]
-  all.extend(rows)
+fn titled_table(title: Str, columns: [Text], take rows: List<List<Text>>) -> Text {
+  rows.insert(0, columns.map(column => "{column.trim_suffix(">")}"))
   alignments = columns.map(column => if column.ends_with(">") { Align.right } else { Align.left })
-  "{title}\n{unicode.format_table(all, alignments)}"
+  "{title}\n{unicode.format_table(rows, alignments)}"
 }
 
-fn bar_list(schedule: PierSchedule, only: Size?) -> Text {
-  var rows = List<List<Text>>()
+// A table with a row for each of some bars, which is built a column at a time.
+data BarTable { bars: List<read Entry>, columns: List<Text>, rows: List<List<Text>> }
+
+// Starts with the columns that say which bar is which. Their numbers are those of the whole pier.
+fn BarTable.new(schedule: PierSchedule, is_listed: fn(Entry) -> Bool) -> BarTable {
+  var table = BarTable { bars: [], columns: ["Bar>", "Rule", "Place", "Dia>"], rows: [] }
   for index, bar in schedule.bars {
-    var row: List<Text> = ["{index + 1}", bar.rule, bar.place.text(), "{bar.diameter}"]
-    match bar.supply {
-      :unresolved(_) => row.push("UNRESOLVED")
-      :pieces(marks, overlap, starts) => {
-        row.push(marks.map(mark => "{mark}").join("+"))
-        if schedule.pier.pours is some(pours) {
-          if only is some(pour) and not bar.has_piece_in(pour, pours) { continue }
-          row.push(List.filled_by(marks.size, i => pours.name(bar.pour_of(i, pours))).join("+"))
-        }
-
-        if not starts.is_empty() {
-          row.push("{overlap} from {starts.map(start => overlap_start_text(start)).join(", ")}")
-        }
-      }
-    }
-
-    rows.push(row)
+    if not is_listed(bar) { continue }
+    table.bars.push(bar)
+    table.rows.push(["{index + 1}", bar.rule, bar.place.text(), "{bar.diameter}"])
   }
 
-  var columns: List<Str> = ["Bar>", "Rule", "Place", "Dia>", "Marks"]
-  if schedule.pier.pours is not none { columns.push("Pours") }
-  columns.push("Overlaps")
-  titled_table("Bar list", columns, rows)
+  table
+}
+
+fn BarTable.add_column(edit self, column: Str, cell: fn(Entry) -> Text) {
+  @columns.push(column)
+  for i, bar in @bars { @rows[i].push(cell(bar)) }
+}
+
+fn bar_list(schedule: PierSchedule, delivery: Delivery?) -> Text {
+  var table = BarTable(schedule, bar => is_in_bar_list(bar, delivery))
+  table.add_column("Marks", bar => marks_text(bar))
+  if schedule.pier.pours is some(pours) { table.add_column("Pours", bar => pours_text(bar, pours)) }
+  table.add_column("Overlaps", bar => overlaps_text(bar))
+  titled_table("Bar list", table.columns, table.rows)
+}
+
+// An unresolved bar is in no pour, so every delivery shows it.
+fn is_in_bar_list(bar: Entry, delivery: Delivery?) -> Bool {
+  one = delivery else return true
+  bar.supply is :unresolved(_) or one.has_piece_of(bar)
+}
+
+fn marks_text(bar: Entry) -> Text {
+  :pieces(marks, _, _) = bar.supply else return "UNRESOLVED"
+  marks.map(mark => "{mark}").join("+")
+}
+
+fn pours_text(bar: Entry, pours: Pours) -> Text {
+  :pieces(marks, _, _) = bar.supply else return ""
+  List.filled_by(marks.size, piece => pours.name(pour_of(bar, piece, pours))).join("+")
+}
+
+fn overlaps_text(bar: Entry) -> Text {
+  :pieces(_, overlap, starts) = bar.supply else return ""
+  if starts.is_empty() { return "" }
+  "{overlap} from {starts.map(start => overlap_start_text(start)).join(", ")}"
 }
 
 fn overlap_start_text(start: OverlapStart) -> Text {
@@ -189,17 +208,15 @@ fn legs_and_bends(shape: Shape) -> Text {
   text
 }
 
-fn pour_list(schedule: PierSchedule, pours: Pours, marks: Marks, only: Size?) -> Text {
+fn pour_list(listed: [Delivery], marks: Marks) -> Text {
   var rows = List<List<Text>>()
-  for pour, pieces in schedule.deliveries(pours) {
-    if only is not none and only != pour { continue }
-
-    batches = tally(pieces, marks)
+  for delivery in listed {
+    batches = tally(delivery.pieces, marks)
     rows.push([
-      pours.name(pour),
-      level_text(pours.joints.get(pour - 1)),
-      level_text(pours.joints.get(pour)),
-      "{pieces.size}",
+      delivery.name(),
+      level_text(delivery.joint_below()),
+      level_text(delivery.joint_above()),
+      "{delivery.pieces.size}",
       kilograms(batches),
       batches.map(batch => "{batch.mark}").join(" "),
     ])
@@ -208,17 +225,16 @@ fn pour_list(schedule: PierSchedule, pours: Pours, marks: Marks, only: Size?) ->
   titled_table("Pour list", ["Pour", "From>", "To>", "Pieces>", "Kg>", "Marks"], rows)
 }
 
-// The footing and the cap each have an open end.
 fn level_text(joint: Int?) -> Text {
   if joint is some(level) { "{level}" } else { "-" }
 }
 
 fn unresolved_list(schedule: PierSchedule) -> Text {
-  var rows = List<List<Text>>()
-  for index, bar in schedule.bars {
-    :unresolved(obstacle) = bar.supply else continue
-    rows.push(["{index + 1}", bar.rule, bar.place.text(), "{bar.diameter}", obstacle.text])
-  }
+  var table = BarTable(schedule, bar => bar.supply is :unresolved(_))
+  table.add_column("Reason", bar => {
+    :unresolved(obstacle) = bar.supply else panic("only unresolved bars are listed")
+    obstacle.text
+  })
 
-  titled_table("Unresolved bars", ["Bar>", "Rule", "Place", "Dia>", "Reason"], rows)
+  titled_table("Unresolved bars", table.columns, table.rows)
 }

@@ -635,7 +635,8 @@ fn check_pours(site: Site, compiled: Schedule, output: Str, bars: [Printed]) {
 
     // Printing every delivery would be slow, so this takes every third.
     if (pour + site.height) % 3 != 0 { continue }
-    delivery = write(compiled.piers[0], compiled.marks, Kind.all, only: pour)
+    delivery =
+      write(compiled.piers[0], compiled.marks, Kind.all, deliveries.find(compiled.piers[0], name))
     delivered = Map.of(marks, mark => (mark, Piece { ..pieces[mark], count: counts[mark] }))
     expect read_pieces(delivery) == delivered
     check_cutting_list(delivery, delivered)

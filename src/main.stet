@@ -5,9 +5,9 @@
 import cli
 import io
 import system
+import ./deliveries { Delivery }
 import ./lists
 import ./outline { Mistake }
-import ./piers { Pier }
 import ./project
 import ./schedule { PierSchedule }
 
@@ -36,12 +36,12 @@ fn run(options: Options) -> Int {
   }
 
   chosen = choose_piers(compiled.piers, options.piers)
-  deliveries = chosen.map(pier => choose_pour(pier.pier, options.pour))
+  delivery_by_pier = chosen.map(pier => choose_delivery(pier, options.pour))
   kinds: [lists.Kind] = if options.kinds.is_empty() { lists.Kind.all } else { options.kinds }
   io.with_stdout(add => {
     for index, pier in chosen {
       if index > 0 { add("\n\n") }
-      add(lists.write(pier, compiled.marks, kinds, deliveries[index]))
+      add(lists.write(pier, compiled.marks, kinds, delivery_by_pier[index]))
     }
   }) catch e {
     fail Failure.lost_output("the output is incomplete: {e.text()}")
@@ -60,10 +60,11 @@ fn choose_piers(all: [PierSchedule], names: [Text]) -> List<PierSchedule> {
   all.filter(each => names.is_empty() or names.has(each.pier.name))
 }
 
-fn choose_pour(pier: Pier, given: Text?) -> Size? {
-  name = try given
-  pour = pier.pours?.find(name) else fail Failure.bad_input("pier {pier.name} has no pour {name}")
-  pour
+fn choose_delivery(chosen: PierSchedule, pour: Text?) -> Delivery? {
+  name = try pour
+  delivery = deliveries.find(chosen, name)
+    else fail Failure.bad_input("pier {chosen.pier.name} has no pour {name}")
+  delivery
 }
 
 // Prints the message on standard error, with any control characters escaped, and returns the code.

@@ -6,9 +6,8 @@ import ./designs { Design, Rule }
 import ./marks { Marks }
 import ./piers { Face, Pier }
 import ./placing
-import ./pours { Pours }
 import ./project { Project }
-import ./shapes { Shape, is_same_bar }
+import ./shapes { is_same_bar }
 import ./splicing { Obstacle, Outcome, Overlap, is_safe_to_make }
 import ./staggering { Divided }
 import ./stations { Squeeze }
@@ -153,114 +152,7 @@ pub fn PierSchedule.unresolved_count(self) -> Int {
   @bars.count(bar => bar.supply is :unresolved(_))
 }
 
-// The pieces of one mark that a pier needs, or one of its pours.
-pub data Batch { mark: Int, shape: Shape, count: Int }
-
-spec fn Entry.pieces_marked(self, mark: Int) -> Int {
-  if @supply is :pieces(numbers, _, _) { numbers.count(each => each == mark) } else { 0 }
-}
-
-fn Entry.marks(self) -> List<Int> {
+// Returns the mark of each of the bar's pieces.
+pub fn Entry.marks(self) -> List<Int> {
   if @supply is :pieces(numbers, _, _) { numbers } else { [] }
-}
-
-// Returns the pour that one of the bar's pieces is fixed in. An overlap's level is rounded down,
-// which moves none across a joint.
-pub fn Entry.pour_of(self, piece: Size, pours: Pours) -> Size {
-  pours.holding(match @place {
-    :horizontal(flat) => flat.level - @diameter.ceil_div(2)
-    :vertical(upright) if piece == 0 => upright.axis.levels.start
-    :vertical(_) => {
-      :pieces(_, _, overlap_starts) = @supply else panic("an unresolved bar has no pieces")
-      :level(level) = overlap_starts[piece - 1] else panic("a vertical bar's overlaps have levels")
-      level
-    }
-  })
-}
-
-pub fn Entry.has_piece_in(self, pour: Size, pours: Pours) -> Bool {
-  :pieces(numbers, _, _) = @supply else return false
-  for piece in 0..numbers.size {
-    if @pour_of(piece, pours) == pour { return true }
-  }
-
-  false
-}
-
-// Returns the mark of each piece that's fixed in each pour, going up.
-pub fn PierSchedule.deliveries(self, pours: Pours) -> List<List<Int>> {
-  claim result.size == pours.count()
-
-  // Together they have just the pieces of the whole pier.
-  claim every mark: Int {
-    result.sum(delivery => delivery.count(each => each == mark))
-      == @bars.sum(bar => bar.pieces_marked(mark))
-  }
-
-  var by_pour = List.filled(pours.count(), List<Int>())
-  for bar in @bars {
-    for piece, mark in bar.marks() { by_pour[bar.pour_of(piece, pours)].push(mark) }
-  }
-
-  by_pour
-}
-
-// Returns what to make for a pier, in order of mark. Unresolved bars have no pieces.
-pub fn PierSchedule.batches(self, marks: Marks) -> List<Batch> {
-  claim every batch in result {
-    marks.shapes.get(batch.mark - 1) == batch.shape
-      and batch.count == @bars.sum(bar => bar.pieces_marked(batch.mark))
-  }
-
-  claim every mark: Int {
-    if @bars.sum(bar => bar.pieces_marked(mark)) > 0 {
-      any batch in result { batch.mark == mark }
-    }
-  }
-
-  claim every j in 0..result.size {
-    every i in 0..j { result[i].mark != result[j].mark }
-  }
-
-  var pieces = List<Int>()
-  for at, bar in @bars {
-    invariant every mark: Int {
-      pieces.count(each => each == mark) == @bars[..at].sum(each => each.pieces_marked(mark))
-    }
-
-    pieces += bar.marks()
-  }
-
-  tally(pieces, marks)
-}
-
-// Returns what to make for pieces with these marks, in order of mark.
-pub fn tally(pieces: [Int], marks: Marks) -> List<Batch> {
-  claim every batch in result {
-    marks.shapes.get(batch.mark - 1) == batch.shape
-      and batch.count == pieces.count(each => each == batch.mark)
-  }
-
-  claim every mark: Int {
-    if pieces.count(each => each == mark) > 0 {
-      any batch in result { batch.mark == mark }
-    }
-  }
-
-  claim every j in 0..result.size {
-    every i in 0..j { result[i].mark != result[j].mark }
-  }
-
-  var counts = Map<Int, Int>()
-  for at, number in pieces {
-    invariant every mark: Int {
-      (counts.get(mark) else 0) == pieces[..at].count(each => each == mark)
-    }
-
-    counts.get_or_insert(number, 0) += 1
-  }
-
-  counts
-    .map((mark, count) => Batch { mark, shape: marks.shapes[mark - 1], count })
-    .sorted_by(batch => batch.mark)
 }

@@ -1,4 +1,5 @@
 import random
+import ./batches { pieces_of, tally }
 import ./lists
 import ./mixes { Mix, Rod, poured_mix, random_mix }
 import ./model
@@ -7,7 +8,9 @@ import ./samples { project_text, square_pier }
 
 fn batches_of(text: Str) -> List<List<(Int, Int)>> {
   schedule = compile(project.read(text))
-  schedule.piers.map(pier => pier.batches(schedule.marks).map(batch => (batch.mark, batch.count)))
+  schedule.piers.map(
+    pier => tally(pieces_of(pier), schedule.marks).map(batch => (batch.mark, batch.count))
+  )
 }
 
 fn corner_bars(name: Str, faces: Str) -> Text {
