@@ -160,16 +160,33 @@ test "a reader that goes away ends the tool with 141" with scenarios {
   })
 }
 
-// Runs the tool on a file that has this stock and a stagger of 450, and then these lines.
-fn run_on(lines: Str, options: Str = "--list bars", stock: Int = 12_000) -> CommandResult {
-  write_file("in", "stock {stock}\nstagger 450\n{lines}\n")
+// Runs the tool on these lines. The figures for the steel follow them, so a line's number in a
+// refusal is its number here.
+fn run_on(
+  lines: Str,
+  options: Str = "--list bars",
+  stock: Int = 12_000,
+  hook_radius: Int = 32,
+) -> CommandResult {
+  figures = """
+    stock {stock}
+    stagger 450
+    diameter 6 overlap 300
+    diameter 16 overlap 800
+      bend 90 radius 32 allowance -33
+      bend 135 radius {hook_radius} allowance -2
+    diameter 25 overlap 1250
+      bend 90 radius 88 allowance -68
+    diameter 32 overlap 1600
+      bend 90 radius 112 allowance -87
+    diameter 40 overlap 2000
+    """
+  write_file("in", "{lines}\n{figures}\n")
   run_command("in {options}")
 }
 
 test "a corner isn't given both a 40 and a 6" with scenarios {
   file = """
-    diameter 6 overlap 300
-    diameter 40 overlap 2000
     design D
       vertical main
         cover 50
@@ -187,13 +204,12 @@ test "a corner isn't given both a 40 and a 6" with scenarios {
     """
   with_tool(() => {
     expect run_on(file)
-      == refusal("in:12: skin doesn't fit pier P: it doubles a bar of main, at front 970")
+      == refusal("in:8: skin doesn't fit pier P: it doubles a bar of main, at front 970")
   })
 }
 
 test "bars of two rules in one place are both kept, with a note" with scenarios {
   file = """
-    diameter 16 overlap 800
     design D
       horizontal first
         cover 50
@@ -228,7 +244,6 @@ test "bars of two rules in one place are both kept, with a note" with scenarios 
 }
 
 const short_of_room = """
-  diameter 32 overlap 1600
   design D
     no-overlaps base to base+8000
     vertical main
@@ -291,7 +306,6 @@ test "they aren't if it resolves no more" with scenarios {
 }
 
 const long_and_short = """
-  diameter 32 overlap 1600
   design D
     no-overlaps base to base+2500
     vertical main
@@ -411,9 +425,6 @@ test "with no room to stagger two rules, their bars are still ordered, with a no
 }
 
 const poured = """
-  diameter 16 overlap 800
-  diameter 32 overlap 1600
-    bend 90 radius 112 allowance -87
   design D
     pours 4500 projection 6500
     no-overlaps base-1200 to base+2500
@@ -481,9 +492,6 @@ test "a pier with pours has each piece's pour, and a list of its pours" with sce
 }
 
 const three_piers = """
-  diameter 16 overlap 800
-  diameter 32 overlap 1600
-    bend 90 radius 112 allowance -87
   design D
     pours 3000 projection 5000
     vertical main
@@ -553,9 +561,6 @@ test "a millimetre past the projection divides a bar, but only in a design with 
 }
 
 const own_joints = """
-  diameter 16 overlap 800
-  diameter 32 overlap 1600
-    bend 90 radius 112 allowance -87
   design D
     horizontal ties
       cover 50
@@ -598,7 +603,6 @@ test "a horizontal bar is in the pour of its underside, between a pier's own joi
 test "leaning bars of two rules are staggered within the projection, rounded down" with scenarios {
   file = """
     round 25
-    diameter 25 overlap 1250
     design D
       pours 6000 projection 5000
       vertical main
@@ -642,7 +646,7 @@ test "leaning bars of two rules are staggered within the projection, rounded dow
 test "a joint at the top is refused" with scenarios {
   with_tool(() => {
     expect run_on(own_joints.replace("top-4000 base+2000", "base+2000 top"), "")
-      == refusal("in:16: 'top' is level 9000, which isn't between the base and the top")
+      == refusal("in:11: 'top' is level 9000, which isn't between the base and the top")
   })
 }
 
@@ -682,9 +686,6 @@ test "one pour's delivery has only its pieces, and the bars that they belong to"
 
 test "a delivery reports all of the pier's unresolved bars" with scenarios {
   file = """
-    diameter 16 overlap 800
-    diameter 32 overlap 1600
-      bend 90 radius 112 allowance -87
     design D
       pours 4500 projection 1500
       vertical main
@@ -785,19 +786,10 @@ test "only one pour can be asked for" with scenarios {
   })
 }
 
-const site_figures = """
-  round 5
-  diameter 16 overlap 800
-    bend 90 radius 32 allowance -33
-    bend 135 radius 32 allowance -2
-  diameter 25 overlap 1250
-    bend 90 radius 88 allowance -68
-  design d
-
-  """
-
 test "a link that's moved off a joint is bent for its new level" with scenarios {
-  rest = """
+  file = """
+    round 5
+    design d
       pours 2050 projection 6500 clear 40
       vertical main
         cover 66
@@ -856,14 +848,14 @@ test "a link that's moved off a joint is bent for its new level" with scenarios 
     cap      4100     -       0   0.0
 
     """
-  with_tool(() => {
-    expect run_on(site_figures + rest, "") == CommandResult { stdout }
-  })
+  with_tool(() => { expect run_on(file, "") == CommandResult { stdout } })
 }
 
 test "bars move to the nearer side of a pier's own joints, unless they're just clear"
     with scenarios {
-  rest = """
+  file = """
+    round 5
+    design d
       pours 4500 projection 6500 clear 40
       horizontal bars
         cover 50
@@ -885,13 +877,13 @@ test "bars move to the nearer side of a pier's own joints, unless they're just c
       5  bars  level 4050   16  1      4
 
     """
-  with_tool(() => {
-    expect run_on(site_figures + rest) == CommandResult { stdout }
-  })
+  with_tool(() => { expect run_on(file) == CommandResult { stdout } })
 }
 
 test "a bar moves clear of two joints at once, and ignores the base and the top" with scenarios {
-  rest = """
+  file = """
+    round 5
+    design d
       pours 2060 projection 6500 clear 40
       horizontal bars
         cover 50
@@ -925,13 +917,13 @@ test "a bar moves clear of two joints at once, and ignores the base and the top"
       5  bars  level 4020   25  1      3
 
     """
-  with_tool(() => {
-    expect run_on(site_figures + rest) == CommandResult { stdout }
-  })
+  with_tool(() => { expect run_on(file) == CommandResult { stdout } })
 }
 
 test "a bar moves down if moving up would pass the top" with scenarios {
-  rest = """
+  file = """
+    round 5
+    design d
       pours 3040 projection 6500 clear 40
       horizontal bars
         cover 50
@@ -960,12 +952,14 @@ test "a bar moves down if moving up would pass the top" with scenarios {
 
     """
   with_tool(() => {
-    expect run_on(site_figures + rest, "--list bars --list pours") == CommandResult { stdout }
+    expect run_on(file, "--list bars --list pours") == CommandResult { stdout }
   })
 }
 
 test "a bar on a boundary keeps its diameter, and is delivered for its new pour" with scenarios {
-  rest = """
+  file = """
+    round 5
+    design d
       pours 2040 projection 6500 clear 40
       horizontal bars
         cover 50
@@ -1006,13 +1000,13 @@ test "a bar on a boundary keeps its diameter, and is delivered for its new pour"
     2     2040  4100       3  15.6  3 4 5
 
     """
-  with_tool(() => {
-    expect run_on(site_figures + rest, "--pour 2") == CommandResult { stdout }
-  })
+  with_tool(() => { expect run_on(file, "--pour 2") == CommandResult { stdout } })
 }
 
 test "a link that's moved out of a forbidden zone may be overlapped" with scenarios {
-  rest = """
+  file = """
+    round 5
+    design d
       pours 2050 projection 6500 clear 40
       no-overlaps base+1500 to base+2050
       horizontal links
@@ -1036,13 +1030,13 @@ test "a link that's moved out of a forbidden zone may be overlapped" with scenar
       5  links  level 4050   16  1+2    2+2    800 from back middle+102
 
     """
-  with_tool(() => {
-    expect run_on(site_figures + rest, stock: 6000) == CommandResult { stdout }
-  })
+  with_tool(() => { expect run_on(file, stock: 6000) == CommandResult { stdout } })
 }
 
 test "a bar with no clear level is refused" with scenarios {
-  rest = """
+  file = """
+    round 5
+    design d
       pours 500 projection 6500 clear 500
       horizontal bars
         cover 50
@@ -1052,14 +1046,16 @@ test "a bar with no clear level is refused" with scenarios {
     pier P1 d height 1000 base 2000 x 1200 top 2000 x 1200
     """
   with_tool(() => {
-    expect run_on(site_figures + rest, "") == refusal(
-      "in:11: bars doesn't fit pier P1: its bar at level 500 has no level that's clear of the joints and keeps its cover"
+    expect run_on(file, "") == refusal(
+      "in:4: bars doesn't fit pier P1: its bar at level 500 has no level that's clear of the joints and keeps its cover"
     )
   })
 }
 
 test "a clearance of 0 is refused" with scenarios {
-  rest = """
+  file = """
+    round 5
+    design d
       pours 4500 projection 6500 clear 0
       horizontal bars
         cover 50
@@ -1069,8 +1065,7 @@ test "a clearance of 0 is refused" with scenarios {
     pier P1 d height 4100 base 2000 x 1200 top 2000 x 1200
     """
   with_tool(() => {
-    expect run_on(site_figures + rest, "")
-      == refusal("in:10: '0' should be a whole number from 1 to 1000000")
+    expect run_on(file, "") == refusal("in:3: '0' should be a whole number from 1 to 1000000")
   })
 }
 
@@ -1087,7 +1082,9 @@ test "the sample's link in a joint is moved, and the gap that it leaves gets a b
 }
 
 test "bars of two rules that move to one place are both kept, with a note" with scenarios {
-  rest = """
+  file = """
+    round 5
+    design d
       pours 2000 projection 6500 clear 40
       horizontal first
         cover 50
@@ -1102,20 +1099,11 @@ test "bars of two rules that move to one place are both kept, with a note" with 
     pier P1 d height 4000 base 2000 x 1200 top 2000 x 1200
     """
   with_tool(() => {
-    run = run_on(site_figures + rest)
+    run = run_on(file)
     expect run.stdout.contains("Note: bars of second run into bars of first.")
     expect (run.exit_code, run.stdout.count("level 2048")) == (0, 2)
   })
 }
-
-const straight_figures = """
-  diameter 6 overlap 300
-  diameter 16 overlap 800
-  diameter 25 overlap 1250
-  diameter 40 overlap 2000
-  design d
-
-  """
 
 test "the sample's top link moves down, and not out of the concrete" with scenarios {
   with_tool(() => {
@@ -1129,7 +1117,8 @@ test "the sample's top link moves down, and not out of the concrete" with scenar
 }
 
 test "a bar that moves down to keep its cover is cut for its new level" with scenarios {
-  rest = """
+  file = """
+    design d
       pours 4500 projection 6500 clear 40
       horizontal a
         cover 50
@@ -1153,12 +1142,13 @@ test "a bar that moves down to keep its cover is cut for its new level" with sce
 
     """
   with_tool(() => {
-    expect run_on(straight_figures + rest, "--list bars --list bending") == CommandResult { stdout }
+    expect run_on(file, "--list bars --list bending") == CommandResult { stdout }
   })
 }
 
 test "a bar may move to exactly its cover from the top or the base, and no nearer" with scenarios {
-  rest = """
+  file = """
+    design d
       pours 4500 projection 6500 clear 40
       horizontal a
         cover 50
@@ -1205,13 +1195,12 @@ test "a bar may move to exactly its cover from the top or the base, and no neare
       2  a     level 2900   16  1      2
 
     """
-  with_tool(() => {
-    expect run_on(straight_figures + rest) == CommandResult { stdout }
-  })
+  with_tool(() => { expect run_on(file) == CommandResult { stdout } })
 }
 
 test "a bar that would lose its cover whichever way it moved is refused" with scenarios {
-  rest = """
+  file = """
+    design d
       pours 4500 projection 6500 clear 40
       horizontal a
         cover 50
@@ -1222,14 +1211,15 @@ test "a bar that would lose its cover whichever way it moved is refused" with sc
       joints middle
     """
   with_tool(() => {
-    expect run_on(straight_figures + rest, "") == refusal(
-      "in:9: a doesn't fit pier P: its bar at level 100 has no level that's clear of the joints and keeps its cover"
+    expect run_on(file, "") == refusal(
+      "in:3: a doesn't fit pier P: its bar at level 100 has no level that's clear of the joints and keeps its cover"
     )
   })
 }
 
 test "an added bar that's less than a diameter from the next is kept, with a note" with scenarios {
-  rest = """
+  file = """
+    design d
       pours 4500 projection 6500 clear 50
       horizontal a
         cover 50
@@ -1286,13 +1276,12 @@ test "an added bar that's less than a diameter from the next is kept, with a not
       5  a     level 4687   25  1      2
 
     """
-  with_tool(() => {
-    expect run_on(straight_figures + rest) == CommandResult { stdout }
-  })
+  with_tool(() => { expect run_on(file) == CommandResult { stdout } })
 }
 
 test "a bar on one face isn't listed in the air behind the pier" with scenarios {
-  rest = """
+  file = """
+    design d
       horizontal a
         cover 700
         faces front
@@ -1301,14 +1290,15 @@ test "a bar on one face isn't listed in the air behind the pier" with scenarios 
     pier P d height 3000 base 4000 x 600 top 4000 x 600
     """
   with_tool(() => {
-    expect run_on(straight_figures + rest, "") == refusal(
-      "in:8: a doesn't fit pier P: its bar at level 50 lacks its cover from the back face"
+    expect run_on(file, "") == refusal(
+      "in:2: a doesn't fit pier P: its bar at level 50 lacks its cover from the back face"
     )
   })
 }
 
 test "a bar needs its cover from the opposite face, square to the slope" with scenarios {
-  rest = """
+  file = """
+    design d
       horizontal a
         cover 50
         faces front
@@ -1327,16 +1317,16 @@ test "a bar needs its cover from the opposite face, square to the slope" with sc
 
     """
   with_tool(() => {
-    expect run_on(straight_figures + rest) == CommandResult { stdout }
-    expect run_on(straight_figures + rest.replace("top 2000 x 120", "top 2000 x 119"), "")
-      == refusal(
-        "in:8: a doesn't fit pier P: its bar at level 2000 lacks its cover from the back face"
-      )
+    expect run_on(file) == CommandResult { stdout }
+    expect run_on(file.replace("top 2000 x 120", "top 2000 x 119"), "") == refusal(
+      "in:2: a doesn't fit pier P: its bar at level 2000 lacks its cover from the back face"
+    )
   })
 }
 
 test "a boundary on a face isn't given both a 40 and a 6" with scenarios {
-  rest = """
+  file = """
+    design d
       vertical a
         cover 50
         levels base to top
@@ -1352,13 +1342,14 @@ test "a boundary on a face isn't given both a 40 and a 6" with scenarios {
     pier P d height 3000 base 1340 x 1200 top 1340 x 1200
     """
   with_tool(() => {
-    expect run_on(straight_figures + rest, "")
-      == refusal("in:14: b doesn't fit pier P: it doubles a bar of a, at front 670")
+    expect run_on(file, "")
+      == refusal("in:8: b doesn't fit pier P: it doubles a bar of a, at front 670")
   })
 }
 
 test "an added bar takes the higher of two levels beside the middle of its gap" with scenarios {
-  rest = """
+  file = """
+    design d
       pours 4500 projection 6500 clear 40
       horizontal a
         cover 50
@@ -1380,25 +1371,12 @@ test "an added bar takes the higher of two levels beside the middle of its gap" 
       5  a     level 3000   16  1      2
 
     """
-  with_tool(() => {
-    expect run_on(straight_figures + rest) == CommandResult { stdout }
-  })
+  with_tool(() => { expect run_on(file) == CommandResult { stdout } })
 }
-
-const wide_hook_figures = """
-  diameter 16 overlap 800
-    bend 90 radius 32 allowance -33
-    bend 135 radius 48 allowance -2
-  diameter 25 overlap 1250
-    bend 90 radius 88 allowance -68
-  diameter 32 overlap 1600
-    bend 90 radius 112 allowance -87
-
-  """
 
 test "each pier has its own notes on zones, by rule and with a merge before a zone that's cut short"
     with scenarios {
-  rest = """
+  file = """
     design d
       horizontal a
         cover 50
@@ -1459,14 +1437,12 @@ test "each pier has its own notes on zones, by rule and with a merge before a zo
      16  b     level 1800   16  1
 
     """
-  with_tool(() => {
-    expect run_on(wide_hook_figures + rest) == CommandResult { stdout }
-  })
+  with_tool(() => { expect run_on(file) == CommandResult { stdout } })
 }
 
 test "chosen piers are printed in the file's order, with the marks of the whole project"
     with scenarios {
-  rest = """
+  file = """
     design d
       horizontal a
         cover 50
@@ -1512,13 +1488,13 @@ test "chosen piers are printed in the file's order, with the marks of the whole 
 
     """
   with_tool(() => {
-    expect run_on(wide_hook_figures + rest, "--pier P3 --pier P2 --list bars --list bending")
+    expect run_on(file, "--pier P3 --pier P2 --list bars --list bending", hook_radius: 48)
       == CommandResult { stdout }
   })
 }
 
 test "a rule that's written from the top down has its start hook at the top" with scenarios {
-  rest = """
+  file = """
     round 5
     design d
       no-overlaps base-1200 to base+2500
@@ -1571,14 +1547,12 @@ test "a rule that's written from the top down has its start hook at the top" wit
        6   25       2   8845      88  8413 L90 500
 
     """
-  with_tool(() => {
-    expect run_on(wide_hook_figures + rest, "") == CommandResult { stdout }
-  })
+  with_tool(() => { expect run_on(file, "") == CommandResult { stdout } })
 }
 
 test "long links that touch a forbidden zone are unresolved, and the rest are ordered"
     with scenarios {
-  rest = """
+  file = """
     design d
       horizontal links
         cover 50
@@ -1625,14 +1599,14 @@ test "long links that touch a forbidden zone are unresolved, and the rest are or
 
     """
   with_tool(() => {
-    expect run_on(wide_hook_figures + rest, "")
+    expect run_on(file, "", hook_radius: 48)
       == CommandResult { exit_code: 1, stdout, stderr: "barlist: 2 bars are unresolved\n" }
   })
 }
 
 test "notes on zones come first, then those on pairs of rules, then those on room for concrete"
     with scenarios {
-  rest = """
+  file = """
     design d
       pours 4500 projection 20000 clear 50
       no-overlaps base to base+7000
@@ -1687,13 +1661,11 @@ test "notes on zones come first, then those on pairs of rules, then those on roo
      13  b      level 5063   16  8      2
 
     """
-  with_tool(() => {
-    expect run_on(wide_hook_figures + rest) == CommandResult { stdout }
-  })
+  with_tool(() => { expect run_on(file) == CommandResult { stdout } })
 }
 
 test "two bars on one boundary are refused, though the joints move them apart" with scenarios {
-  rest = """
+  file = """
     design d
       pours 4500 projection 6500 clear 40
       horizontal thin
@@ -1710,14 +1682,14 @@ test "two bars on one boundary are refused, though the joints move them apart" w
       joints base+2000 base+2100
     """
   with_tool(() => {
-    expect run_on(wide_hook_figures + rest, "")
-      == refusal("in:17: thick doesn't fit pier P: it doubles a bar of thin, at level 2048")
+    expect run_on(file, "")
+      == refusal("in:8: thick doesn't fit pier P: it doubles a bar of thin, at level 2048")
   })
 }
 
 test "links with different covers are refused if rounding gives them one size on a boundary"
     with scenarios {
-  rest = """
+  file = """
     round 50
     design d
       horizontal lower
@@ -1733,14 +1705,14 @@ test "links with different covers are refused if rounding gives them one size on
     pier P d height 2000 base 2040 x 2040 top 2040 x 2040
     """
   with_tool(() => {
-    expect run_on(wide_hook_figures + rest, "")
-      == refusal("in:17: upper doesn't fit pier P: it doubles a bar of lower, at level 1000")
+    expect run_on(file, "")
+      == refusal("in:8: upper doesn't fit pier P: it doubles a bar of lower, at level 1000")
   })
 }
 
 test "bars from opposite faces get a note if they run into each other, but not if they touch"
     with scenarios {
-  rest = """
+  file = """
     design d
       horizontal a
         cover 50
@@ -1777,7 +1749,5 @@ test "bars from opposite faces get a note if they run into each other, but not i
       4  b     level 950   16  1
 
     """
-  with_tool(() => {
-    expect run_on(wide_hook_figures + rest) == CommandResult { stdout }
-  })
+  with_tool(() => { expect run_on(file) == CommandResult { stdout } })
 }
