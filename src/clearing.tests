@@ -13,7 +13,7 @@ test "a bar moves to the nearest clear level, or the higher of two" {
   ) == [1951, 1952, 1952, 1952, 2048, 2048, 2048, 2049]
 }
 
-test "half a millimetre of an odd diameter counts" {
+test "half a millimetre of an odd diameter counts against the clearance" {
   expect [1947, 1948, 2052].map(level => clear_level(pier_with([2000]), 50, 25, level))
     == [1947, 1947, 2053]
 }
@@ -23,7 +23,7 @@ test "a bar goes between two joints only if it's clear of both" {
   expect clear_level(pier_with([2000, 2095]), 50, 16, 2010) == 1952
 }
 
-test "the base and the top don't count, and nor do joints with no clearance" {
+test "no bar moves for the base, the top, or a joint with no clearance" {
   level = each(-1, 0, 1, 3999, 4000, 4001)
   expect clear_level(pier_with([2000]), 50, 16, level) == level
   expect clear_level(pier_with([2000], clearance: none), 50, 16, 2000) == 2000
@@ -37,7 +37,7 @@ test "a bar may move as far as its cover from the base or the top, and no farthe
   expect clear_level(pier_with([500], 500, 1000), 50, 16, 500) fails Misfit { .. }
 }
 
-test "half a millimetre counts against the cover too" {
+test "half a millimetre of an odd diameter counts against a moved bar's cover" {
   expect [116, 115].map(joint => clear_level(pier_with([joint]), 50, 25, 100)) == [63, 168]
   expect [3884, 3885].map(joint => clear_level(pier_with([joint]), 50, 25, 3900)) == [3937, 3832]
 }

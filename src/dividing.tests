@@ -103,7 +103,7 @@ test "every small bar gets the fewest pieces, and is given up only if nothing wo
 type Small = Int where 1 <= it <= 12
 type Spot = Int where -5 <= it <= 90
 
-test "so does a bar with many blocked spans" (
+test "a bar with many blocked spans gets the fewest pieces" (
   extra: Spot,
   reach: Small,
   overlap: Small,
@@ -114,7 +114,7 @@ test "so does a bar with many blocked spans" (
   expect divide(job).map(pieces => pieces.size) == fewest_pieces(job)
 }
 
-test "so does a bar under ceilings" (
+test "a bar under ceilings gets the fewest pieces" (
   extra: Spot,
   reach: Small,
   overlap: Small,
@@ -129,7 +129,7 @@ test "so does a bar under ceilings" (
   expect divide(job).map(pieces => pieces.size) == fewest_pieces(job)
 }
 
-test "so does every small bar under evenly spaced ceilings" {
+test "every small bar under evenly spaced ceilings gets the fewest pieces" {
   for length in 1..=24 {
     for (stock, overlap) in [(9, 1), (9, 2), (9, 3), (5, 3), (30, 2)] {
       for step in 1..=8 {

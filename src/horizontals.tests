@@ -59,7 +59,7 @@ test "a bar is in a forbidden zone if any of its thickness is" {
     == expected
 }
 
-test "a rule that doesn't fit the pier is refused" {
+test "a horizontal rule that doesn't fit the pier is refused" {
   expect misfit(links.replace("to top", "to base+10001"))
     == "it reaches level 10001, outside the pier"
   expect misfit(links.replace("from base", "from top-10001"))
@@ -110,7 +110,7 @@ test "moved bars may touch, but a rule doesn't fit if they'd run into each other
     == "moving its bars clear of the joints crowds two of them, at levels 1048 and 1048"
 }
 
-test "nor does it if a bar would move into a zone of thicker bars" {
+test "a rule doesn't fit if a bar would move into a zone of thicker bars" {
   // The chain ends where it starts, so it's one bar, and the thick zone is past it.
   zones: List<Str> = ["16 at 100 to base+1040", "32 at 100 to base+1060", "16 at 100 to top-9000"]
   expect layout_of(zones, [1010]) == "962/16*"
@@ -125,7 +125,7 @@ test "a bar is added if a move leaves a gap wider than the spacing, and only the
   expect layout_of(zones, [1267]) == "1000/16* 1219/16 1370/16 1520/16*"
 }
 
-test "an added bar is clear too, and has its zone's diameter" {
+test "an added bar is clear of the joints, and has its zone's diameter" {
   expect layout_of(["16 at 100 to base+1200"], [1100]) == "1000/16* 1052/16 1148/16 1200/16*"
   expect layout_of(["32 at 300 to base+1300", "16 at 300 to base+1600"], [1310])
     == "1000/32* 1254/32* 1427/16 1600/16*"
@@ -135,14 +135,14 @@ test "an added bar goes between joints if it has to, at the higher of two levels
   expect layout_of(["16 at 250 to base+1250"], [1020, 1125, 1230]) == "972/16* 1173/16 1278/16*"
 }
 
-test "it takes the nearer of two, even if the middle isn't a whole level" {
+test "an added bar takes the nearer of two levels, even if its gap's middle isn't whole" {
   // The middle is 1150.5, and the clear levels are 48 from the joint on each side.
   zones: List<Str> = ["16 at 300 to base+1300"]
   expect layout_of(zones, [1151, 1253]) == "1000/16* 1103/16 1301/16*"
   expect layout_of(zones, [1150, 1253]) == "1000/16* 1198/16 1301/16*"
 }
 
-test "merged zones keep their closest spacing" {
+test "merged zones keep their closest spacing after a move" {
   zones: List<Str> = ["16 at 200 to base+1010", "16 at 500 to base+1600"]
   expect layout_of(zones, [1400]) == "1000/16* 1200/16 1324/16 1448/16 1600/16*"
 }

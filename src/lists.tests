@@ -679,7 +679,7 @@ test "the printed lists of random piers keep every rule" {
   expect 100 < bars.count(bar => bar.marks.is_empty()) < bars.size / 4
 }
 
-test "so do those of random designs" {
+test "the printed lists of random designs keep every rule" {
   set_time_limit(120s)
   var bars = List<Printed>()
   for seed in 0..600 { bars.append(check_site(varied_site(seed))) }
@@ -689,7 +689,7 @@ test "so do those of random designs" {
   expect 100 < bars.count(bar => bar.marks.is_empty()) < bars.size / 4
 }
 
-test "so do those of random designs with pours" {
+test "the printed lists of random designs with pours keep every rule" {
   set_time_limit(120s)
   var bars = List<Printed>()
   for seed in 0..400 { bars.append(check_site(poured_site(seed))) }
@@ -699,7 +699,7 @@ test "so do those of random designs with pours" {
   expect ["footing", "cap"].all(name => bars.count(bar => bar.pours.has(name)) > 100)
 }
 
-test "so do those of random designs with a clearance" {
+test "the printed lists of random designs with a clearance keep every rule" {
   set_time_limit(120s)
   sites = List.filled_by(300, seed => cleared_site(seed)).filter(site => links_of(site) is not none)
   for site in sites { _ = check_site(site) }

@@ -24,6 +24,6 @@ test "whatever ends a comment's line, the next one is read or the file is refuse
   }
 }
 
-test "a comment may hold anything else" {
+test "a comment may hold any character but a line break" {
   expect read("stock 1 # \u{200f}\u{5e9}\t\u{1b}[1m 90°").children()[0].words == ["stock", "1"]
 }

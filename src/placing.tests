@@ -84,7 +84,7 @@ test "a doubled bar is found whichever rules come between, and on any face" {
   expect outcome(pair, single).contains("at back 600")
 }
 
-test "a boundary inside a chain counts too, but a bar between boundaries doesn't" {
+test "a bar on a chain's inner boundary can double another, but one between boundaries can't" {
   across = horizontal("across", "base+100", "base+1900").replace("at 200", "at 900")
   expect outcome(horizontal("plain", "base", "base+2000"), across) == "placed"
   zoned = horizontal("zoned", "base", "base+1000") + "\n  16 at 200 to base+2000"
@@ -96,7 +96,7 @@ test "a boundary inside a chain counts too, but a bar between boundaries doesn't
   expect outcome(vertical("plain", "front"), between) == "placed"
 }
 
-test "bars of two diameters are doubled only if their steel would be in the same place" {
+test "horizontal bars of two diameters are doubled only if their steel would be in one place" {
   // These are the thick bar's level and cover. The thin one's are 2000 and 50.
   (level, cover, is_doubled) = each(
     (2023, 50, true),
@@ -112,7 +112,7 @@ test "bars of two diameters are doubled only if their steel would be in the same
     == (is_doubled, is_doubled)
 }
 
-test "so are vertical ones" {
+test "vertical bars of two diameters are doubled only if their steel would be in one place" {
   (distance, is_doubled) = each((23, true), (24, false))
   thick = vertical("thick", "front").replace("to end", "to middle")
   thin = vertical("thin", "front", cover: 92)
@@ -336,7 +336,7 @@ test "a boundary that's dropped has no bar to double" {
   expect outcome(merged, lone_six) == "placed"
 }
 
-test "a boundary counts even if another falls on it, or its bar is listed with the next face" {
+test "a boundary is doubled even if another falls on it, or its bar is listed with the next face" {
   // The thick rule's corner bars are 600 apart, so its chain ends in a corner.
   size = "height 3000 base 740 x 1200 top 740 x 1200"
   twice = on_front("thick", ["from start", "40 at 600 to start+600", "40 at 600 to end"])

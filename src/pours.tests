@@ -37,7 +37,7 @@ test "a design has at most one line of pours, with both numbers at least 1" {
   expect mistake_in("{usual}\n{usual}") == "10: 'pours' is given twice"
 }
 
-test "the line may end with a clearance, which holds for a pier's own joints too" {
+test "a line of pours may end with a clearance, which holds for a pier's own joints too" {
   expect pours_of("{usual} clear 1", 9000)?.clearance == 1
   expect pours_of("{usual} clear 40", 9000, "joints middle")
     == Pours { joints: [0, 4500, 9000], projection: 5000, clearance: 40 }

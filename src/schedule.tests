@@ -124,14 +124,14 @@ fn notes_of(text: Str) -> List<Text> {
   lists.write(schedule.piers[0], schedule.marks, []).lines()[1..].map(line => "{line}")
 }
 
-test "bars on opposite faces of a thin pier run into each other too" {
+test "bars on opposite faces of a thin pier run into each other" {
   (depth, is_clash) = each((132, false), (131, true), (116, true))
   design = "{corner_bars("a", "front")}\n{corner_bars("b", "back")}"
   size = "height 1000 base 2000 x {depth} top 2000 x {depth}"
   expect notes_of(project_text(design, size)).has("Note: bars of b run into bars of a.") == is_clash
 }
 
-test "in a thinner one they lack their cover, and are refused" {
+test "bars on opposite faces are refused if the pier is too thin for their cover" {
   depth = each(115, 101, 100)
   design = "{corner_bars("a", "front")}\n{corner_bars("b", "back")}"
   size = "height 1000 base 2000 x {depth} top 2000 x {depth}"
@@ -211,7 +211,7 @@ test "the vertical bars of a random pier are divided just as the model does it" 
   expect [1, 2, 3, 4].all(way => uses["way {way}"] >= 10)
 }
 
-test "so are those of a random pier with pours" {
+test "the vertical bars of a random pier with pours are divided just as the model does it" {
   set_time_limit(120s)
   var uses = Map<Text, Int>()
   for seed in 0..8000 { compare_with_model(seed, poured_mix(seed), edit uses) }

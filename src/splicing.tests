@@ -84,7 +84,7 @@ test "fanned bars are resolved in a window that only holds two levels of overlap
     .all(outcome => outcome is :spliced(_))
 }
 
-test "so are bars of two diameters" {
+test "bars of two diameters are resolved in a window that only holds two levels of overlaps" {
   zones = "no-overlaps base to base+7500\nno-overlaps base+11000 to top"
   mixed = three_bars.replace(
     "32 at 900 to end",
@@ -94,7 +94,7 @@ test "so are bars of two diameters" {
     .all(outcome => outcome is :spliced(_))
 }
 
-test "horizontal bars give up long last pieces too, if that resolves them" {
+test "horizontal bars give up long last pieces, if that resolves them" {
   file = project.read(project_text(links.replace(" right back left", ""), wide))
   row = placing.place(file.designs["D"], file.piers["P1"], 1)[0].rows[0]
 

@@ -36,7 +36,7 @@ test "a fanned bar is as thick as a zone that only its top is in, or only its bo
   expect diameters(List.filled_by(4, i => (narrow[i], wide[i])), [32, 16, 16]) == expected
 }
 
-test "so is one that crosses a zone between its ends" {
+test "a fanned bar is as thick as a zone that it crosses between its ends" {
   // The zone is between bars 4 and 5 at the bottom, and between bars 9 and 10 at the top.
   expect diameters([(0, 0), (340, 340), (350, 350), (1000, 400)], [16, 32, 16])
     == [16, 16, 16, 32, 32, 32, 32, 32, 32, 32, 16]

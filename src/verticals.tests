@@ -79,7 +79,7 @@ test "a bar that starts in the footing has all of a forbidden zone, widened to r
     == [Span { start: 1200, end: 3750 }]
 }
 
-test "a rule that doesn't fit the pier is refused" {
+test "a vertical rule that doesn't fit the pier is refused" {
   expect misfit(faces("front"), levels: "base+5000 to top-5000") == "its levels meet or cross"
   expect misfit(faces("front"), "height 9000 base 2000 x 2000 top 2000 x 231")
     == "its cover leaves no room for its bars"

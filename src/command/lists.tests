@@ -42,7 +42,7 @@ const expected_lists = """
 
   """
 
-test "all three lists are printed" with scenarios {
+test "the bar, cutting and bending lists are printed" with scenarios {
   with_tool(() => {
     expect run_command("in") == CommandResult { stdout: expected_lists }
   })

@@ -94,7 +94,7 @@ test "last pieces are left short if that resolves more bars" with scenarios {
   })
 }
 
-test "they aren't if it resolves no more" with scenarios {
+test "last pieces stay long if short ones would resolve no more bars" with scenarios {
   stdout = """
     Pier P: design D, height 12500, base 1032 x 1000, top 1032 x 1000
     INCOMPLETE: the cutting and bending lists leave out 2 unresolved bars.
@@ -154,7 +154,7 @@ test "short bars between long ones overlap clear of them" with scenarios {
   with_tool(() => { expect run_on(long_and_short) == CommandResult { stdout } })
 }
 
-test "that's by level, wherever the bars start" with scenarios {
+test "two rules are staggered by level, wherever their bars start" with scenarios {
   file = long_and_short.replace("base to top-3000", "base-500 to top-3000")
   stdout = """
     Pier P: design D, height 17000, base 1032 x 1000, top 1032 x 1000
