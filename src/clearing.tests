@@ -1,5 +1,10 @@
+import ./clearing_model { Link }
+import ./outline { Mistake }
 import ./piers { Plan }
 import ./pours { Pours }
+import ./project
+import ./random_sites { Site, cleared_site }
+import ./schedule
 
 fn pier_with(joints: [Int], clearance: Length? = 40, height: Length = 4000) -> Pier {
   plan = Plan { width: 2000, depth: 2000 }
@@ -54,4 +59,40 @@ test "a bar that lacks its cover stays if it's clear, and otherwise moves only a
 test "a bar in the footing or the cap stays if it's clear, and otherwise moves into the pier" {
   expect [-38, -37, 4037, 4038].map(level => clear_level(pier_with([10, 3990]), 50, 16, level))
     == [-38, 58, 3942, 4038]
+}
+
+// Returns the links of a site's pier, without its vertical bars, or none if they don't fit.
+pub fn links_of(site: Site) -> List<Link>? {
+  var file = project.read(site.text())
+  _ = file.designs["D"].rules.remove(0)
+  compiled = schedule.compile(file) catch Mistake { message, .. } {
+    expect message.starts_with("links doesn't fit pier P")
+    return none
+  }
+
+  compiled.piers[0].bars.map(bar => {
+    level = bar.place.text().trim_prefix("level ").to_int() else panic("a link has a level")
+    Link { level, diameter: bar.diameter }
+  })
+}
+
+pub fn links_before_moving(site: Site) -> List<Link> {
+  links_of(Site { ..site, pours: none }) else panic("a site's rules have room")
+}
+
+test "links are moved, added and refused just as the model does it" {
+  set_time_limit(120s)
+  var outcomes = Map<Text, Int>()
+  for seed in 0..2000 {
+    site = cleared_site(seed)
+    (plain, links) = (links_before_moving(site), links_of(site))
+    expect (seed, links) == (seed, clearing_model.cleared_links(site, plain))
+    outcomes.increment(match links {
+      none => "refused"
+      some(all) if all.size > plain.size => "added"
+      some(all) => if all == plain { "same" } else { "moved" }
+    })
+  }
+
+  expect ["refused", "added", "moved", "same"].all(outcome => outcomes[outcome] >= 100)
 }

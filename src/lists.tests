@@ -1,14 +1,14 @@
 // Compiles random piers, and inspects the printed lists as someone on site would. The geometry here
 // is worked out again from the description, and uses none of the program's.
-import ./moves { Link }
-import ./outline { Mistake }
+import ./clearing { links_before_moving, links_of }
+import ./clearing_model { Link }
 import ./project
-import ./schedule { Schedule }
-import ./shapes { Bend }
-import ./sites {
+import ./random_sites {
   Chain, Rule, Site, Spot, allowance_of, cleared_site, face_names, overlap_of, poured_site,
   radius_of, usual_site, varied_site,
 }
+import ./schedule { Schedule }
+import ./shapes { Bend }
 
 fn Site.width(self, face: Int, level: Int) -> Int {
   (@base[face % 2] * (@height - level) + @top[face % 2] * level) / @height
@@ -495,28 +495,19 @@ fn check_overlaps(site: Site, bar: Laid, neighbours: [Laid]) {
   }
 }
 
-// Returns the links of a site's pier, without its vertical bars, or none if they don't fit.
-fn links_of(site: Site) -> List<Link>? {
-  var file = project.read(site.text())
-  _ = file.designs["D"].rules.remove(0)
-  compiled = schedule.compile(file) catch Mistake { message, .. } {
-    expect message.starts_with("links doesn't fit pier P")
-    return none
-  }
-
-  compiled.piers[0].bars.map(bar => {
-    Link { level: number(bar.place.text().trim_prefix("level ")), diameter: bar.diameter }
-  })
-}
-
-fn links_before_moving(site: Site) -> List<Link> {
-  links_of(Site { ..site, pours: none }) else panic("a site's rules have room")
-}
-
 fn check_links(site: Site, bars: [Printed], pieces: Map<Int, Piece>, has_note: Bool) {
   has_clearance = site.pours?.clearance is not none
-  chain = if has_clearance { moves.moved_chain(site, links_before_moving(site)) } else { site.up }
-  expect bars.all(bar => moves.is_clear(site, Link { level: bar.bottom, diameter: bar.diameter }))
+  chain = if has_clearance {
+    clearing_model.moved_chain(site, links_before_moving(site))
+  } else {
+    site.up
+  }
+
+  expect bars.all(bar => clearing_model.is_clear(site, Link {
+    level: bar.bottom,
+    diameter: bar.diameter,
+  }))
+
   check_gaps(bars.map(bar => bar.bottom), chain, 0, site.height)
   lengths = [site.height, site.height]
   check_diameters(bars, chain, 0, lengths)
@@ -705,23 +696,6 @@ test "the printed lists of random designs with a clearance keep every rule" {
   for site in sites { _ = check_site(site) }
 
   expect sites.size > 200
-}
-
-test "links are moved, added and refused just as the model does it" {
-  set_time_limit(120s)
-  var outcomes = Map<Text, Int>()
-  for seed in 0..2000 {
-    site = cleared_site(seed)
-    (plain, links) = (links_before_moving(site), links_of(site))
-    expect (seed, links) == (seed, moves.cleared_links(site, plain))
-    outcomes.increment(match links {
-      none => "refused"
-      some(all) if all.size > plain.size => "added"
-      some(all) => if all == plain { "same" } else { "moved" }
-    })
-  }
-
-  expect ["refused", "added", "moved", "same"].all(outcome => outcomes[outcome] >= 100)
 }
 
 test "no bar is unresolved when nothing is forbidden" (seed: u16) {

@@ -1,7 +1,7 @@
 import random
 import ./project
+import ./random_sites { face_names }
 import ./samples { project_text, square_pier }
-import ./sites { face_names }
 
 const more_diameters = [1, 6, 10, 40, 100].map(size => "diameter {size} overlap 2000\n").join("")
 

@@ -1,9 +1,10 @@
 import random
 import ./batches { pieces_of, tally }
+import ./dividing_model
 import ./lists
-import ./mixes { Mix, Rod, poured_mix, random_mix }
-import ./model
 import ./outline { Mistake }
+import ./random_mixes { Mix, poured_mix, random_mix }
+import ./rods_model { Rod }
 import ./samples { project_text, square_pier }
 
 fn batches_of(text: Str) -> List<List<(Int, Int)>> {
@@ -162,7 +163,7 @@ test "a random pier has notes for just the pairs of rules that clash or are unst
   var clashes = Map<Bool, Int>(), unstaggered = 0, clear = 0
   for seed in 0..8000 {
     mix = random_mix(seed)
-    built = mix.build() else continue
+    built = rods_model.build(mix) else continue
 
     // The notes on zones come first.
     var expected = built.notes.filter(note => note.contains("zone"))
@@ -173,7 +174,7 @@ test "a random pier has notes for just the pairs of rules that clash or are unst
           unstaggered += 1
         }
 
-        if these.any(this => those.any(that => mix.clash(this, that))) {
+        if these.any(this => those.any(that => rods_model.clash(mix, this, that))) {
           expected.push("bars of r{later} run into bars of r{earlier}.")
           clashes.increment(mix.rules[later].is_vertical)
         } else {
@@ -190,14 +191,15 @@ test "a random pier has notes for just the pairs of rules that clash or are unst
 
 // Counts how often each way is taken, and each reason given.
 fn compare_with_model(seed: Int, mix: Mix, edit uses: Map<Text, Int>) {
-  built = mix.build() else return
+  built = rods_model.build(mix) else return
   for i, rods in built.rods {
     if not rods[0].rule.is_vertical { continue }
-    (laps, ways) = model.divide_rule(mix, rods, built.rods[..i].flat_map(earlier => earlier))
+    (laps, ways) =
+      dividing_model.divide_rule(mix, rods, built.rods[..i].flat_map(earlier => earlier))
     expect (seed, rods.map(rod => rod.laps)) == (seed, laps)
     for way in ways { uses.increment("way {way}") }
     for rod in rods.filter(rod => rod.laps is none) {
-      expect (seed, rod.reason) == (seed, model.reason(mix, rod))
+      expect (seed, rod.reason) == (seed, dividing_model.reason(mix, rod))
       uses.increment(rod.reason)
     }
   }

@@ -1,4 +1,4 @@
-// Makes up piers and their designs, and writes them as project files, for lists.tests to inspect.
+// Draws piers with one vertical and one horizontal rule, and writes them as project files.
 // It uses none of the program's code.
 import random
 

@@ -1,6 +1,6 @@
-// A slow model of how horizontal bars keep clear of the joints, from the ticket and NOTES.md. It
+// A slow model of how horizontal bars keep clear of the joints, as README.md and NOTES.md say. It
 // tries every millimetre, and uses none of the program's code.
-import ./sites { Chain, Site, Spot }
+import ./random_sites { Chain, Site, Spot }
 
 pub data Link { level: Int, diameter: Int }
 

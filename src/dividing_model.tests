@@ -1,6 +1,7 @@
 // A slow model of how a rule's vertical bars are divided, which tries every millimetre. It follows
 // NOTES.md, and uses none of the program's code.
-import ./mixes { Mix, Rod, overlap_of, stock }
+import ./random_mixes { Mix, overlap_of, stock }
+import ./rods_model { Rod }
 
 // Where each overlap of a bar starts, along it from its bottom. It's none if the bar is unresolved.
 pub type Laps = List<Int>?
