@@ -8,7 +8,7 @@ pub fn is_clear(site: Site, link: Link) -> Bool {
   pours = site.pours else return true
   clearance = pours.clearance else return true
   (underside, upside) = (2 * link.level - link.diameter, 2 * link.level + link.diameter)
-  joints = pours.joints(site.height)
+  joints = pours.joints(site.pier.height)
   joints[1..joints.size - 1].all(joint => {
     upside <= 2 * (joint - clearance) or underside >= 2 * (joint + clearance)
   })
@@ -36,18 +36,14 @@ fn nearest(
 
 fn moved(site: Site, link: Link) -> Link? {
   if is_clear(site, link) { return link }
-  nearest(site, link.diameter, F64(link.level), 0, site.height, level => {
+  nearest(site, link.diameter, F64(link.level), 0, site.pier.height, level => {
     (underside, upside) = (2 * level - link.diameter, 2 * level + link.diameter)
-    concrete = if level > link.level { 2 * site.height - upside } else { underside }
+    concrete = if level > link.level { 2 * site.pier.height - upside } else { underside }
     concrete >= 2 * site.links.cover
   })
 }
 
-fn edges_of(site: Site) -> List<Int> { site.up.spots.map(spot => spot.on(site.height)) }
-
-fn thickest(site: Site) -> Int {
-  site.up.zones.map(zone => zone.diameter).max() else panic("a chain has a zone")
-}
+fn edges_of(site: Site) -> List<Int> { site.up.spots.map(spot => spot.on(site.pier.height)) }
 
 fn closest(site: Site, from: Int, to: Int) -> Int {
   site.up.zones[from..to].map(zone => zone.spacing).min() else panic("there's a zone")
@@ -68,7 +64,7 @@ fn is_kept(site: Site, index: Int) -> Bool {
 }
 
 fn holds_bars(site: Site, length: Int, spacing: Int) -> Bool {
-  length >= thickest(site) * max(2, length.ceil_div(spacing))
+  length >= site.up.thickest() * max(2, length.ceil_div(spacing))
 }
 
 // Returns the site's chain with each boundary where its bar has gone, and merged zones at their
@@ -94,14 +90,14 @@ pub fn moved_chain(site: Site, plain: [Link]) -> Chain {
 fn added(site: Site, chain: Chain, below: Link, above: Link) -> List<Link>? {
   var diameter = 0, is_too_wide = false
   for z, zone in chain.zones {
-    (start, end) = (chain.spots[z].on(site.height), chain.spots[z + 1].on(site.height))
+    (start, end) = (chain.spots[z].on(site.pier.height), chain.spots[z + 1].on(site.pier.height))
     if start > end or end <= below.level or above.level <= start { continue }
     diameter = max(diameter, zone.diameter)
     if above.level - below.level > zone.spacing { is_too_wide = true }
   }
 
   if not is_too_wide and below.diameter >= diameter and above.diameter >= diameter { return [] }
-  (lowest, highest) = (below.level + thickest(site), above.level - thickest(site))
+  (lowest, highest) = (below.level + site.up.thickest(), above.level - site.up.thickest())
   middle = F64(below.level + above.level) / 2.0
   link = try nearest(site, diameter, middle, lowest, highest, _ => true)
   (try added(site, chain, below, link)) + [link] + (try added(site, chain, link, above))
@@ -116,12 +112,13 @@ pub fn cleared_links(site: Site, plain: [Link]) -> List<Link>? {
   var links = List<Link>()
   for i, link in given {
     for z, zone in chain.zones {
-      is_inside = chain.spots[z].on(site.height) <= link.level <= chain.spots[z + 1].on(site.height)
+      is_inside =
+        chain.spots[z].on(site.pier.height) <= link.level <= chain.spots[z + 1].on(site.pier.height)
       if is_inside and link.diameter < zone.diameter { return none }
     }
 
     if i > 0 {
-      if link.level < given[i - 1].level + thickest(site) { return none }
+      if link.level < given[i - 1].level + site.up.thickest() { return none }
       links += try added(site, chain, given[i - 1], link)
     }
 

@@ -38,7 +38,7 @@ fn last_before(mix: Mix, rod: Rod, joints: [Int], starts: [Int], start: Int) -> 
 
 fn divide(mix: Mix, rod: Rod, prefers_long_end: Bool, is_clear: fn(Int) -> Bool) -> Laps {
   (top, overlap) = (rod.length - rod.length % mix.round, overlap_of(rod.diameter))
-  joints = mix.pours?.joints(mix.height) else []
+  joints = mix.pours?.joints(mix.pier.height) else []
   if can_span(mix, rod, joints, 0, top) { return [] }
 
   zones = joints.map(joint => along(mix, rod, joint))

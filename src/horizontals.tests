@@ -1,4 +1,5 @@
 import random
+import ./concrete_model { Concrete }
 import ./project
 import ./samples { project_text, square_pier }
 
@@ -168,9 +169,8 @@ test "a rule doesn't fit if a gap needs a bar, and has no room for one" {
 // face. `depths` are between the two faces, at the base and the top of a pier 1000 high.
 fn spare_depth(bar: Bar, cover: Int, depths: [Int; 2]) -> Int {
   :horizontal(flat) = bar.place else panic("these tests have horizontal bars")
-  depth = (depths[0] * (1000 - flat.level) + depths[1] * flat.level).floor_div(1000)
-  slope = F64(depths[0] - depths[1]).atan2(2000.0)
-  level_cover = (F64(cover) / slope.cos()).round().to_int() else panic("it's small")
+  pier = Concrete { height: 1000, base: [2000, depths[0]], top: [2000, depths[1]] }
+  (depth, level_cover) = (pier.width(1, flat.level), pier.inset(0, cover))
   depth - level_cover - bar.shape.diameter - level_cover
 }
 

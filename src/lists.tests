@@ -2,26 +2,26 @@
 // is worked out again from the description, and uses none of the program's.
 import ./clearing { links_before_moving, links_of }
 import ./clearing_model { Link }
+import ./concrete_model { face_names }
 import ./project
 import ./random_sites {
-  Chain, Rule, Site, Spot, allowance_of, cleared_site, face_names, overlap_of, poured_site,
-  radius_of, usual_site, varied_site,
+  Chain, Rule, Site, Spot, allowance_of, cleared_site, overlap_of, poured_site, radius_of,
+  usual_site, varied_site,
 }
 import ./schedule { Schedule }
 import ./shapes { Bend }
 
-fn Site.width(self, face: Int, level: Int) -> Int {
-  (@base[face % 2] * (@height - level) + @top[face % 2] * level) / @height
-}
-
 // Returns the lowest and highest level of each zone where a rule's bars may not overlap.
 fn Site.forbidden_to(self, rule: Rule) -> List<(Int, Int)> {
   (@forbidden + rule.forbidden).map(((from, to)) => {
-    (min(from.on(@height), to.on(@height)), max(from.on(@height), to.on(@height)))
+    (
+      min(from.on(@pier.height), to.on(@pier.height)),
+      max(from.on(@pier.height), to.on(@pier.height)),
+    )
   })
 }
 
-fn Site.joints(self) -> List<Int> { @pours?.joints(@height) else [] }
+fn Site.joints(self) -> List<Int> { @pours?.joints(@pier.height) else [] }
 
 // Returns the name of the pour that a point is in, and how high a piece that starts there may rise.
 fn Site.pour_at(self, level: F64) -> (Text, Int?) {
@@ -32,12 +32,6 @@ fn Site.pour_at(self, level: F64) -> (Text, Int?) {
   }
 
   ("cap", none)
-}
-
-// How far in from the ends of a face a point is that's `distance` from the faces beside it.
-fn Site.inset(self, face: Int, distance: Int) -> Int {
-  slope = F64(@base[face % 2] - @top[face % 2]).atan2(2.0 * F64(@height))
-  (F64(distance) / slope.cos()).round().to_int() else panic("it's small")
 }
 
 fn number(word: Str) -> Int { word.to_int() else panic("{word} isn't a number") }
@@ -204,7 +198,7 @@ fn check_gaps(positions: [Int], chain: Chain, origin: Int, length: Int) {
   edges = chain.spots.map(spot => origin + spot.on(length))
   expect positions.first() == edges.first() and positions.last() == edges.last()
   for i in 1..positions.size {
-    expect positions[i] - positions[i - 1] >= thickest_of(chain)
+    expect positions[i] - positions[i - 1] >= chain.thickest()
     for z, zone in chain.zones {
       if max(positions[i - 1], edges[z]) < min(positions[i], edges[z + 1]) {
         expect positions[i] - positions[i - 1] <= zone.spacing
@@ -266,14 +260,10 @@ fn is_roomy(chain: Chain, lengths: [Int; 2]) -> Bool {
   for z, zone in chain.zones {
     spans = lengths.map(length => chain.spots[z + 1].on(length) - chain.spots[z].on(length))
     gaps = max(spans[0], spans[1]).ceil_div(zone.spacing)
-    if min(spans[0], spans[1]) < thickest_of(chain) * max(2, gaps) { return false }
+    if min(spans[0], spans[1]) < chain.thickest() * max(2, gaps) { return false }
   }
 
   true
-}
-
-fn thickest_of(chain: Chain) -> Int {
-  chain.zones.map(zone => zone.diameter).max() else panic("a chain has a zone")
 }
 
 // Returns a whole bar with these legs along the faces.
@@ -359,8 +349,10 @@ fn Laid.laps(self) -> List<(Int?, Int)> {
 
 fn check_vertical(site: Site, bar: Printed, pieces: Map<Int, Piece>) -> Laid {
   face = bar.face else panic("it's vertical")
-  (bottom, top) = (site.levels.0.on(site.height), site.levels.1.on(site.height))
-  tapers = [face, face + 1].map(side => F64(site.width(side, bottom) - site.width(side, top)) / 2.0)
+  (bottom, top) = (site.levels.0.on(site.pier.height), site.levels.1.on(site.pier.height))
+  tapers = [face, face + 1].map(
+    side => F64(site.pier.width(side, bottom) - site.pier.width(side, top)) / 2.0
+  )
   sideways = F64(bar.top - bar.bottom) + tapers[0]
   rise = top - bottom
   length = (F64(rise).powi(2) + sideways.powi(2) + tapers[1].powi(2)).sqrt().floor().to_int()
@@ -406,7 +398,7 @@ fn check_vertical(site: Site, bar: Printed, pieces: Map<Int, Piece>) -> Laid {
 
 fn check_link(site: Site, bar: Printed, pieces: Map<Int, Piece>) -> Laid {
   lengths = site.link_faces.map(face => {
-    length = site.width(face, bar.bottom) - 2 * site.inset(face, site.links.cover)
+    length = site.pier.width(face, bar.bottom) - 2 * site.pier.inset(face + 1, site.links.cover)
     length - length % site.round
   })
 
@@ -508,8 +500,8 @@ fn check_links(site: Site, bars: [Printed], pieces: Map<Int, Piece>, has_note: B
     diameter: bar.diameter,
   }))
 
-  check_gaps(bars.map(bar => bar.bottom), chain, 0, site.height)
-  lengths = [site.height, site.height]
+  check_gaps(bars.map(bar => bar.bottom), chain, 0, site.pier.height)
+  lengths = [site.pier.height, site.pier.height]
   check_diameters(bars, chain, 0, lengths)
   if has_note {
     expect not is_roomy(site.up, lengths)
@@ -531,10 +523,10 @@ fn Site.shares_corner(self, face: Int) -> Bool {
 
 // Returns how far a face's corner bars are from its edges, and from each other at their two ends.
 fn Site.between_corners(self, face: Int) -> (Int, [Int; 2]) {
-  thickest = @across.values().map(each => thickest_of(each)).max() else panic("it has a face")
-  inset = @inset(face, @main.cover + (thickest + 1) / 2)
-  (bottom, top) = (@levels.0.on(@height), @levels.1.on(@height))
-  (inset, [@width(face, bottom) - 2 * inset, @width(face, top) - 2 * inset])
+  thickest = @across.values().map(each => each.thickest()).max() else panic("it has a face")
+  inset = @pier.inset(face + 1, @main.cover + (thickest + 1) / 2)
+  (bottom, top) = (@levels.0.on(@pier.height), @levels.1.on(@pier.height))
+  (inset, [@pier.width(face, bottom) - 2 * inset, @pier.width(face, top) - 2 * inset])
 }
 
 fn check_face(site: Site, face: Int, bars: [Printed], has_note: Bool) {
@@ -595,7 +587,8 @@ fn has_bars_throughout(chain: Chain, length: Int) -> Bool {
 }
 
 fn check_bare_zones(site: Site, output: Str) {
-  expect output.contains("Note: a zone of links") == not has_bars_throughout(site.up, site.height)
+  expect output.contains("Note: a zone of links")
+    == not has_bars_throughout(site.up, site.pier.height)
   expect output.contains("Note: a zone of main") == site.across.any((face, chain) => {
     site.between_corners(face).1.any(length => not has_bars_throughout(chain, length))
   })
@@ -625,7 +618,7 @@ fn check_pours(site: Site, compiled: Schedule, output: Str, bars: [Printed]) {
     expect (row.get(5) else "") == marks.map(mark => "{mark}").join(" ")
 
     // Printing every delivery would be slow, so this takes every third.
-    if (pour + site.height) % 3 != 0 { continue }
+    if (pour + site.pier.height) % 3 != 0 { continue }
     delivery =
       write(compiled.piers[0], compiled.marks, Kind.all, deliveries.find(compiled.piers[0], name))
     delivered = Map.of(marks, mark => (mark, Piece { ..pieces[mark], count: counts[mark] }))

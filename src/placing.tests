@@ -1,6 +1,6 @@
 import random
+import ./concrete_model { face_names }
 import ./project
-import ./random_sites { face_names }
 import ./samples { project_text, square_pier }
 
 const more_diameters = [1, 6, 10, 40, 100].map(size => "diameter {size} overlap 2000\n").join("")

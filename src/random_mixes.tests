@@ -1,7 +1,8 @@
 // Draws small piers with several rules, and writes them as project files. It uses none of the
 // program's code.
 import random
-import ./random_sites { Pouring, face_names, random_pouring }
+import ./concrete_model { Concrete, Pouring, face_names }
+import ./random_choices { one_of, random_pouring }
 
 // The figures are about a tenth of the usual ones, so that a model can try every millimetre.
 pub const stock = 1200
@@ -31,15 +32,11 @@ pub fn Rule.hook_steel(self) -> Int {
 pub data Mix {
   stagger: Int,
   round: Int,
-  height: Int,
-  base: [Int; 2],
-  top: [Int; 2],
+  pier: Concrete,
   forbidden: [Int; 2],
   rules: List<Rule>,
   pours: Pouring? = none,
 }
-
-fn one_of(edit rng: random.Rng, choices: [Int]) -> Int { choices[rng.below(choices.size)] }
 
 // Round figures make ties: bars that just touch, or are exactly a spacing apart.
 pub fn random_mix(seed: Int) -> Mix {
@@ -51,9 +48,11 @@ pub fn random_mix(seed: Int) -> Mix {
   Mix {
     stagger: one_of(edit rng, [0, 45, 45, 200]),
     round: one_of(edit rng, [1, 1, 5, 25]),
-    height,
-    base: [top[0] + rng.below(taper + 1) - taper / 5, top[1] + rng.below(taper / 2 + 1)],
-    top,
+    pier: Concrete {
+      height,
+      base: [top[0] + rng.below(taper + 1) - taper / 5, top[1] + rng.below(taper / 2 + 1)],
+      top,
+    },
     forbidden: [lowest, lowest + one_of(edit rng, [rng.below(900), 750 + rng.below(200)])],
     rules: List.filled_by(2 + rng.below(3), i => random_rule(edit rng, i, height, seed % 4)),
   }
@@ -66,7 +65,7 @@ pub fn poured_mix(seed: Int) -> Mix {
   Mix {
     ..mix,
     forbidden: if seed % 3 == 0 { [0, rng.below(250)] } else { mix.forbidden },
-    pours: random_pouring(edit rng, mix.height, unit: 10),
+    pours: random_pouring(edit rng, mix.pier.height, unit: 10),
   }
 }
 
@@ -122,6 +121,5 @@ pub fn Mix.text(self) -> Text {
 
   text.add("design D\n no-overlaps base+{@forbidden[0]} to base+{@forbidden[1]}\n")
   for i, rule in @rules { text.add(rule.text("r{i}")) }
-  pier = "pier P D height {@height} base {@base[0]} x {@base[1]} top {@top[0]} x {@top[1]}"
-  text + if @pours is some(pours) { pours.around(pier) } else { pier }
+  text + @pier.text(@pours)
 }

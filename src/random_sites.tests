@@ -1,6 +1,8 @@
 // Draws piers with one vertical and one horizontal rule, and writes them as project files.
 // It uses none of the program's code.
 import random
+import ./concrete_model { Concrete, Pouring, face_names }
+import ./random_choices { is_heads, one_of, random_pouring }
 
 const diameters = [16, 25, 32]
 const angles = [90, 135, 180]
@@ -22,8 +24,6 @@ pub fn allowance_of(diameter: Int, angle: Int) -> Int {
 // Each bend has its own radius, so that one can't be printed for another unnoticed.
 pub fn radius_of(diameter: Int, angle: Int) -> Int { diameter * angle.abs() / 45 }
 
-pub const face_names: List<Text> = ["front", "right", "back", "left"]
-
 // A distance from the start, the middle or the end, which are 0, 1 and 2 halves of the way along.
 pub data Spot { halves: Int, distance: Int = 0 }
 
@@ -31,6 +31,10 @@ pub fn Spot.on(self, length: Int) -> Int { length * @halves / 2 + @distance }
 
 pub data Zone { diameter: Int, spacing: Int }
 pub data Chain { spots: List<Spot>, zones: List<Zone>, is_backward: Bool = false }
+
+pub fn Chain.thickest(self) -> Int {
+  @zones.map(zone => zone.diameter).max() else panic("a chain has a zone")
+}
 
 // The angle is negative if the hook turns out.
 pub data Hook { angle: Int, length: Int }
@@ -43,47 +47,12 @@ pub data Rule {
   is_backward: Bool = false,
 }
 
-// `own_joints` are the levels in the pier's own line, if it has one.
-pub data Pouring { step: Int, projection: Int, own_joints: List<Int>, clearance: Int? = none }
-
-// Returns the levels of the joints in a pier of this height, going up.
-pub fn Pouring.joints(self, height: Int) -> List<Int> {
-  var joints = @own_joints + [0, height]
-  for level in @step..height by @step {
-    if @own_joints.is_empty() { joints.push(level) }
-  }
-
-  joints.sorted()
-}
-
-// Puts the design's last line before a pier's line, and the pier's own joints after it.
-pub fn Pouring.around(self, pier: Str) -> Text {
-  clear = if @clearance is some(distance) { " clear {distance}" } else { "" }
-  text = " pours {@step} projection {@projection}{clear}\n{pier}"
-  if @own_joints.is_empty() { return text }
-  "{text}\n joints {@own_joints.map(level => "base+{level}").join(" ")}"
-}
-
-// An overlap is about 10 units long, and the stock up to 120. Round figures make ties.
-pub fn random_pouring(edit rng: random.Rng, height: Int, unit: Int) -> Pouring {
-  grain = one_of(edit rng, [1, unit, 5 * unit])
-  own_joints =
-    List.filled_by(one_of(edit rng, [0, 0, 1, 6]), _ => rng.below(height).round_up(grain))
-  Pouring {
-    step: (10 * unit + rng.below(one_of(edit rng, [50, 150]) * unit)).round_up(grain),
-    projection: (8 * unit + rng.below(one_of(edit rng, [30, 100, 150]) * unit)).round_up(grain),
-    own_joints: Set.of(own_joints.filter(level => 0 < level < height)).keys(),
-  }
-}
-
 // A face is its position in `face_names`.
 pub data Site {
   stock: Int = 12_000,
   stagger: Int = 500,
   round: Int = 1,
-  height: Int,
-  base: [Int; 2],
-  top: [Int; 2],
+  pier: Concrete,
   forbidden: List<(Spot, Spot)>,
   main: Rule,
   levels: (Spot, Spot),
@@ -113,9 +82,7 @@ pub fn usual_site(seed: Int) -> Site {
   up = usual_chain(edit rng, 3000, 16)
   across = usual_chain(edit rng, 900, 32)
   Site {
-    height,
-    base,
-    top,
+    pier: Concrete { height, base, top },
     forbidden,
     main: Rule { cover: 84, hooks: [Hook { angle: -90, length: 600 }, none] },
     levels: (from_start(0), from_end(0)),
@@ -139,10 +106,6 @@ fn usual_chain(edit rng: random.Rng, longest: Int, end_diameter: Int) -> Chain {
   }
 }
 
-fn one_of(edit rng: random.Rng, choices: [Int]) -> Int { choices[rng.below(choices.size)] }
-
-fn is_heads(edit rng: random.Rng) -> Bool { rng.below(2) == 0 }
-
 // Returns a pier in which all that a design can say is drawn too. Its rules always have room.
 pub fn varied_site(seed: Int) -> Site {
   var rng = random.new(u64(seed) + 1_000_000)
@@ -162,12 +125,17 @@ pub fn varied_site(seed: Int) -> Site {
     stock: one_of(edit rng, [6000, 9001, 12_000]),
     stagger: one_of(edit rng, [0, 333, 500]),
     round: one_of(edit rng, [1, 5, 25, 100]),
-    forbidden: varied_zones(edit rng, usual.height),
-    main: varied_rule(edit rng, usual.height, sides: [1, -1], may_be_backward: true),
+    forbidden: varied_zones(edit rng, usual.pier.height),
+    main: varied_rule(edit rng, usual.pier.height, sides: [1, -1], may_be_backward: true),
     levels: (from_start(rng.below(2000) - 1500), from_end(1200 - rng.below(1700))),
     across,
     // A link on one face starts at the left, however it's written.
-    links: varied_rule(edit rng, usual.height, sides: [1], may_be_backward: link_faces.size > 1),
+    links: varied_rule(
+      edit rng,
+      usual.pier.height,
+      sides: [1],
+      may_be_backward: link_faces.size > 1,
+    ),
     link_faces,
     up: varied_chain(edit rng, lowest, highest, 3000),
   }
@@ -176,19 +144,19 @@ pub fn varied_site(seed: Int) -> Site {
 pub fn poured_site(seed: Int) -> Site {
   var rng = random.new(u64(seed) + 2_000_000)
   site = varied_site(seed)
-  Site { ..site, pours: random_pouring(edit rng, site.height, unit: 100) }
+  Site { ..site, pours: random_pouring(edit rng, site.pier.height, unit: 100) }
 }
 
 // Half of these have joints just where they're awkward: by boundaries, the base and the top.
 pub fn cleared_site(seed: Int) -> Site {
   var rng = random.new(u64(seed) + 3_000_000)
   site = varied_site(seed)
-  var pours = random_pouring(edit rng, site.height, unit: 100)
+  var pours = random_pouring(edit rng, site.pier.height, unit: 100)
   pours.clearance = one_of(edit rng, [1, 40, 40, 1 + rng.below(200)])
   if is_heads(edit rng) {
-    targets = site.up.spots.map(spot => spot.on(site.height)) + [0, site.height]
+    targets = site.up.spots.map(spot => spot.on(site.pier.height)) + [0, site.pier.height]
     near = List.filled_by(6, _ => one_of(edit rng, targets) + rng.below(400) - 200)
-    pours.own_joints = Set.of(near.filter(level => 0 < level < site.height)).keys()
+    pours.own_joints = Set.of(near.filter(level => 0 < level < site.pier.height)).keys()
   }
 
   Site { ..site, pours }
@@ -300,6 +268,5 @@ pub fn Site.text(self) -> Text {
   faces = if @links.is_backward { @link_faces.reversed() } else { @link_faces }
   text.add(" horizontal links\n{@links.text()}")
   text.add("  faces {faces.map(face => face_names[face]).join(" ")}\n{@up.text(upward)}")
-  pier = "pier P D height {@height} base {@base[0]} x {@base[1]} top {@top[0]} x {@top[1]}"
-  text + if @pours is some(pours) { pours.around(pier) } else { pier }
+  text + @pier.text(@pours)
 }

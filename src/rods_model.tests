@@ -7,16 +7,6 @@ import ./project
 import ./random_mixes { Mix, Rule, overlap_of }
 import ./schedule { Entry }
 
-fn Mix.width(self, face: Int, level: Int) -> Int {
-  (@base[face % 2] * (@height - level) + @top[face % 2] * level) / @height
-}
-
-// How far in from a face, on the level, a point is that's `distance` from its surface.
-fn Mix.inset(self, face: Int, distance: Int) -> Int {
-  slope = F64(@base[(face + 1) % 2] - @top[(face + 1) % 2]).atan2(2.0 * F64(@height))
-  (F64(distance) / slope.cos()).round().to_int() else panic("it's small")
-}
-
 // A vertical bar has a face, and its ends in plan, in half millimetres from the pier's axis. A
 // horizontal one has only a level.
 pub data Rod {
@@ -88,8 +78,8 @@ fn laps_of(rule: Rule, bar: Entry, marks: Marks) -> List<Int>? {
 }
 
 fn Mix.point(self, rule: Rule, face: Int, from_edge: Int, level: Int) -> (Int, Int) {
-  inset = @inset(face, rule.cover + max(rule.diameters[0], rule.diameters[1]) / 2)
-  var point = (2 * from_edge - @width(face, level), 2 * inset - @width(face + 1, level))
+  inset = @pier.inset(face, rule.cover + max(rule.diameters[0], rule.diameters[1]) / 2)
+  var point = (2 * from_edge - @pier.width(face, level), 2 * inset - @pier.width(face + 1, level))
   for _ in 0..face { point = (-point.1, point.0) }
   point
 }
@@ -155,9 +145,9 @@ pub fn Rod.is_staggered_at(self, start: Int, other: Rod, stagger: Int) -> Bool {
 // Returns twice how far in from a face a horizontal bar's leg is. Once it's made, a leg that's
 // joined to one on the opposite face is held in by the leg between them.
 fn Mix.leg_inset(self, rod: Rod, face: Int, is_made: Bool) -> Int {
-  inset = 2 * @inset(face, rod.rule.cover)
+  inset = 2 * @pier.inset(face, rod.rule.cover)
   if not is_made or not rod.rule.faces.has((face + 2) % 4) { return inset }
-  inset + (@width(face + 1, rod.level) - inset) % @round
+  inset + (@pier.width(face + 1, rod.level) - inset) % @round
 }
 
 fn Mix.legs_clash(self, a: Rod, a_face: Int, b: Rod, b_face: Int, is_made: Bool) -> Bool {
@@ -165,7 +155,11 @@ fn Mix.legs_clash(self, a: Rod, a_face: Int, b: Rod, b_face: Int, is_made: Bool)
 
   // How far b's steel starts past a's, going in from a's face.
   apart = if a_face != b_face {
-    @width(a_face + 1, a.level) + @width(a_face + 1, b.level) - b_in - 2 * b.diameter - a_in
+    @pier.width(a_face + 1, a.level)
+      + @pier.width(a_face + 1, b.level)
+      - b_in
+      - 2 * b.diameter
+      - a_in
   } else if is_made {
     b_in - a_in
   } else {
