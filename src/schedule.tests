@@ -5,7 +5,7 @@ import ./lists
 import ./outline { Mistake }
 import ./random_mixes { Mix, poured_mix, random_mix }
 import ./rods_model { Rod }
-import ./samples { project_text, square_pier }
+import ./samples { chain_on, project_text, square_pier, tall_pier, three_bars, vertical }
 
 fn batches_of(text: Str) -> List<List<(Int, Int)>> {
   schedule = compile(project.read(text))
@@ -18,11 +18,6 @@ fn corner_bars(name: Str, faces: Str) -> Text {
   "horizontal {name}\n cover 50\n faces {faces}\n  from base\n  16 at 500 to top"
 }
 
-const three_bars =
-  "vertical v\n cover 84\n levels base to top\n faces front\n  from start\n  32 at 900 to end"
-
-const tall = "height 20000 base 2000 x 2000 top 2000 x 2000"
-
 test "bars of two rules share a mark when one is the other backward" {
   design = "{corner_bars("a", "front right")}\n{corner_bars("b", "left back")}"
   size = "height 1000 base 3000 x 2000 top 3000 x 2000"
@@ -33,12 +28,13 @@ test "bars of two rules share a mark when one is the other backward" {
 }
 
 test "a mark means the same piece in every pier" {
-  text = "{project_text(three_bars, tall)}\npier P2 D height 9500 base 2000 x 2000 top 2000 x 2000"
+  text =
+    "{project_text(three_bars, tall_pier)}\npier P2 D height 9500 base 2000 x 2000 top 2000 x 2000"
   expect batches_of(text) == [[(1, 2), (2, 2), (3, 1), (4, 1)], [(2, 3)]]
 }
 
 test "an unresolved bar keeps its number, and has no pieces" {
-  text = project_text("no-overlaps base to base+10500\n{three_bars}", tall)
+  text = project_text("no-overlaps base to base+10500\n{three_bars}", tall_pier)
   pier = compile(project.read(text)).piers[0]
   expect pier.bars.map(bar => bar.supply) == [
     :pieces([1, 2], 1500, [:level(10_500)]),
@@ -57,7 +53,7 @@ test "each pier follows its own design" {
 
 // Returns a rule with just one bar.
 fn lone_bar(name: Str, face: Str, place: Str, levels: Str = "base to top") -> Text {
-  "vertical {name}\n cover 84\n levels {levels}\n faces {face}\n  from {place}\n  32 at 100 to {place}"
+  vertical(name, chain_on(face, place, ["32 at 100 to {place}"]), levels: levels)
 }
 
 // Returns the level of each bar's first overlap.
@@ -91,7 +87,7 @@ test "stacked bars are neighbours if they share even one level" {
     lone_bar("a", "front", "start", "base to base+{top}"),
     lone_bar("b", "front", "start", "base+12100 to base+24101"),
   ].join("\n")
-  notes = notes_of(project_text(design, tall.replace("20000", "25000")))
+  notes = notes_of(project_text(design, tall_pier.replace("20000", "25000")))
   expect notes.has("Note: overlaps of b aren't staggered from those of a.") == is_noted
 }
 
@@ -140,13 +136,11 @@ test "bars on opposite faces are refused if the pier is too thin for their cover
 }
 
 test "leaning bars that touch all the way up don't run into each other" {
-  long = three_bars.replace("vertical v", "vertical a").replace("to end", "to start")
+  long = vertical("a", chain_on("front", "start", ["32 at 900 to start"]))
   for percent in 1..100 {
     for taper in 1..30 {
-      short = long
-        .replace("vertical a", "vertical b")
-        .replace("start", "start+32")
-        .replace("base to top", "base to base+{100 * percent}")
+      chain = chain_on("front", "start+32", ["32 at 900 to start+32"])
+      short = vertical("b", chain, levels: "base to base+{100 * percent}")
       size = "height 10000 base {500 + 100 * taper} x 2000 top 500 x 2000"
       expect notes_of(project_text("{long}\n{short}", size)) == []
     }

@@ -1,8 +1,7 @@
 import ./placing
 import ./project
-import ./samples { project_text }
+import ./samples { project_text, tall_pier, three_bars }
 
-const tall = "height 20000 base 2000 x 2000 top 2000 x 2000"
 const wide = "height 200 base 4300 x 3100 top 4300 x 3100"
 
 fn outcomes_of(design: Str, size: Str) -> List<Outcome> {
@@ -19,9 +18,6 @@ fn pieces_of(design: Str, size: Str) -> List<Text> {
   })
 }
 
-const three_bars =
-  "vertical v\n cover 84\n levels base to top\n faces front\n  from start\n  32 at 900 to end"
-
 const links = """
   horizontal links
     cover 50
@@ -33,24 +29,24 @@ const links = """
   """
 
 test "overlaps alternate between two levels" {
-  expect pieces_of(three_bars, tall) == ["[12000] [9500]", "[10000] [11500]", "[12000] [9500]"]
+  expect pieces_of(three_bars, tall_pier) == ["[12000] [9500]", "[10000] [11500]", "[12000] [9500]"]
 }
 
 test "a bar takes an extra piece if that's the only way to stagger it" {
-  expect pieces_of("no-overlaps base+8000 to base+10500\n{three_bars}", tall)[..2]
+  expect pieces_of("no-overlaps base+8000 to base+10500\n{three_bars}", tall_pier)[..2]
     == ["[12000] [9500]", "[8000] [12000] [3000]"]
 }
 
 test "a bar with no room for an overlap is unresolved, and says why" {
-  expect pieces_of("no-overlaps base to base+10501\n{three_bars}", tall)
+  expect pieces_of("no-overlaps base to base+10501\n{three_bars}", tall_pier)
     == ["no_room", "no_room", "no_room"]
-  expect pieces_of("no-overlaps base to base+10500\n{three_bars}", tall)
+  expect pieces_of("no-overlaps base to base+10500\n{three_bars}", tall_pier)
     == ["[12000] [9500]", "neighbour", "[12000] [9500]"]
 }
 
 test "the last bar of an odd ring is staggered from the first as well" {
   ring = "{three_bars}\n faces right back left\n  from start\n  32 at 1800 to end"
-  starts = outcomes_of(ring, tall).map(outcome => outcome.overlaps()[0].span.start)
+  starts = outcomes_of(ring, tall_pier).map(outcome => outcome.overlaps()[0].span.start)
   expect starts == [10_500, 8500, 10_500, 6500, 8500]
 }
 
@@ -73,7 +69,7 @@ test "overlaps are staggered round the corner that closes a link" {
 
 test "a long link in a forbidden zone is unresolved, and a short one needs no overlap" {
   expect pieces_of("no-overlaps base to top\n{links}", wide).all(pieces => pieces == "no_room")
-  expect pieces_of("no-overlaps base to top\n{links}", tall)[0]
+  expect pieces_of("no-overlaps base to top\n{links}", tall_pier)[0]
     == "[160, 1900, 1900, 1900, 1900, 160]"
 }
 
@@ -106,7 +102,7 @@ test "horizontal bars give up long last pieces, if that resolves them" {
 
 const one_bar = three_bars.replace("to end", "to start")
 
-fn pier_of_height(height: Int) -> Text { tall.replace("20000", "{height}") }
+fn pier_of_height(height: Int) -> Text { tall_pier.replace("20000", "{height}") }
 
 test "an overlap may touch a joint from either side, but not cross it" {
   (pour, pieces) = each(
@@ -115,7 +111,7 @@ test "an overlap may touch a joint from either side, but not cross it" {
     (11_999, "[11999] [9501]"),
     (12_000, "[12000] [9500]"),
   )
-  expect pieces_of("pours {pour} projection 12000\n{one_bar}", tall) == [pieces]
+  expect pieces_of("pours {pour} projection 12000\n{one_bar}", tall_pier) == [pieces]
 }
 
 test "a bar shorter than the stock is divided if it would rise past the projection" {
@@ -138,13 +134,13 @@ test "a piece in the footing is limited from the base, and one in the cap isn't 
     ("top-1 to top+9000", "[1501] [9000]"),
   )
   design = "pours 3000 projection 1500\n{one_bar.replace("base to top", levels)}"
-  expect pieces_of(design, tall) == [pieces]
+  expect pieces_of(design, tall_pier) == [pieces]
 }
 
 test "the pours are blamed only for a bar that could be made without them, and not with them" {
-  expect pieces_of("pours 4500 projection 1499\n{three_bars}", tall) == ["pours"; 3]
-  expect pieces_of("pours 1499 projection 9000\n{three_bars}", tall) == ["pours"; 3]
-  expect pieces_of("pours 1499 projection 9000\nno-overlaps base to top\n{three_bars}", tall)
+  expect pieces_of("pours 4500 projection 1499\n{three_bars}", tall_pier) == ["pours"; 3]
+  expect pieces_of("pours 1499 projection 9000\n{three_bars}", tall_pier) == ["pours"; 3]
+  expect pieces_of("pours 1499 projection 9000\nno-overlaps base to top\n{three_bars}", tall_pier)
     == ["no_room"; 3]
   expect pieces_of("pours 4500 projection 1500\n{three_bars}", pier_of_height(9000))
     == ["[6000] [4500]", "neighbour", "[6000] [4500]"]

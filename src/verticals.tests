@@ -1,21 +1,20 @@
 import ./project
-import ./samples { project_text, square_pier }
+import ./samples { chain_on, project_text, square_pier, vertical }
 
-// With a cover of 84, the centre of a 32 mm bar is 100 from the surface.
 fn rows_of(
   faces: Str,
   size: Str = square_pier,
   levels: Str = "base to top",
   rounding: Length = 1,
 ) -> List<Row> {
-  file = project.read(project_text("vertical v\n cover 84\n levels {levels}\n{faces}", size))
+  file = project.read(project_text(vertical("v", faces, levels: levels), size))
   rule = file.designs["D"].rules[0]
   :vertical(layout) = rule.layout else panic("these tests have vertical rules")
   place(rule, layout, file.piers["P1"], rounding).rows
 }
 
 fn faces(names: Str, zone: Str = "32 at 900 to end", from: Str = "start") -> Text {
-  " faces {names}\n  from {from}\n  {zone}\n"
+  chain_on(names, from, [zone])
 }
 
 fn described(row: Row) -> Text {
