@@ -10,7 +10,7 @@ import ./zones { Chain }
 // A horizontal bar before it's bent, while its level may still change.
 pub data Tier { level: Int, origin: Origin, size: BarSize, is_on_boundary: Bool }
 
-// Whether all of a bar's thickness is at least the pier's clearance from those joints.
+// Whether a bar's whole thickness keeps the clearance from the joints between the base and the top.
 pub spec fn keeps_clearance(pier: Pier, diameter: Int, level: Int) -> Bool {
   pours = pier.pours else return true
   clearance = pours.clearance else return true

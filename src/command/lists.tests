@@ -3,6 +3,19 @@ import server/scenarios { CommandResult, run_command, write_file }
 import ../main { main_and_links, run_on, wide_pier, with_tool }
 import ../samples { project_text }
 
+const readme: [u8] = embed "../../README.md"
+const one_pier: [u8] = embed "../../examples/one-pier.txt"
+
+test "README.md shows its example's file, and just what that prints" with scenarios {
+  with_tool(() => {
+    write_file("in", one_pier)
+    run = run_command("in")
+    expect run.exit_code == 0
+    expect readme.contains("```\n{one_pier.utf8_lossy()}```")
+    expect readme.contains("```\n{run.stdout}```")
+  })
+}
+
 // These figures were worked out by hand.
 const expected_lists = """
   Pier P1: design D, height 14000, base 4100 x 2600, top 4100 x 2600
