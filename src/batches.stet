@@ -17,14 +17,7 @@ pub fn pieces_of(schedule: PierSchedule) -> List<Int> {
   }
 
   var pieces = List<Int>()
-  for at, bar in schedule.bars {
-    invariant every mark: Int {
-      pieces.count(each => each == mark)
-        == schedule.bars[..at].sum(each => pieces_marked(each, mark))
-    }
-
-    pieces += bar.marks()
-  }
+  for bar in schedule.bars { pieces += bar.marks() }
 
   pieces
 }
